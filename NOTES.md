@@ -1,0 +1,15 @@
+# Notes
+
+## Open questions
+- **May a field surround another?** SPEC.md doesn't say. A quad-edge face has one border, so here a field is a simple polygon, and a merge that would close a ring around other land is refused.
+- **What becomes of a ditch between two fields that merge?** The merge is refused, so that nobody loses water by accident. The caller can fill in that stretch first.
+- **Does a field count itself among the "fields crossed"?** Here it doesn't, so a field beside a ditch crosses 0.
+
+## Rules that must always hold
+1. Splitting or merging fields never gains or loses any land, not even half a square unit.
+2. No boundary crosses another.
+3. A change that's refused leaves the map exactly as it was.
+4. Fields are neighbors only if they share a length of boundary. A corner isn't enough, for a neighbor or for a ditch.
+5. A ditch stays where it was dug, and lists exactly the fields beside it, however they're split and merged.
+6. No way to water crosses fewer fields than the route that I'm given.
+7. A handle that I kept never comes to mean some other boundary or field.
