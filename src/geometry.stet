@@ -1,0 +1,91 @@
+// Exact tests on points and segments. The x axis points right and the y axis up.
+//
+// A difference of coordinates takes 33 bits, so a product of two needs an i128.
+
+must not panic
+
+pub data Point { x: i32, y: i32 }
+
+pub fn Point.new(x: i32, y: i32) -> Point { Point { x, y } }
+
+pub Point is Shown {
+  fn text(self) -> Text { "({@x}, {@y})" }
+}
+
+// A straight line between two points, including both of them.
+pub data Segment { from: Point, to: Point }
+
+pub Segment is Shown {
+  fn text(self) -> Text { "{@from} to {@to}" }
+}
+
+// Twice the signed area of a triangle. It's positive if c is to the left of the line from a to b.
+pub inline fn cross(a: Point, b: Point, c: Point) -> i128 {
+  claim result == a.x * b.y - b.x * a.y + b.x * c.y - c.x * b.y + c.x * a.y - a.x * c.y
+
+  i128(Int(b.x) - a.x) * (Int(c.y) - a.y) - i128(Int(b.y) - a.y) * (Int(c.x) - a.x)
+}
+
+// Whether the segments from corner to a and from corner to b share more than that corner.
+pub fn is_same_direction(corner: Point, a: Point, b: Point) -> Bool {
+  dot = i128(Int(a.x) - corner.x) * (Int(b.x) - corner.x)
+    + i128(Int(a.y) - corner.y) * (Int(b.y) - corner.y)
+
+  dot > 0 and cross(corner, a, b) == 0
+}
+
+pub inline fn Segment.has(self, point: Point) -> Bool {
+  @box_meets(Segment { from: point, to: point }) and cross(@from, @to, point) == 0
+}
+
+// Whether two segments have any point in common, even one whose coordinates aren't whole.
+pub inline fn Segment.meets(self, other: Segment) -> Bool {
+  @box_meets(other) and not @is_to_one_side_of(other) and not other.is_to_one_side_of(self)
+}
+
+inline fn Segment.box_meets(self, other: Segment) -> Bool {
+  min(@from.x, @to.x) <= max(other.from.x, other.to.x)
+    and min(other.from.x, other.to.x) <= max(@from.x, @to.x)
+    and min(@from.y, @to.y) <= max(other.from.y, other.to.y)
+    and min(other.from.y, other.to.y) <= max(@from.y, @to.y)
+}
+
+fn Segment.is_to_one_side_of(self, line: Segment) -> Bool {
+  start = cross(line.from, line.to, @from)
+  end = cross(line.from, line.to, @to)
+  (start > 0 and end > 0) or (start < 0 and end < 0)
+}
+
+// No contact is missed. If going a / whole of the way along one segment and b / whole of the way
+// along another reaches the same point, then `meets` says so.
+pub proof fn common_point_is_found(first: Segment, second: Segment, a: Int, b: Int, whole: Int) {
+  require whole > 0, 0 <= a <= whole, 0 <= b <= whole
+  require mix(first.from.x, first.to.x, a, whole) == mix(second.from.x, second.to.x, b, whole)
+  require mix(first.from.y, first.to.y, a, whole) == mix(second.from.y, second.to.y, b, whole)
+  claim first.meets(second)
+
+  reaches_line(first, second, a, b, whole)
+  reaches_line(second, first, b, a, whole)
+}
+
+// `cross` is linear along a segment and 0 on the line, so it can't have one sign at both ends.
+proof fn reaches_line(segment: Segment, line: Segment, a: Int, b: Int, whole: Int) {
+  require whole > 0, 0 <= a <= whole
+  require mix(segment.from.x, segment.to.x, a, whole) == mix(line.from.x, line.to.x, b, whole)
+  require mix(segment.from.y, segment.to.y, a, whole) == mix(line.from.y, line.to.y, b, whole)
+  claim not segment.is_to_one_side_of(line)
+
+  start = cross(line.from, line.to, segment.from)
+  end = cross(line.from, line.to, segment.to)
+  x = mix(segment.from.x, segment.to.x, a, whole) - line.from.x * whole
+  y = mix(segment.from.y, segment.to.y, a, whole) - line.from.y * whole
+  (dx, dy) = (line.to.x - line.from.x, line.to.y - line.from.y)
+  prove x == dx * b and y == dy * b
+  prove mix(start, end, a, whole) == dx * y - dy * x
+  prove mix(start, end, a, whole) == 0
+}
+
+// The number that's share / whole of the way from start to end, multiplied by whole.
+pub spec fn mix(start: Int, end: Int, share: Int, whole: Int) -> Int {
+  start * (whole - share) + end * share
+}
