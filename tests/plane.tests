@@ -22,3 +22,34 @@ pub fn lines_cross(a: Point, b: Point, c: Point, d: Point) -> Bool {
   t = (b.x - a.x) * (c.y - a.y) - (c.x - a.x) * (b.y - a.y)
   (0 < s < whole and 0 < t < whole) or (whole < s < 0 and whole < t < 0)
 }
+
+// A move between two whole points that has no other whole point on it. Written as steps, a line is
+// the same wherever its corners were put, and two lines overlap only if they share a step.
+pub data Step { from: Point, to: Point }
+
+pub fn steps(path: [Point]) -> List<Step> {
+  var all = List<Step>()
+  for i in 1..path.size {
+    stops = points_along(path[i - 1], path[i])
+    for k in 1..stops.size { all.push(Step { from: stops[k - 1], to: stops[k] }) }
+  }
+
+  all
+}
+
+pub fn ring_steps(corners: [Point]) -> List<Step> { steps(corners + [corners[0]]) }
+
+pub fn any_cross(these: [Step], those: [Step]) -> Bool {
+  these.any(a => those.any(b => lines_cross(a.from, a.to, b.from, b.to)))
+}
+
+pub fn is_simple(ring: [Step]) -> Bool {
+  ring.size >= 3
+    and Set.of(ring.map(step => step.from)).size == ring.size
+    and not any_cross(ring, ring)
+}
+
+// Adds up the trapezoids under the steps.
+pub fn twice_area(ring: [Step]) -> Int {
+  ring.sum(step => Int(step.from.x - step.to.x) * (step.from.y + step.to.y))
+}
