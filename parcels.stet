@@ -1,12 +1,139 @@
 // A map of fields, the boundaries between them and the ditches along those, on exact integer
-// coordinates.
+// coordinates. Left, right and counterclockwise assume that x points east and y points north.
 
 pub module
 
-import ./src/edge
+import ./src/edge as edges
+import ./src/field_table { FieldTable, outside }
+import ./src/geometry
+import ./src/mesh { Mesh }
+import ./src/polygon
+import ./src/refusal
+import ./src/survey
 
-pub type Rotation = edge.Rotation
+pub type Point = geometry.Point
+pub type Segment = geometry.Segment
+pub type Edge = edges.Edge
+pub type EdgeNumber = edges.EdgeNumber
+pub type Rotation = edges.Rotation
+pub type EdgeLimit = mesh.EdgeLimit
+pub type Field = field_table.Field
+pub type Refusal = refusal.Refusal
 
-pub type EdgeNumber = edge.EdgeNumber
+// The most boundaries that a map can hold, since a handle has 22 bits for the edge's number.
+pub const max_edges = edges.max_edges
 
-pub type Edge = edge.Edge
+// A district that's divided into fields, each of which is a simple polygon. Nothing ties a handle
+// to one map, so use it only with the map that it came from, or with a later copy of that.
+pub type ParcelMap { mesh: Mesh, field_table: FieldTable }
+
+// What an edge with rotation 0 or 2 stands for. A field of none is the land outside the district.
+pub data Boundary { from: Point, to: Point, left: Field?, right: Field? }
+
+// What an edge with rotation 1 or 3 stands for: a step across a boundary.
+pub data Link { from: Field?, to: Field? }
+
+// Makes a district of one field. The corners may go either way around, and the first may be
+// repeated at the end. A lower edge_limit caps the map's memory.
+pub fn ParcelMap.new(outline: [Point], edge_limit: EdgeLimit = max_edges) -> ParcelMap
+    fails Refusal {
+  var corners = copy outline
+  if corners.first() == corners.last() { corners.pop() }
+  if corners.size > edge_limit { fail :full }
+  survey.check_outline(corners)
+  if polygon.twice_area(corners) < 0 { corners[1..].reverse() }
+
+  var map = ParcelMap { mesh: Mesh(edge_limit), field_table: FieldTable() }
+  field = map.field_table.add()
+  corners.push(corners[0])
+  (first, last) = map.mesh.add_path(corners, field.number, outside)
+  map.mesh.splice(last.reversed(), first)
+  map.field_table.set_side(field.number, first)
+  map
+}
+
+pub fn ParcelMap.fields(self) -> List<Field> { @field_table.handles() }
+
+// Every boundary, in one of its two directions.
+pub fn ParcelMap.boundaries(self) -> List<Edge> { @mesh.edges() }
+
+pub fn ParcelMap.has_field(self, field: Field) -> Bool { @field_table.side(field) is not none }
+
+pub fn ParcelMap.has_edge(self, edge: Edge) -> Bool { @mesh.has(edge) }
+
+// One of the boundaries that have this field on their left, for a walk to start from.
+pub fn ParcelMap.first_side(self, field: Field) -> Edge fails Refusal {
+  @field_table.side(field) else fail :stale_field
+}
+
+// A field's boundaries, counterclockwise, each with the field on its left.
+pub fn ParcelMap.sides(self, field: Field) -> List<Edge> fails Refusal {
+  @mesh.sides_from(@first_side(field)).list()
+}
+
+// The point where each of those sides starts.
+pub fn ParcelMap.corners(self, field: Field) -> List<Point> fails Refusal {
+  @mesh.sides_from(@first_side(field)).map(side => @mesh.origin(side))
+}
+
+// An area on whole coordinates can end in a half, so it's doubled to keep it exact.
+pub fn ParcelMap.twice_area(self, field: Field) -> i128 fails Refusal {
+  first = @first_side(field)
+  apex = @mesh.origin(first)
+  var total: i128 = 0
+  for side in @mesh.sides_from(first) {
+    segment = @mesh.segment(side)
+    total += geometry.cross(apex, segment.from, segment.to)
+  }
+
+  total
+}
+
+pub fn ParcelMap.boundary(self, edge: Edge) -> Boundary fails Refusal {
+  @check_boundary(edge)
+  Boundary {
+    from: @mesh.origin(edge),
+    to: @mesh.origin(edge.reversed()),
+    left: @field_table.handle(@mesh.left(edge)),
+    right: @field_table.handle(@mesh.right(edge)),
+  }
+}
+
+pub fn ParcelMap.link(self, edge: Edge) -> Link fails Refusal {
+  if not edge.is_link() { fail :not_a_link }
+  crossed = @boundary(edge.turned_left())
+  Link { from: crossed.left, to: crossed.right }
+}
+
+// From a boundary, the next one counterclockwise that leaves the same junction. From a link, the
+// next one that leaves the same field.
+pub fn ParcelMap.next_around_origin(self, edge: Edge) -> Edge fails Refusal {
+  @check_edge(edge)
+  @mesh.next(edge)
+}
+
+pub fn ParcelMap.previous_around_origin(self, edge: Edge) -> Edge fails Refusal {
+  @check_edge(edge)
+  @mesh.previous(edge)
+}
+
+// From a boundary, the next side of the field on its left. From a link, the next one in the circle
+// of links around the junction on its left.
+pub fn ParcelMap.next_around_left(self, edge: Edge) -> Edge fails Refusal {
+  @check_edge(edge)
+  @mesh.next_side(edge)
+}
+
+pub fn ParcelMap.previous_around_left(self, edge: Edge) -> Edge fails Refusal {
+  @check_edge(edge)
+  @mesh.previous_side(edge)
+}
+
+fn ParcelMap.check_edge(self, edge: Edge) fails Refusal {
+  if not @mesh.has(edge) { fail :stale_edge }
+}
+
+fn ParcelMap.check_boundary(self, edge: Edge) fails Refusal {
+  if edge.is_link() { fail :not_a_boundary }
+  @check_edge(edge)
+}

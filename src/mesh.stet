@@ -116,6 +116,21 @@ pub fn Mesh.add(edit self, segment: Segment, left: u32, right: u32) -> Edge {
   edge
 }
 
+// Adds a chain of boundaries through the points, and returns the first and the last of them.
+pub fn Mesh.add_path(edit self, path: [Point], left: u32, right: u32) -> (Edge, Edge) {
+  require path.size >= 2
+
+  first = @add(Segment { from: path[0], to: path[1] }, left, right)
+  var last = first
+  for i in 2..path.size {
+    leg = @add(Segment { from: path[i - 1], to: path[i] }, left, right)
+    @splice(last.reversed(), leg)
+    last = leg
+  }
+
+  (first, last)
+}
+
 // Joins the rings of edges around two origins, or parts them if they're one ring. If b was alone,
 // it comes next after a, in the field on a's left.
 pub fn Mesh.splice(edit self, a: Edge, b: Edge) {

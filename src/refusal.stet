@@ -1,0 +1,27 @@
+import ./geometry { Point, Segment }
+
+// Why a call was refused. The map is then as it was before the call.
+pub type Refusal =
+  | stale_field
+  | stale_edge
+  | not_a_boundary
+  | not_a_link
+  | too_few_points
+  | repeated_point(Point)
+  | crossing(Segment, Segment)
+  | full
+
+pub Refusal is Shown {
+  fn text(self) -> Text {
+    match self {
+      :stale_field => "that field isn't on the map any more"
+      :stale_edge => "that edge isn't on the map any more"
+      :not_a_boundary => "that edge is a link between fields, and not a boundary"
+      :not_a_link => "that edge is a boundary, and not a link between fields"
+      :too_few_points => "an outline needs three points"
+      :repeated_point(point) => "the point {point} is repeated"
+      :crossing(first, second) => "{first} would cross or touch {second}"
+      :full => "the map has reached its edge_limit"
+    }
+  }
+}

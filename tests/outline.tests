@@ -1,0 +1,63 @@
+import parcels { Boundary, Edge, Field, Link, ParcelMap, Point }
+import ./plane { points }
+import ./samples { edge_between, square }
+
+test "an outline may go either way around, and may be closed" {
+  triangle = points([(0, 0), (3, 0), (0, 3)])
+  map = ParcelMap(each(triangle, points([(0, 0), (0, 3), (3, 0)]), triangle + [Point(0, 0)]))
+  expect map.fields().size == 1 and map.boundaries().size == 3
+  expect map.corners(map.fields()[0]) == triangle
+  expect map.twice_area(map.fields()[0]) == 9
+}
+
+test "an outline has to be a simple polygon" {
+  expect ParcelMap([]) fails :too_few_points
+  expect ParcelMap(points([(0, 0), (3, 0), (0, 0)])) fails :too_few_points
+  expect ParcelMap(points([(0, 0), (3, 0), (3, 0), (0, 3)])) fails :repeated_point(_)
+  expect ParcelMap(points([(0, 0), (1, 0), (2, 0)])) fails :crossing(_, _)
+  expect ParcelMap(points([(0, 0), (3, 3), (3, 0), (0, 3)])) fails :crossing(_, _)
+}
+
+test "an outline has to fit the edge limit" {
+  triangle = points([(0, 0), (3, 0), (0, 3)])
+  expect ParcelMap(triangle, edge_limit: 3) succeeds
+  expect ParcelMap(triangle, edge_limit: 2) fails :full
+}
+
+test "the largest district has an exact area" {
+  (low, high) = (Int(i32.min_value()), Int(i32.max_value()))
+  map = ParcelMap(points([(low, low), (high, low), (high, high), (low, high)]))
+  expect map.twice_area(map.fields()[0]) == 36_893_488_130_239_234_050
+}
+
+test "a handle's four rotations are a boundary and a link, each in both directions" {
+  map = square(2)
+  field = map.fields()[0]
+  south = edge_between(map, (0, 0), (2, 0))
+  expect map.boundary(south).left == field and map.boundary(south).right is none
+  expect map.boundary(south.reversed()) is Boundary { from: Point { x: 2, y: 0 }, left: none, .. }
+  expect map.link(south.turned_right()) == Link { from: field, to: none }
+  expect map.link(south.turned_left()) == Link { from: none, to: field }
+  expect map.link(south) fails :not_a_link
+  expect map.boundary(south.turned_left()) fails :not_a_boundary
+
+  east = edge_between(map, (2, 0), (2, 2))
+  expect map.next_around_left(south) == east and map.previous_around_left(east) == south
+  expect map.next_around_origin(south.turned_right()) == east.turned_right()
+  expect map.previous_around_origin(east.turned_right()) == south.turned_right()
+}
+
+test "a made-up handle is refused" (edge: Edge, field: Field) {
+  map = square(2)
+  expect map.has_edge(edge) == map.boundaries().has(edge.unturned())
+  if not map.has_edge(edge) {
+    expect map.next_around_origin(edge) fails :stale_edge
+    expect map.previous_around_origin(edge) fails :stale_edge
+    expect map.next_around_left(edge) fails :stale_edge
+    expect map.previous_around_left(edge) fails :stale_edge
+    expect map.boundary(edge.unturned()) fails :stale_edge
+  }
+
+  expect map.has_field(field) == map.fields().has(field)
+  if not map.has_field(field) { expect map.sides(field) fails :stale_field }
+}
