@@ -14,11 +14,11 @@ pub inline fn side(corners: [Point], i: Int) -> Segment {
   Segment { from: corners[i], to: corners[after(corners, i)] }
 }
 
-fn after(corners: [Point], i: Int) -> Int {
+pub fn after(corners: [Point], i: Int) -> Int {
   if i == corners.size - 1 { 0 } else { i + 1 }
 }
 
-fn before(corners: [Point], i: Int) -> Int {
+pub fn before(corners: [Point], i: Int) -> Int {
   if i == 0 { corners.size - 1 } else { i - 1 }
 }
 

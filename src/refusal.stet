@@ -9,6 +9,8 @@ pub type Refusal =
   | too_few_points
   | repeated_point(Point)
   | crossing(Segment, Segment)
+  | not_on_border(Point)
+  | outside_field
   | full
 
 pub Refusal is Shown {
@@ -18,9 +20,11 @@ pub Refusal is Shown {
       :stale_edge => "that edge isn't on the map any more"
       :not_a_boundary => "that edge is a link between fields, and not a boundary"
       :not_a_link => "that edge is a boundary, and not a link between fields"
-      :too_few_points => "an outline needs three points"
+      :too_few_points => "an outline needs three points, and a cut needs two"
       :repeated_point(point) => "the point {point} is repeated"
       :crossing(first, second) => "{first} would cross or touch {second}"
+      :not_on_border(point) => "the point {point} isn't exactly on the border"
+      :outside_field => "the cut runs outside the field"
       :full => "the map has reached its edge_limit"
     }
   }

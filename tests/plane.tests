@@ -27,6 +27,8 @@ pub fn lines_cross(a: Point, b: Point, c: Point, d: Point) -> Bool {
 // the same wherever its corners were put, and two lines overlap only if they share a step.
 pub data Step { from: Point, to: Point }
 
+pub fn Step.reversed(self) -> Step { Step { from: @to, to: @from } }
+
 pub fn steps(path: [Point]) -> List<Step> {
   var all = List<Step>()
   for i in 1..path.size {
@@ -52,4 +54,30 @@ pub fn is_simple(ring: [Step]) -> Bool {
 // Adds up the trapezoids under the steps.
 pub fn twice_area(ring: [Step]) -> Int {
   ring.sum(step => Int(step.from.x - step.to.x) * (step.from.y + step.to.y))
+}
+
+// Whether the middle of a step is inside a ring, by counting the ring's steps to the east of it.
+pub fn is_inside(ring: [Step], step: Step) -> Bool {
+  (x, y) = (F64(step.from.x + step.to.x) / 2.0, F64(step.from.y + step.to.y) / 2.0)
+  var is_odd = false
+  for side in ring {
+    (x0, y0, x1, y1) = (F64(side.from.x), F64(side.from.y), F64(side.to.x), F64(side.to.y))
+    if (y0 > y) != (y1 > y) and x < x0 + (x1 - x0) * (y - y0) / (y1 - y0) { is_odd = not is_odd }
+  }
+
+  is_odd
+}
+
+// Whether a path has both ends on a ring, and otherwise stays inside it and clear of itself.
+pub fn is_cut(ring: [Step], path: [Point]) -> Bool {
+  if path.size < 2 or Set.of(path).size < path.size { return false }
+
+  cut = steps(path)
+  stops = [path[0]] + cut.map(step => step.to)
+  on_border = stops.filter(stop => ring.any(side => side.from == stop))
+  on_border == [path[0], path[path.size - 1]]
+    and Set.of(stops).size == stops.size
+    and not any_cross(cut, ring + cut)
+    and cut.all(step => not ring.has(step) and not ring.has(step.reversed()))
+    and cut.all(step => is_inside(ring, step))
 }

@@ -1,0 +1,47 @@
+import random
+import ../tests/plane
+
+// It has convex, straight and reflex corners, and whole points partway along its sides.
+fn notched_field() -> List<Point> {
+  plane.points([(0, 0), (3, 0), (4, 0), (4, 4), (2, 2), (1, 4), (0, 3)])
+}
+
+test "every path of up to three legs is judged as the plain version judges it, by both methods" {
+  corners = notched_field()
+  ring = plane.ring_steps(corners)
+  grid = plane.points(List.filled_by(30, i => (i % 5, i / 5 - 1)))
+  bends = each(0..=2)
+  for code in 0..grid.size.pow(bends) {
+    middle = List.filled_by(bends, i => grid[code / grid.size.pow(i) % grid.size])
+    for first in ring {
+      for last in ring {
+        path = [first.from] + middle + [last.from]
+        is_accepted = passes(() => { _ = check_cut(corners, path) })
+        expect is_accepted == plane.is_cut(ring, path)
+        if not passes(() => check_no_repeats(path)) { continue }
+
+        (start, end) = (find_side(corners, first.from), find_side(corners, last.from))
+        by_sweep = passes(() => check_both_pieces(corners, path, start, end))
+        expect by_sweep == passes(() => check_each_leg(corners, path))
+      }
+    }
+  }
+}
+
+test "a path that grows a bend at a time, until it needs the sweep" (seed: u32) {
+  corners = notched_field().map(corner => Point(corner.x * 4, corner.y * 4))
+  ring = plane.ring_steps(corners)
+  var rng = random.new(seed), path = plane.points([(0, 5), (16, 5)])
+  while path.size <= max_direct_legs + 4 {
+    at = 1 + rng.below(path.size - 1)
+    path.insert(at, Point(i32(rng.below(17)), i32(rng.below(17))))
+    is_accepted = passes(() => { _ = check_cut(corners, path) })
+    expect is_accepted == plane.is_cut(ring, path)
+    if not is_accepted { path.remove(at) }
+  }
+}
+
+fn passes(attempt: fn() fails Refusal) -> Bool {
+  attempt() catch _ { return false }
+  true
+}
