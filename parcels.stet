@@ -3,6 +3,8 @@
 
 pub module
 
+part splitting
+
 import ./src/edge as edges
 import ./src/field_table { FieldTable, outside }
 import ./src/geometry

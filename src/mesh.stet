@@ -88,8 +88,13 @@ pub inline fn Mesh.right(self, edge: Edge) -> u32 {
 
 pub inline fn Mesh.left(self, edge: Edge) -> u32 { @right(edge.reversed()) }
 
-pub fn Mesh.set_left(edit self, edge: Edge, field: u32) {
-  @quads[edge.number()].fields[edge.reversed().rotation() >> 1] = field
+// Gives a field the left of each side from `first` up to `stop`, which isn't included.
+pub fn Mesh.set_left_until(edit self, first: Edge, stop: Edge, field: u32) {
+  var side = first
+  while side != stop {
+    @quads[side.number()].fields[side.reversed().rotation() >> 1] = field
+    side = @next_side(side)
+  }
 }
 
 // Adds a boundary that isn't joined to any other. There has to be room.

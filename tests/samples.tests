@@ -1,5 +1,5 @@
 // Maps and shorthand that several tests share.
-import parcels { Edge, ParcelMap }
+import parcels { Edge, Field, ParcelMap }
 import ./plane { points }
 
 pub fn square(size: Int) -> ParcelMap {
@@ -15,4 +15,11 @@ pub fn edge_between(map: ParcelMap, start: (Int, Int), end: (Int, Int)) -> Edge 
   }
 
   panic("there's no such boundary")
+}
+
+// A field's corners, counterclockwise from the lowest of its westernmost.
+pub fn outline(map: ParcelMap, field: Field) -> List<(Int, Int)> {
+  corners = map.corners(field).map(corner => (Int(corner.x), Int(corner.y)))
+  start = corners.find_min_by(corner => corner) else panic("a field has corners")
+  corners[start..] + corners[..start]
 }
