@@ -3,7 +3,7 @@
 
 pub module
 
-part splitting
+part splitting, merging
 
 import ./src/edge as edges
 import ./src/field_table { FieldTable, outside }
@@ -89,6 +89,22 @@ pub fn ParcelMap.twice_area(self, field: Field) -> i128 fails Refusal {
   }
 
   total
+}
+
+// The fields that share a length of boundary with this one, each once, counterclockwise.
+pub fn ParcelMap.neighbors(self, field: Field) -> List<Field> fails Refusal {
+  var found = Set<Field>()
+  for side in @mesh.sides_from(@first_side(field)) {
+    if @field_table.handle(@mesh.right(side)) is some(neighbor) { found.add(neighbor) }
+  }
+
+  found.keys()
+}
+
+// The sides of a field that have the other on their right. There are none unless they're neighbors.
+pub fn ParcelMap.sides_facing(self, field: Field, other: Field) -> List<Edge> fails Refusal {
+  if not @has_field(other) { fail :stale_field }
+  @mesh.sides_from(@first_side(field)).filter(side => @mesh.right(side) == other.number)
 }
 
 pub fn ParcelMap.boundary(self, edge: Edge) -> Boundary fails Refusal {

@@ -62,3 +62,12 @@ pub fn FieldTable.add(edit self) -> Field {
 pub fn FieldTable.set_side(edit self, number: u32, side: Edge) {
   if number != outside { @slots[number].side = side }
 }
+
+// The generation can't overflow, since each field takes a new edge handle and a map has 2^30.
+pub fn FieldTable.remove(edit self, field: Field) {
+  require @side(field) is not none
+  claim @has_expired(field)
+
+  @slots[field.number] = Slot { generation: field.generation + 1, side: none }
+  @vacant.push(field.number)
+}

@@ -11,6 +11,8 @@ pub type Refusal =
   | crossing(Segment, Segment)
   | not_on_border(Point)
   | outside_field
+  | not_neighbors
+  | would_surround
   | full
 
 pub Refusal is Shown {
@@ -25,6 +27,8 @@ pub Refusal is Shown {
       :crossing(first, second) => "{first} would cross or touch {second}"
       :not_on_border(point) => "the point {point} isn't exactly on the border"
       :outside_field => "the cut runs outside the field"
+      :not_neighbors => "those fields don't share a boundary"
+      :would_surround => "the merged field would surround another"
       :full => "the map has reached its edge_limit"
     }
   }

@@ -23,3 +23,20 @@ pub fn outline(map: ParcelMap, field: Field) -> List<(Int, Int)> {
   start = corners.find_min_by(corner => corner) else panic("a field has corners")
   corners[start..] + corners[..start]
 }
+
+// Square fields that are two units wide. `cells[column][row]` counts from the southwest.
+pub fn grid(size: Int) -> (ParcelMap, List<List<Field>>) {
+  var map = square(size * 2)
+  var cells: List<List<Field>> = [map.fields()]
+  for x in 1..size {
+    cells.push([map.split(cells[x - 1][0], points([(x * 2, 0), (x * 2, size * 2)]))])
+  }
+
+  for x in 0..size {
+    for y in 1..size {
+      cells[x].push(map.split(cells[x][y - 1], points([(x * 2 + 2, y * 2), (x * 2, y * 2)])))
+    }
+  }
+
+  (map, cells)
+}
