@@ -10,6 +10,9 @@ pub fn ParcelMap.merge(edit self, kept: Field, absorbed: Field) fails Refusal {
   if shared_sides.is_empty() { fail :not_neighbors }
   (first, last) = @ends_of_stretch(shared_sides[0])
   if @touches_elsewhere(first, last, kept) { fail :would_surround }
+  for side in shared_sides {
+    if @mesh.ditch(side) is some(ditch) { fail :ditch_in_the_way(ditch) }
+  }
 
   // These will leave the stretch's two ends, with the merged field on their left.
   absorbed_side = @mesh.next_side(last)
@@ -62,7 +65,9 @@ fn ParcelMap.junction_has(self, side: Edge, field: Field) -> Bool {
 fn ParcelMap.drop_needless_junction(edit self, side: Edge) -> Edge {
   previous = @mesh.previous_side(side)
   whole = Segment { from: @mesh.origin(previous), to: @mesh.segment(side).to }
-  is_needless = @mesh.next(previous.reversed()) == side and whole.has(@mesh.origin(side))
+  is_needless = @mesh.next(previous.reversed()) == side
+    and whole.has(@mesh.origin(side))
+    and @mesh.ditch(previous) == @mesh.ditch(side)
 
   // There's no room only if the map was full and the merge retired a slot. The junction does no
   // harm, so that's no reason to refuse the merge.

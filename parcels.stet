@@ -3,7 +3,7 @@
 
 pub module
 
-part splitting, merging
+part splitting, merging, ditches
 
 import ./src/edge as edges
 import ./src/field_table { FieldTable, outside }
@@ -19,6 +19,7 @@ pub type Edge = edges.Edge
 pub type EdgeNumber = edges.EdgeNumber
 pub type Rotation = edges.Rotation
 pub type EdgeLimit = mesh.EdgeLimit
+pub type Ditch = mesh.Ditch
 pub type Field = field_table.Field
 pub type Refusal = refusal.Refusal
 
@@ -27,10 +28,14 @@ pub const max_edges = edges.max_edges
 
 // A district that's divided into fields, each of which is a simple polygon. Nothing ties a handle
 // to one map, so use it only with the map that it came from, or with a later copy of that.
-pub type ParcelMap { mesh: Mesh, field_table: FieldTable }
+pub type ParcelMap {
+  mesh: Mesh,
+  field_table: FieldTable,
+  courses: Map<Ditch, Set<Edge>> = Map(),  // An index of the mesh's ditches, by rotation 0.
+}
 
 // What an edge with rotation 0 or 2 stands for. A field of none is the land outside the district.
-pub data Boundary { from: Point, to: Point, left: Field?, right: Field? }
+pub data Boundary { from: Point, to: Point, left: Field?, right: Field?, ditch: Ditch? }
 
 // What an edge with rotation 1 or 3 stands for: a step across a boundary.
 pub data Link { from: Field?, to: Field? }
@@ -114,6 +119,7 @@ pub fn ParcelMap.boundary(self, edge: Edge) -> Boundary fails Refusal {
     to: @mesh.origin(edge.reversed()),
     left: @field_table.handle(@mesh.left(edge)),
     right: @field_table.handle(@mesh.right(edge)),
+    ditch: @mesh.ditch(edge),
   }
 }
 

@@ -66,12 +66,19 @@ fn ParcelMap.junctions_at(
   if is_a_nearer { (from_near, from_far) } else { (from_far, from_near) }
 }
 
-// Replaces a straight run of boundaries with one that has the same ends, and its junctions at these
-// points. Returns the last of the new boundaries.
+// Replaces a straight run of boundaries with one or two that join these points, and have the same
+// ends, fields and ditch. Returns the last of the new boundaries.
 fn ParcelMap.redraw(edit self, run: [Edge], points: [Point]) -> Edge {
+  require 2 <= points.size <= 3
+
   (first, last) = @mesh.add_path(points, @mesh.left(run[0]), @mesh.right(run[0]))
   @mesh.splice(run[0], first)
   @mesh.splice(run[run.size - 1].reversed(), last.reversed())
+  if @mesh.ditch(run[0]) is some(ditch) {
+    for edge in [first, last] { @add_to_ditch(edge, ditch) }
+    for edge in run { @remove_from_ditch(edge) }
+  }
+
   for edge in run { @mesh.remove(edge) }
   @anchor_fields(first)
   last

@@ -1,4 +1,5 @@
 import ./geometry { Point, Segment }
+import ./mesh { Ditch }
 
 // Why a call was refused. The map is then as it was before the call.
 pub type Refusal =
@@ -13,6 +14,7 @@ pub type Refusal =
   | outside_field
   | not_neighbors
   | would_surround
+  | ditch_in_the_way(Ditch)
   | full
 
 pub Refusal is Shown {
@@ -29,6 +31,7 @@ pub Refusal is Shown {
       :outside_field => "the cut runs outside the field"
       :not_neighbors => "those fields don't share a boundary"
       :would_surround => "the merged field would surround another"
+      :ditch_in_the_way(ditch) => "ditch {u32(ditch)} runs along that boundary"
       :full => "the map has reached its edge_limit"
     }
   }
