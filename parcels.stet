@@ -3,7 +3,7 @@
 
 pub module
 
-part splitting, merging, ditches
+part splitting, merging, ditches, routes
 
 import ./src/edge as edges
 import ./src/field_table { FieldTable, outside }

@@ -38,6 +38,9 @@ pub fn FieldTable.handle(self, number: u32) -> Field? {
   if number == outside { none } else { Field { number, generation: @slots[number].generation } }
 }
 
+// Every field's number is less than this.
+pub fn FieldTable.slot_count(self) -> Int { @slots.size }
+
 pub fn FieldTable.handles(self) -> List<Field> {
   var fields = List<Field>()
   for number, slot in @slots {

@@ -1,0 +1,33 @@
+import parcels { Ditch, Link, Route }
+import ./samples { edge_between, grid }
+
+test "a map with no ditch has no routes" {
+  (map, cells) = grid(2)
+  expect map.route_to_water(cells[0][0]) is none
+  expect map.distances_to_water() == []
+}
+
+test "a route lists the other fields that it crosses, and doesn't go around by the outside" {
+  (start, cells) = grid(3)
+  var map = copy start
+  ditch_side = edge_between(map, (6, 0), (6, 2))
+  map.dig(ditch_side, Ditch(1))
+  expect map.route_to_water(cells[2][0]) == Route { crossed: [], links: [], ditch_side }
+
+  route = try map.route_to_water(cells[0][0])
+  expect route.crossed == [cells[1][0], cells[2][0]] and route.ditch_side == ditch_side
+  expect map.link(route.links[0]) == Link { from: cells[0][0], to: cells[1][0] }
+}
+
+test "water doesn't pass through a corner" {
+  (start, cells) = grid(5)
+  var map = copy start
+  map.dig(edge_between(map, (0, 0), (2, 0)), Ditch(1))
+  distances = Map.of_pairs(map.distances_to_water())
+  for x in 0..5 {
+    for y in 0..5 {
+      expect distances[cells[x][y]] == x + y
+      expect (try map.route_to_water(cells[x][y])).crossed.size == x + y
+    }
+  }
+}
