@@ -46,6 +46,7 @@ test "a ditch has to be filled in before it's replaced or merged over" {
 
   map.fill_in(middle.reversed())
   expect map.course(canal) == []
+  expect map.fill_in(middle) succeeds
   map.merge(west, east)
   expect map.dig(middle, canal) fails :stale_edge
   expect map.fill_in(middle) fails :stale_edge

@@ -1,0 +1,220 @@
+// Makes random changes to a map and to the plain version, and compares every answer. The district
+// is small, so that cuts often hit corners and run along boundaries.
+import parcels { Ditch, Edge, Field, Link, ParcelMap, Point }
+import random { Rng }
+import ./plain_map { PlainMap }
+import ./plane { points }
+
+const ditches = [Ditch(0), Ditch(1)]
+
+type Trial {
+  rng: Rng,
+  map: ParcelMap,
+  plain: PlainMap,
+  edges_seen: Map<Edge, (Point, Point)> = Map(),
+  absorbed: List<Field> = [],
+}
+
+test "a map agrees with the plain version through splits, merges and digging" (seed: u64) {
+  corners = each(
+    points([(0, 0), (6, 0), (6, 6), (0, 6)]),
+    points([(0, 0), (4, 2), (6, 0), (6, 6), (4, 6), (3, 3), (0, 6), (0, 3)]),
+  )
+
+  map = ParcelMap(corners)
+  ring = plane.ring_steps(corners)
+  plain = PlainMap { fields: Map.of_pairs([(map.fields()[0], ring)]) }
+  var trial = Trial { rng: random.new(seed), map, plain }
+  for round in 0..400 {
+    before = copy trial.map
+    is_accepted = trial.change(split_chance: if round < 280 { 0.8 } else { 0.1 })
+    if not is_accepted {
+      expect trial.map == before
+      continue
+    }
+
+    expect trial.map.fields().sum(field => Int(trial.map.twice_area(field)))
+      == plane.twice_area(ring)
+    trial.check_fields()
+    trial.check_boundaries()
+    trial.check_water()
+    trial.check_old_handles()
+  }
+}
+
+// This and the changes below return whether the map accepted.
+fn Trial.change(edit self, split_chance: F64) -> Bool {
+  if @rng.chance(split_chance) { return @split() }
+  match @rng.below(10) {
+    0 => @add_junction()
+    1..=2 => @dig_or_fill()
+    else => @merge()
+  }
+}
+
+fn pick<T: Copy>(edit rng: Rng, items: [T]) -> T { items[rng.below(items.size)] }
+
+fn Trial.any_point(edit self) -> Point { Point(i32(@rng.below(7)), i32(@rng.below(7))) }
+
+fn Trial.split(edit self) -> Bool {
+  field = pick(edit @rng, @map.fields())
+  ring = copy @plain.fields[field]
+  var path: List<Point> = [pick(edit @rng, ring).from]
+  while @rng.chance(0.3) { path.push(@any_point()) }
+  path.push(if @rng.chance(0.05) { @any_point() } else { pick(edit @rng, ring).from })
+
+  new_field = @map.split(field, path) catch _ {
+    expect not plane.is_cut(ring, path)
+    return false
+  }
+
+  expect plane.is_cut(ring, path) and not @plain.fields.has(new_field)
+  @plain.fields[new_field] = @plain.left_of(field, path.reversed())
+  @plain.fields[field] = @plain.left_of(field, path)
+  true
+}
+
+fn Trial.merge(edit self) -> Bool {
+  // Picking by a boundary favors the large fields, which are the ones that can surround another.
+  kept = @map.boundary(pick(edit @rng, @map.boundaries())).left else return false
+  neighbors = @plain.neighbors(kept) + [kept]
+  absorbed = pick(edit @rng, neighbors + neighbors + @map.fields().first_items(2))
+  expected = @plain.merged(kept, absorbed)
+  @map.merge(kept, absorbed) catch _ {
+    expect expected is none
+    return false
+  }
+
+  @plain.fields[kept] = expected else panic("that merge should have been refused")
+  @plain.fields.swap_remove(absorbed)
+  @absorbed.push(absorbed)
+  true
+}
+
+fn Trial.any_boundary(edit self) -> Edge {
+  edge = pick(edit @rng, @map.boundaries())
+  if @rng.chance(0.5) { edge.reversed() } else { edge }
+}
+
+fn Trial.add_junction(edit self) -> Bool {
+  edge = @any_boundary()
+  boundary = @map.boundary(edge)
+  point = pick(edit @rng, plane.points_along(boundary.from, boundary.to))
+  _ = @map.add_junction(edge, point) catch _ {
+    expect point == boundary.from or point == boundary.to
+    return false
+  }
+
+  true
+}
+
+fn Trial.dig_or_fill(edit self) -> Bool {
+  ditch = pick(edit @rng, ditches)
+  course = @map.course(ditch)
+  is_filling = course.size > @rng.below(4)
+  edge = if is_filling { pick(edit @rng, course) } else { @any_boundary() }
+  boundary = @map.boundary(edge)
+  if is_filling {
+    @map.fill_in(edge)
+  } else {
+    @map.dig(edge, ditch) catch _ {
+      expect boundary.ditch is some(other) and other != ditch
+      return false
+    }
+  }
+
+  @plain.set_ditch(boundary.from, boundary.to, if is_filling { none } else { ditch })
+  true
+}
+
+fn expect_same<T: Key + Copy>(actual: [T], expected: [T]) {
+  expect actual.size == expected.size and Set.of(actual) == Set.of(expected)
+}
+
+fn Trial.steps_of(self, edges: [Edge]) -> List<plane.Step> {
+  edges.flat_map(edge => plane.steps([@map.boundary(edge).from, @map.boundary(edge).to]))
+}
+
+fn Trial.check_fields(self) {
+  expect_same(@map.fields(), @plain.fields.keys())
+  for field, ring in @plain.fields {
+    expect_same(plane.ring_steps(@map.corners(field)), ring)
+    expect_same(@steps_of(@map.sides(field)), ring)
+    expect @map.sides(field).all(side => @map.boundary(side).left == field)
+    expect 0 < @map.twice_area(field) and @map.twice_area(field) == plane.twice_area(ring)
+    expect_same(@map.neighbors(field), @plain.neighbors(field))
+    for other, _ in @plain.fields {
+      expect_same(@steps_of(@map.sides_facing(field, other)), @plain.between(field, other))
+    }
+  }
+}
+
+fn Trial.check_boundaries(self) {
+  steps = @steps_of(@map.boundaries())
+  expect not plane.any_cross(steps, steps)
+
+  directed = @map.boundaries() + @map.boundaries().map(edge => edge.reversed())
+  inner = directed.filter(edge => @map.boundary(edge).left is not none)
+  expect_same(inner, @map.fields().flat_map(field => @map.sides(field)))
+
+  // A walk around a junction has to visit all of its boundaries, in order of their angles.
+  for _, leaving in directed.group_by(edge => @map.boundary(edge).from) {
+    spokes = leaving.sorted_by(edge => @angle(edge))
+    for i, spoke in spokes {
+      next = spokes[(i + 1) % spokes.size]
+      expect @map.next_around_origin(spoke) == next and @map.previous_around_origin(next) == spoke
+      expect @map.next_around_left(spoke.turned_left()) == next.turned_left()
+      expect @map.link(spoke.turned_left()).to == @map.link(next.turned_left()).from
+    }
+  }
+}
+
+fn Trial.angle(self, edge: Edge) -> F64 {
+  boundary = @map.boundary(edge)
+  F64(boundary.to.y - boundary.from.y).atan2(F64(boundary.to.x - boundary.from.x))
+}
+
+fn Trial.check_water(self) {
+  for edge in @map.boundaries() {
+    expect @steps_of([edge]).all(step => @plain.ditches.get(step) == @map.boundary(edge).ditch)
+  }
+
+  for ditch in ditches {
+    expect_same(
+      @map.course(ditch),
+      @map.boundaries().filter(edge => @map.boundary(edge).ditch == ditch),
+    )
+    expect_same(@map.fields_along(ditch), @plain.fields_along(ditch))
+  }
+
+  distances = @plain.distances_to_water()
+  expect_same(@map.distances_to_water(), distances.map((field, distance) => (field, distance)))
+  expect @map.distances_to_water().map(((_, distance)) => distance).is_sorted()
+  for field in @map.fields() {
+    route = @map.route_to_water(field) else {
+      expect not distances.has(field)
+      continue
+    }
+
+    expect route.crossed.size == distances[field] and route.links.size == distances[field]
+    stops = [field] + route.crossed
+    for i, link in route.links {
+      expect @map.link(link) == Link { from: stops[i], to: stops[i + 1] }
+    }
+
+    water = @map.boundary(route.ditch_side)
+    expect water.ditch is not none and water.left == stops.last()
+  }
+}
+
+fn Trial.check_old_handles(edit self) {
+  expect not @absorbed.any(field => @map.has_field(field))
+
+  current = @map.boundaries()
+  for edge in current {
+    ends = (@map.boundary(edge).from, @map.boundary(edge).to)
+    if @edges_seen.put(edge, ends) is some(earlier) { expect ends == earlier }
+  }
+
+  expect_same(@edges_seen.keys().filter(edge => @map.has_edge(edge)), current)
+}

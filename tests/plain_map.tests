@@ -1,0 +1,63 @@
+// The plain version of a parcel map. A field is the unordered steps of its border, and every
+// question is answered by looking through all of them. It uses the map's handles only as names.
+import parcels { Ditch, Field, Point }
+import ./plane { Step }
+
+pub data PlainMap { fields: Map<Field, List<Step>>, ditches: Map<Step, Ditch> = Map() }
+
+// The border of the land on the left of a cut.
+pub fn PlainMap.left_of(self, field: Field, path: [Point]) -> List<Step> {
+  plane.steps(path) + follow(@fields[field], path[path.size - 1], path[0])
+}
+
+fn follow(ring: [Step], start: Point, end: Point) -> List<Step> {
+  var followed = List<Step>(), at = start
+  while followed.is_empty() or at != end {
+    step = ring.first_where(step => step.from == at) else panic("a ring has no loose end")
+    followed.push(step)
+    at = step.to
+  }
+
+  followed
+}
+
+pub fn PlainMap.between(self, field: Field, other: Field) -> List<Step> {
+  @fields[field].filter(step => @fields[other].has(step.reversed()))
+}
+
+// The border of two fields together, if that's one simple ring and no ditch is lost.
+pub fn PlainMap.merged(self, a: Field, b: Field) -> List<Step>? {
+  lost = @between(a, b) + @between(b, a)
+  if lost.any(step => @ditches.has(step)) { return none }
+
+  ring = (@fields[a] + @fields[b]).filter(step => not lost.has(step))
+  if not plane.is_simple(ring) { return none }
+  if follow(ring, ring[0].from, ring[0].from).size == ring.size { ring } else { none }
+}
+
+pub fn PlainMap.neighbors(self, field: Field) -> List<Field> {
+  @fields.keys().filter(other => not @between(field, other).is_empty())
+}
+
+pub fn PlainMap.set_ditch(edit self, start: Point, end: Point, ditch: Ditch?) {
+  for step in plane.steps([start, end, start]) {
+    if ditch is some(number) { @ditches[step] = number } else { @ditches.swap_remove(step) }
+  }
+}
+
+pub fn PlainMap.fields_along(self, ditch: Ditch) -> List<Field> {
+  @fields.keys().filter(field => @fields[field].any(step => @ditches.get(step) == ditch))
+}
+
+pub fn PlainMap.distances_to_water(self) -> Map<Field, Int> {
+  wet = @fields.keys().filter(field => @fields[field].any(step => @ditches.has(step)))
+  var distances = Map.of(wet, field => (field, 0))
+  for distance in 0..@fields.size {
+    for field in distances.keys() {
+      if distances[field] != distance { continue }
+      for neighbor in @neighbors(field) { _ = distances.get_or_insert(neighbor, distance + 1) }
+    }
+  }
+
+  distances
+}
