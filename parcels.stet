@@ -33,6 +33,10 @@ pub type ParcelMap {
   field_table: FieldTable,
   courses: Map<Ditch, Set<Edge>> = Map(),  // An index of the mesh's ditches, by rotation 0.
 }
+  // An edge's handle keeps its two ends until it expires, and no handle comes back from that.
+  claim every method {
+    @mesh.honors_handles_of(old @mesh) and @field_table.honors_handles_of(old @field_table)
+  }
 
 // What an edge with rotation 0 or 2 stands for. A field of none is the land outside the district.
 pub data Boundary { from: Point, to: Point, left: Field?, right: Field?, ditch: Ditch? }

@@ -12,12 +12,7 @@ pub data Field { number: u32, generation: u32 }
 type Slot { generation: u32, side: Edge? }
 
 pub type FieldTable { slots: List<Slot> = [], vacant: List<u32> = [] }
-  // A handle that has been removed never works again.
-  claim every method {
-    every field: Field {
-      if (old self).has_expired(field) { @has_expired(field) }
-    }
-  }
+  claim every method { @honors_handles_of(old self) }
 
 pub fn FieldTable.new() -> FieldTable { FieldTable {} }
 
@@ -31,6 +26,13 @@ pub fn FieldTable.side(self, field: Field) -> Edge? {
 
 pub spec fn FieldTable.has_expired(self, field: Field) -> Bool {
   @slots.get(field.number) is some(slot) and field.generation < slot.generation
+}
+
+// A handle that had expired still has.
+pub spec fn FieldTable.honors_handles_of(self, earlier: FieldTable) -> Bool {
+  every field: Field {
+    if earlier.has_expired(field) { @has_expired(field) }
+  }
 }
 
 // The handle for a number that the mesh holds, or none for the outside.

@@ -24,21 +24,7 @@ type Quad {
 }
 
 pub type Mesh { quads: List<Quad> = [], vacant: List<u32> = [], limit: EdgeLimit }
-  // A handle that has been removed never works again.
-  claim every method {
-    every edge: Edge {
-      if (old self).has_expired(edge) { @has_expired(edge) }
-    }
-  }
-
-  // Until then, it keeps its two ends.
-  claim every method {
-    every edge: Edge {
-      if (old self).has(edge) {
-        @has_expired(edge) or (@has(edge) and @segment(edge) == (old self).segment(edge))
-      }
-    }
-  }
+  claim every method { @honors_handles_of(old self) }
 
 pub fn Mesh.new(limit: EdgeLimit) -> Mesh { Mesh { limit } }
 
@@ -51,6 +37,18 @@ pub fn Mesh.has(self, edge: Edge) -> Bool {
 pub spec fn Mesh.has_expired(self, edge: Edge) -> Bool {
   quad = @quads.get(edge.number()) else return false
   edge.generation() < quad.generation or (edge.generation() == quad.generation and not quad.is_live)
+}
+
+// A handle that had expired still has, and one that worked has either expired or kept its two ends.
+pub spec fn Mesh.honors_handles_of(self, earlier: Mesh) -> Bool {
+  (every edge: Edge {
+    if earlier.has_expired(edge) { @has_expired(edge) }
+  })
+    and every edge: Edge {
+      if earlier.has(edge) {
+        @has_expired(edge) or (@has(edge) and @segment(edge) == earlier.segment(edge))
+      }
+    }
 }
 
 // How many more boundaries can be added.
