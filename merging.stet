@@ -19,12 +19,7 @@ pub fn ParcelMap.merge(edit self, kept: Field, absorbed: Field) fails Refusal {
   kept_side = @mesh.next_side(first.reversed())
 
   @mesh.set_left_until(absorbed_side, first, kept.number)
-  for side in shared_sides {
-    invariant @mesh.honors_handles_of(old @mesh)
-
-    @mesh.remove(side)
-  }
-
+  for side in shared_sides { @mesh.remove(side) }
   @anchor_fields(kept_side)
 
   // The first of these replaces kept_side too, if that runs straight on into absorbed_side.

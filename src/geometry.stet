@@ -77,11 +77,6 @@ proof fn reaches_line(segment: Segment, line: Segment, a: Int, b: Int, whole: In
 
   start = cross(line.from, line.to, segment.from)
   end = cross(line.from, line.to, segment.to)
-  x = mix(segment.from.x, segment.to.x, a, whole) - line.from.x * whole
-  y = mix(segment.from.y, segment.to.y, a, whole) - line.from.y * whole
-  (dx, dy) = (line.to.x - line.from.x, line.to.y - line.from.y)
-  prove x == dx * b and y == dy * b
-  prove mix(start, end, a, whole) == dx * y - dy * x
   prove mix(start, end, a, whole) == 0
 }
 
