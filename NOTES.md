@@ -13,3 +13,11 @@
 5. A ditch stays where it was dug, and lists exactly the fields beside it, however they're split and merged.
 6. No way to water crosses fewer fields than the route that I'm given.
 7. A handle that I kept never comes to mean some other boundary or field.
+
+## Other rules
+- A cut that only touches a boundary or itself on the way, or runs along one, is refused as a crossing.
+- An outline that crosses or touches itself is refused. It may go either way around, and may repeat its first point at the end.
+- A merge removes the junction at each end of the old boundary if that now only breaks a straight line, and no ditch starts or changes there. The junction stays if no edge number is free.
+- A boundary has at most one ditch, and digging another there is refused. A ditch's boundaries needn't be connected, and every ditch counts as water.
+- The land outside the district is nobody's neighbor, and no route goes through it.
+- A split needs one free edge number for each leg of its path, and two for each new junction. Otherwise it's refused as `full`.
