@@ -1,6 +1,6 @@
 # parcels
 
-A Stet package for a map of fields that keep being split and merged. It knows which fields border each other and each ditch, measures them exactly, and finds the fewest fields to cross to reach water. It's a quad-edge structure that takes 48 bytes a boundary and 12 a field, and any `i32` is a coordinate.
+A Stet package for a map of fields that keep being split and merged. It knows which fields border each other and each ditch, measures them exactly, and finds the fewest fields to cross to reach water. It's a quad-edge structure that takes 48 bytes a boundary and 9 a field, and any `i32` is a coordinate.
 
 ## Getting started
 

@@ -43,7 +43,7 @@ fn ParcelMap.add_to_ditch(edit self, edge: Edge, ditch: Ditch) {
 
 fn ParcelMap.remove_from_ditch(edit self, edge: Edge) {
   ditch = @mesh.ditch(edge) else return
-  @mesh.clear_ditch(edge)
+  @mesh.set_ditch(edge, none)
   @courses[ditch].swap_remove(edge.unturned())
   if @courses[ditch].is_empty() { @courses.swap_remove(ditch) }
 }

@@ -11,14 +11,12 @@ pub type EdgeLimit = Int where 0 <= it <= max_edges
 pub type Ditch = distinct u32
 
 // One boundary. A handle's two rotation bits index `next`, and the higher of them picks where it
-// starts: one of `junctions` for a boundary, or one of `fields` for a link. The ditch has a
-// flag, where an optional would take the record past 48 bytes.
+// starts: one of `junctions` for a boundary, or one of `fields` for a link.
 type Quad {
   next: [Edge; 4],
   junctions: [Point; 2],
   fields: [u32; 2],
-  ditch: Ditch = 0,
-  has_ditch: Bool = false,
+  ditch: Ditch? = none,
   generation: u8,
   is_live: Bool,
 }
@@ -101,17 +99,9 @@ pub fn Mesh.set_left_until(edit self, first: Edge, stop: Edge, field: u32) {
   }
 }
 
-pub fn Mesh.ditch(self, edge: Edge) -> Ditch? {
-  quad = @quads[edge.number()]
-  if quad.has_ditch { quad.ditch } else { none }
-}
+pub fn Mesh.ditch(self, edge: Edge) -> Ditch? { @quads[edge.number()].ditch }
 
-pub fn Mesh.set_ditch(edit self, edge: Edge, ditch: Ditch) {
-  @quads[edge.number()].ditch = ditch
-  @quads[edge.number()].has_ditch = true
-}
-
-pub fn Mesh.clear_ditch(edit self, edge: Edge) { @quads[edge.number()].has_ditch = false }
+pub fn Mesh.set_ditch(edit self, edge: Edge, ditch: Ditch?) { @quads[edge.number()].ditch = ditch }
 
 // Adds a boundary that isn't joined to any other. There has to be room.
 pub fn Mesh.add(edit self, segment: Segment, left: u32, right: u32) -> Edge {
