@@ -1,6 +1,6 @@
 // Makes random changes to a map and to the plain version, and compares every answer. The district
 // is small, so that cuts often hit corners and run along boundaries.
-import parcels { Ditch, Edge, Field, Link, ParcelMap, Point }
+import parcels { Ditch, Edge, Field, Link, ParcelMap, Point, Segment }
 import random { Rng }
 import ./plain_map { PlainMap }
 import ./plane { points }
@@ -11,7 +11,7 @@ type Trial {
   rng: Rng,
   map: ParcelMap,
   plain: PlainMap,
-  edges_seen: Map<Edge, (Point, Point)> = Map(),
+  edges_seen: Map<Edge, Segment> = Map(),
   absorbed: List<Field> = [],
 }
 
@@ -23,7 +23,7 @@ test "a map agrees with the plain version through splits, merges and digging" (s
 
   map = ParcelMap(corners)
   ring = plane.ring_steps(corners)
-  plain = PlainMap { fields: Map.of_pairs([(map.fields()[0], ring)]) }
+  plain = PlainMap { fields: Map.of_pairs([(map.fields()[0], ring)]), junctions: Set.of(corners) }
   var trial = Trial { rng: random.new(seed), map, plain }
   for round in 0..400 {
     before = copy trial.map
@@ -38,7 +38,7 @@ test "a map agrees with the plain version through splits, merges and digging" (s
     trial.check_fields()
     trial.check_boundaries()
     trial.check_water()
-    trial.check_old_handles()
+    trial.check_old_handles(before)
   }
 }
 
@@ -69,6 +69,8 @@ fn Trial.split(edit self) -> Bool {
   }
 
   expect plane.is_cut(ring, path) and not @plain.fields.has(new_field)
+  expect not @absorbed.has(new_field)
+  @plain.junctions.extend(path)
   @plain.fields[new_field] = @plain.left_of(field, path.reversed())
   @plain.fields[field] = @plain.left_of(field, path)
   true
@@ -85,9 +87,15 @@ fn Trial.merge(edit self) -> Bool {
     return false
   }
 
+  lost = @plain.between(absorbed, kept)
   @plain.fields[kept] = expected else panic("that merge should have been refused")
   @plain.fields.swap_remove(absorbed)
   @absorbed.push(absorbed)
+  for point in lost.flat_map(step => [step.from, step.to]) {
+    is_on_border = @plain.fields[kept].any(step => step.from == point)
+    if not is_on_border or @plain.is_needless(point) { @plain.junctions.swap_remove(point) }
+  }
+
   true
 }
 
@@ -105,6 +113,8 @@ fn Trial.add_junction(edit self) -> Bool {
     return false
   }
 
+  expect not @plain.junctions.has(point)
+  @plain.junctions.add(point)
   true
 }
 
@@ -131,6 +141,10 @@ fn expect_same<T: Key + Copy>(actual: [T], expected: [T]) {
   expect actual.size == expected.size and Set.of(actual) == Set.of(expected)
 }
 
+fn ends(map: ParcelMap, edge: Edge) -> Segment {
+  Segment { from: map.boundary(edge).from, to: map.boundary(edge).to }
+}
+
 fn Trial.steps_of(self, edges: [Edge]) -> List<plane.Step> {
   edges.flat_map(edge => plane.steps([@map.boundary(edge).from, @map.boundary(edge).to]))
 }
@@ -154,6 +168,7 @@ fn Trial.check_boundaries(self) {
   expect not plane.any_cross(steps, steps)
 
   directed = @map.boundaries() + @map.boundaries().map(edge => edge.reversed())
+  expect_same(directed.map(edge => ends(@map, edge)), @plain.boundaries())
   inner = directed.filter(edge => @map.boundary(edge).left is not none)
   expect_same(inner, @map.fields().flat_map(field => @map.sides(field)))
 
@@ -207,13 +222,20 @@ fn Trial.check_water(self) {
   }
 }
 
-fn Trial.check_old_handles(edit self) {
+fn Trial.check_old_handles(edit self, before: ParcelMap) {
   expect not @absorbed.any(field => @map.has_field(field))
 
   current = @map.boundaries()
   for edge in current {
-    ends = (@map.boundary(edge).from, @map.boundary(edge).to)
-    if @edges_seen.put(edge, ends) is some(earlier) { expect ends == earlier }
+    if @edges_seen.put(edge, ends(@map, edge)) is some(earlier) {
+      expect ends(@map, edge) == earlier
+    }
+  }
+
+  // A handle expires only if its boundary is gone.
+  remaining = Set.of(@plain.boundaries())
+  for edge in before.boundaries() {
+    expect @map.has_edge(edge) == remaining.has(ends(before, edge))
   }
 
   expect_same(@edges_seen.keys().filter(edge => @map.has_edge(edge)), current)

@@ -1,9 +1,34 @@
 // The plain version of a parcel map. A field is the unordered steps of its border, and every
 // question is answered by looking through all of them. It uses the map's handles only as names.
-import parcels { Ditch, Field, Point }
+import parcels { Ditch, Field, Point, Segment }
 import ./plane { Step }
 
-pub data PlainMap { fields: Map<Field, List<Step>>, ditches: Map<Step, Ditch> = Map() }
+pub data PlainMap {
+  fields: Map<Field, List<Step>>,
+  junctions: Set<Point>,
+  ditches: Map<Step, Ditch> = Map(),
+}
+
+// Every step of every border, in both directions.
+fn PlainMap.steps(self) -> List<Step> {
+  inner = @fields.values().flat_map(ring => copy ring)
+  Set.of(inner + inner.map(step => step.reversed())).keys()
+}
+
+// Every straight line from a junction to the next one, in both directions.
+pub fn PlainMap.boundaries(self) -> List<Segment> {
+  @steps().filter(step => @junctions.has(step.from)).map(step => {
+    var last = step
+    while not @junctions.has(last.to) { last = last.continued() }
+    Segment { from: step.from, to: last.to }
+  })
+}
+
+// Whether all that a junction does is break a straight line.
+pub fn PlainMap.is_needless(self, junction: Point) -> Bool {
+  [a, b] = @steps().filter(step => step.from == junction) else return false
+  a.reversed().continued() == b and @ditches.get(a) == @ditches.get(b)
+}
 
 // The border of the land on the left of a cut.
 pub fn PlainMap.left_of(self, field: Field, path: [Point]) -> List<Step> {

@@ -29,6 +29,11 @@ pub data Step { from: Point, to: Point }
 
 pub fn Step.reversed(self) -> Step { Step { from: @to, to: @from } }
 
+// The next step in the same direction.
+pub fn Step.continued(self) -> Step {
+  Step { from: @to, to: Point { x: @to.x * 2 - @from.x, y: @to.y * 2 - @from.y } }
+}
+
 pub fn steps(path: [Point]) -> List<Step> {
   var all = List<Step>()
   for i in 1..path.size {
