@@ -1,5 +1,6 @@
 import random
 import ../tests/plane
+import ../tests/reasons
 
 // It has convex, straight and reflex corners, and whole points partway along its sides.
 fn notched_field() -> List<Point> {
@@ -16,13 +17,13 @@ test "every path of up to three legs is judged as the plain version judges it, b
     for first in ring {
       for last in ring {
         path = [first.from] + middle + [last.from]
-        is_accepted = passes(() => { _ = check_cut(corners, path) })
+        is_accepted = passes(ring, path, () => { _ = check_cut(corners, path) })
         expect is_accepted == plane.is_cut(ring, path)
-        if not passes(() => check_no_repeats(path)) { continue }
+        if not passes(ring, path, () => check_no_repeats(path)) { continue }
 
         (start, end) = (find_side(corners, first.from), find_side(corners, last.from))
-        by_sweep = passes(() => check_both_pieces(corners, path, start, end))
-        expect by_sweep == passes(() => check_each_leg(corners, path))
+        by_sweep = check_both_pieces(corners, path, start, end) succeeds
+        expect by_sweep == passes(ring, path, () => check_each_leg(corners, path))
       }
     }
   }
@@ -35,13 +36,18 @@ test "a path that grows a bend at a time, until it needs the sweep" (seed: u32) 
   while path.size <= max_direct_legs + 4 {
     at = 1 + rng.below(path.size - 1)
     path.insert(at, Point(i32(rng.below(17)), i32(rng.below(17))))
-    is_accepted = passes(() => { _ = check_cut(corners, path) })
+    is_accepted = passes(ring, path, () => { _ = check_cut(corners, path) })
     expect is_accepted == plane.is_cut(ring, path)
     if not is_accepted { path.remove(at) }
   }
 }
 
-fn passes(attempt: fn() fails Refusal) -> Bool {
-  attempt() catch _ { return false }
+// A check that refuses the path has to give a true reason.
+fn passes(ring: [plane.Step], path: [Point], check: fn() fails Refusal) -> Bool {
+  check() catch reason {
+    expect reasons.is_true_of_cut(reason, ring, path)
+    return false
+  }
+
   true
 }

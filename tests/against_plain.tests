@@ -4,6 +4,7 @@ import parcels { Ditch, Edge, Field, Link, ParcelMap, Point, Segment }
 import random { Rng }
 import ./plain_map { PlainMap }
 import ./plane { points }
+import ./reasons
 
 const ditches = [Ditch(0), Ditch(1)]
 
@@ -63,8 +64,8 @@ fn Trial.split(edit self) -> Bool {
   while @rng.chance(0.3) { path.push(@any_point()) }
   path.push(if @rng.chance(0.05) { @any_point() } else { pick(edit @rng, ring).from })
 
-  new_field = @map.split(field, path) catch _ {
-    expect not plane.is_cut(ring, path)
+  new_field = @map.split(field, path) catch reason {
+    expect not plane.is_cut(ring, path) and reasons.is_true_of_cut(reason, ring, path)
     return false
   }
 
@@ -82,12 +83,19 @@ fn Trial.merge(edit self) -> Bool {
   neighbors = @plain.neighbors(kept) + [kept]
   absorbed = pick(edit @rng, neighbors + neighbors + @map.fields().first_items(2))
   expected = @plain.merged(kept, absorbed)
-  @map.merge(kept, absorbed) catch _ {
+  lost = @plain.between(absorbed, kept)
+  @map.merge(kept, absorbed) catch reason {
     expect expected is none
+    expect match reason {
+      :not_neighbors => lost.is_empty()
+      :would_surround => not lost.is_empty() and @plain.joint_border(kept, absorbed) is none
+      :ditch_in_the_way(ditch) => lost.any(step => @plain.ditches.get(step) == ditch)
+      else => false
+    }
+
     return false
   }
 
-  lost = @plain.between(absorbed, kept)
   @plain.fields[kept] = expected else panic("that merge should have been refused")
   @plain.fields.swap_remove(absorbed)
   @absorbed.push(absorbed)
@@ -107,13 +115,21 @@ fn Trial.any_boundary(edit self) -> Edge {
 fn Trial.add_junction(edit self) -> Bool {
   edge = @any_boundary()
   boundary = @map.boundary(edge)
-  point = pick(edit @rng, plane.points_along(boundary.from, boundary.to))
-  _ = @map.add_junction(edge, point) catch _ {
-    expect point == boundary.from or point == boundary.to
+  along = plane.points_along(boundary.from, boundary.to)
+  point = pick(edit @rng, along + [@any_point()])
+  (first, second) = @map.add_junction(edge, point) catch reason {
+    expect match reason {
+      :repeated_point(given) => given == point and (point == boundary.from or point == boundary.to)
+      :not_on_border(given) => given == point and not along.has(point)
+      else => false
+    }
+
     return false
   }
 
-  expect not @plain.junctions.has(point)
+  expect ends(@map, first) == Segment { from: boundary.from, to: point }
+  expect ends(@map, second) == Segment { from: point, to: boundary.to }
+  expect along.has(point) and not @plain.junctions.has(point)
   @plain.junctions.add(point)
   true
 }
@@ -127,10 +143,12 @@ fn Trial.dig_or_fill(edit self) -> Bool {
   if is_filling {
     @map.fill_in(edge)
   } else {
-    @map.dig(edge, ditch) catch _ {
-      expect boundary.ditch is some(other) and other != ditch
+    @map.dig(edge, ditch) catch reason {
+      expect reason is :ditch_in_the_way(other) and boundary.ditch == other and other != ditch
       return false
     }
+
+    expect boundary.ditch is none or boundary.ditch == ditch
   }
 
   @plain.set_ditch(boundary.from, boundary.to, if is_filling { none } else { ditch })

@@ -52,9 +52,11 @@ pub fn PlainMap.between(self, field: Field, other: Field) -> List<Step> {
 
 // The border of two fields together, if that's one simple ring and no ditch is lost.
 pub fn PlainMap.merged(self, a: Field, b: Field) -> List<Step>? {
-  lost = @between(a, b) + @between(b, a)
-  if lost.any(step => @ditches.has(step)) { return none }
+  if @between(a, b).any(step => @ditches.has(step)) { none } else { @joint_border(a, b) }
+}
 
+pub fn PlainMap.joint_border(self, a: Field, b: Field) -> List<Step>? {
+  lost = @between(a, b) + @between(b, a)
   ring = (@fields[a] + @fields[b]).filter(step => not lost.has(step))
   if not plane.is_simple(ring) { return none }
   if follow(ring, ring[0].from, ring[0].from).size == ring.size { ring } else { none }
