@@ -1,7 +1,9 @@
 // Makes random changes to a map and to the plain version, and compares every answer. The district
-// is small, so that cuts often hit corners and run along boundaries.
-import parcels { Ditch, Edge, Field, Link, ParcelMap, Point, Segment }
+// is a small grid, so that cuts often hit corners and run along boundaries. Every point here is one
+// of that grid's, except on its way to or from the map.
+import parcels { Ditch, Edge, Field, Link, ParcelMap, Point, Refusal, Segment }
 import random { Rng }
+import ./frames { Frame, frames, grid_size }
 import ./plain_map { PlainMap }
 import ./plane { points }
 import ./reasons
@@ -10,6 +12,7 @@ const ditches = [Ditch(0), Ditch(1)]
 
 type Trial {
   rng: Rng,
+  frame: Frame,
   map: ParcelMap,
   plain: PlainMap,
   edges_seen: Map<Edge, Segment> = Map(),
@@ -17,31 +20,42 @@ type Trial {
 }
 
 test "a map agrees with the plain version through splits, merges and digging" (seed: u64) {
+  var trial = Trial(seed)
+  for round in 0..400 {
+    split_chance = if round < 280 { 0.8 } else { 0.1 }
+    trial.check((edit changed) => changed.change(split_chance))
+  }
+}
+
+fn Trial.new(seed: u64) -> Trial {
   corners = each(
     points([(0, 0), (6, 0), (6, 6), (0, 6)]),
     points([(0, 0), (4, 2), (6, 0), (6, 6), (4, 6), (3, 3), (0, 6), (0, 3)]),
   )
 
-  map = ParcelMap(corners)
-  ring = plane.ring_steps(corners)
-  plain = PlainMap { fields: Map.of_pairs([(map.fields()[0], ring)]), junctions: Set.of(corners) }
-  var trial = Trial { rng: random.new(seed), map, plain }
-  for round in 0..400 {
-    before = copy trial.map
-    is_accepted = trial.change(split_chance: if round < 280 { 0.8 } else { 0.1 })
-    if not is_accepted {
-      expect trial.map == before
-      continue
-    }
-
-    expect trial.map.fields().sum(field => Int(trial.map.twice_area(field)))
-      == plane.twice_area(ring)
-    trial.check_fields()
-    trial.check_boundaries()
-    trial.check_water()
-    trial.check_old_handles(before)
-  }
+  var rng = random.new(seed)
+  frame = pick(edit rng, frames)
+  map = ParcelMap(corners.map(corner => frame.place(corner)))
+  fields = Map.of_pairs([(map.fields()[0], plane.ring_steps(corners))])
+  Trial { rng, frame, map, plain: PlainMap { fields, junctions: Set.of(corners) } }
 }
+
+// Tries a change, and then compares everything.
+fn Trial.check(edit self, change: fn(edit Trial) -> Bool) {
+  before = copy @map
+  if not change(edit self) {
+    expect @map == before
+    return
+  }
+
+  expect total_area(@map) == total_area(before)
+  @check_fields()
+  @check_boundaries()
+  @check_water()
+  @check_old_handles(before)
+}
+
+fn total_area(map: ParcelMap) -> i128 { map.fields().sum(field => map.twice_area(field)) }
 
 // This and the changes below return whether the map accepted.
 fn Trial.change(edit self, split_chance: F64) -> Bool {
@@ -55,7 +69,22 @@ fn Trial.change(edit self, split_chance: F64) -> Bool {
 
 fn pick<T: Copy>(edit rng: Rng, items: [T]) -> T { items[rng.below(items.size)] }
 
-fn Trial.any_point(edit self) -> Point { Point(i32(@rng.below(7)), i32(@rng.below(7))) }
+fn Trial.any_point(edit self) -> Point {
+  Point(i32(@rng.below(grid_size + 1)), i32(@rng.below(grid_size + 1)))
+}
+
+fn Trial.on_grid(self, segment: Segment) -> Segment {
+  Segment { from: @frame.find(segment.from), to: @frame.find(segment.to) }
+}
+
+fn Trial.reason_on_grid(self, reason: Refusal) -> Refusal {
+  match reason {
+    :repeated_point(point) => :repeated_point(@frame.find(point))
+    :not_on_border(point) => :not_on_border(@frame.find(point))
+    :crossing(first, second) => :crossing(@on_grid(first), @on_grid(second))
+    else => reason
+  }
+}
 
 fn Trial.split(edit self) -> Bool {
   field = pick(edit @rng, @map.fields())
@@ -64,8 +93,9 @@ fn Trial.split(edit self) -> Bool {
   while @rng.chance(0.3) { path.push(@any_point()) }
   path.push(if @rng.chance(0.05) { @any_point() } else { pick(edit @rng, ring).from })
 
-  new_field = @map.split(field, path) catch reason {
-    expect not plane.is_cut(ring, path) and reasons.is_true_of_cut(reason, ring, path)
+  new_field = @map.split(field, path.map(point => @frame.place(point))) catch reason {
+    expect not plane.is_cut(ring, path)
+      and reasons.is_true_of_cut(@reason_on_grid(reason), ring, path)
     return false
   }
 
@@ -114,11 +144,11 @@ fn Trial.any_boundary(edit self) -> Edge {
 
 fn Trial.add_junction(edit self) -> Bool {
   edge = @any_boundary()
-  boundary = @map.boundary(edge)
+  boundary = @ends(@map, edge)
   along = plane.points_along(boundary.from, boundary.to)
   point = pick(edit @rng, along + [@any_point()])
-  (first, second) = @map.add_junction(edge, point) catch reason {
-    expect match reason {
+  (first, second) = @map.add_junction(edge, @frame.place(point)) catch reason {
+    expect match @reason_on_grid(reason) {
       :repeated_point(given) => given == point and (point == boundary.from or point == boundary.to)
       :not_on_border(given) => given == point and not along.has(point)
       else => false
@@ -127,8 +157,8 @@ fn Trial.add_junction(edit self) -> Bool {
     return false
   }
 
-  expect ends(@map, first) == Segment { from: boundary.from, to: point }
-  expect ends(@map, second) == Segment { from: point, to: boundary.to }
+  expect @ends(@map, first) == Segment { from: boundary.from, to: point }
+  expect @ends(@map, second) == Segment { from: point, to: boundary.to }
   expect along.has(point) and not @plain.junctions.has(point)
   @plain.junctions.add(point)
   true
@@ -151,7 +181,8 @@ fn Trial.dig_or_fill(edit self) -> Bool {
     expect boundary.ditch is none or boundary.ditch == ditch
   }
 
-  @plain.set_ditch(boundary.from, boundary.to, if is_filling { none } else { ditch })
+  line = @ends(@map, edge)
+  @plain.set_ditch(line.from, line.to, if is_filling { none } else { ditch })
   true
 }
 
@@ -159,21 +190,22 @@ fn expect_same<T: Key + Copy>(actual: [T], expected: [T]) {
   expect actual.size == expected.size and Set.of(actual) == Set.of(expected)
 }
 
-fn ends(map: ParcelMap, edge: Edge) -> Segment {
-  Segment { from: map.boundary(edge).from, to: map.boundary(edge).to }
+fn Trial.ends(self, map: ParcelMap, edge: Edge) -> Segment {
+  boundary = map.boundary(edge)
+  @on_grid(Segment { from: boundary.from, to: boundary.to })
 }
 
 fn Trial.steps_of(self, edges: [Edge]) -> List<plane.Step> {
-  edges.flat_map(edge => plane.steps([@map.boundary(edge).from, @map.boundary(edge).to]))
+  edges.map(edge => @ends(@map, edge)).flat_map(line => plane.steps([line.from, line.to]))
 }
 
 fn Trial.check_fields(self) {
   expect_same(@map.fields(), @plain.fields.keys())
   for field, ring in @plain.fields {
-    expect_same(plane.ring_steps(@map.corners(field)), ring)
+    expect_same(plane.ring_steps(@map.corners(field).map(corner => @frame.find(corner))), ring)
     expect_same(@steps_of(@map.sides(field)), ring)
     expect @map.sides(field).all(side => @map.boundary(side).left == field)
-    expect 0 < @map.twice_area(field) and @map.twice_area(field) == plane.twice_area(ring)
+    expect 0 < @map.twice_area(field) == plane.twice_area(ring) * @frame.cell_area()
     expect_same(@map.neighbors(field), @plain.neighbors(field))
     for other, _ in @plain.fields {
       expect_same(@steps_of(@map.sides_facing(field, other)), @plain.between(field, other))
@@ -186,7 +218,7 @@ fn Trial.check_boundaries(self) {
   expect not plane.any_cross(steps, steps)
 
   directed = @map.boundaries() + @map.boundaries().map(edge => edge.reversed())
-  expect_same(directed.map(edge => ends(@map, edge)), @plain.boundaries())
+  expect_same(directed.map(edge => @ends(@map, edge)), @plain.boundaries())
   inner = directed.filter(edge => @map.boundary(edge).left is not none)
   expect_same(inner, @map.fields().flat_map(field => @map.sides(field)))
 
@@ -203,7 +235,7 @@ fn Trial.check_boundaries(self) {
 }
 
 fn Trial.angle(self, edge: Edge) -> F64 {
-  boundary = @map.boundary(edge)
+  boundary = @ends(@map, edge)
   F64(boundary.to.y - boundary.from.y).atan2(F64(boundary.to.x - boundary.from.x))
 }
 
@@ -245,15 +277,15 @@ fn Trial.check_old_handles(edit self, before: ParcelMap) {
 
   current = @map.boundaries()
   for edge in current {
-    if @edges_seen.put(edge, ends(@map, edge)) is some(earlier) {
-      expect ends(@map, edge) == earlier
+    if @edges_seen.put(edge, @ends(@map, edge)) is some(earlier) {
+      expect @ends(@map, edge) == earlier
     }
   }
 
   // A handle expires only if its boundary is gone.
   remaining = Set.of(@plain.boundaries())
   for edge in before.boundaries() {
-    expect @map.has_edge(edge) == remaining.has(ends(before, edge))
+    expect @map.has_edge(edge) == remaining.has(@ends(before, edge))
   }
 
   expect_same(@edges_seen.keys().filter(edge => @map.has_edge(edge)), current)

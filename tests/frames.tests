@@ -1,0 +1,46 @@
+// The plain version only handles small coordinates. A frame puts its grid elsewhere in the plane,
+// by a linear map that keeps straight lines straight and left on the left.
+import parcels { Point }
+
+// The grid's coordinates go from 0 to this.
+pub const grid_size = 6
+
+// Where the grid's origin goes, and where a step east and a step north lead.
+pub data Frame { origin: (Int, Int), east: (Int, Int), north: (Int, Int) }
+
+const low = Int(i32.min_value())
+const high = Int(i32.max_value())
+const widest = (high - low) / grid_size
+const slant = widest / 2 - 1
+
+pub const frames = [
+  // Across both axes.
+  Frame { origin: (-3, -3), east: (1, 0), north: (0, 1) },
+  // At the ends of the range, and turned by a quarter.
+  Frame { origin: (high, low), east: (0, 1), north: (-1, 0) },
+  // Over the whole plane, and turned by a half.
+  Frame { origin: (high, high), east: (-widest, 0), north: (0, -widest) },
+  // A sliver from corner to corner, whose cells have an area of 1 and sides of half a billion.
+  Frame { origin: (low, low), east: (slant, slant - 1), north: (slant + 1, slant) },
+]
+
+pub fn Frame.place(self, point: Point) -> Point {
+  Point(
+    i32(@origin.0 + @east.0 * point.x + @north.0 * point.y),
+    i32(@origin.1 + @east.1 * point.x + @north.1 * point.y),
+  )
+}
+
+// The point of the grid that's placed here. There has to be one.
+pub fn Frame.find(self, placed: Point) -> Point {
+  (x, y) = (i128(placed.x - @origin.0), i128(placed.y - @origin.1))
+  point = Point(
+    i32((x * @north.1 - y * @north.0) / @cell_area()),
+    i32((y * @east.0 - x * @east.1) / @cell_area()),
+  )
+
+  expect @place(point) == placed
+  point
+}
+
+pub fn Frame.cell_area(self) -> i128 { i128(@east.0) * @north.1 - i128(@east.1) * @north.0 }
