@@ -1,7 +1,9 @@
 // Makes random changes to a map and to the plain version, and compares every answer. The district
 // is a small grid, so that cuts often hit corners and run along boundaries. Every point here is one
 // of that grid's, except on its way to or from the map.
-import parcels { Ditch, Edge, Field, Link, ParcelMap, Point, Refusal, Segment }
+import parcels {
+  Ditch, Edge, EdgeLimit, Field, Link, ParcelMap, Point, Refusal, Segment, max_edges, room_of,
+}
 import random { Rng }
 import ./frames { Frame, frames, grid_size }
 import ./plain_map { PlainMap }
@@ -20,14 +22,24 @@ type Trial {
 }
 
 test "a map agrees with the plain version through splits, merges and digging" (seed: u64) {
-  var trial = Trial(seed)
+  var trial = Trial(seed, max_edges)
   for round in 0..400 {
     split_chance = if round < 280 { 0.8 } else { 0.1 }
     trial.check((edit changed) => changed.change(split_chance))
   }
 }
 
-fn Trial.new(seed: u64) -> Trial {
+test "so does a map that's nearly full, while its edge numbers retire" (seed: u64) {
+  var trial = Trial(seed, edge_limit: 26)
+  trial.wear_out()
+  for _ in 0..400 {
+    trial.check((edit changed) => changed.change(split_chance: 0.6))
+  }
+
+  expect room_of(trial.map) + trial.map.boundaries().size < 26
+}
+
+fn Trial.new(seed: u64, edge_limit: EdgeLimit) -> Trial {
   corners = each(
     points([(0, 0), (6, 0), (6, 6), (0, 6)]),
     points([(0, 0), (4, 2), (6, 0), (6, 6), (4, 6), (3, 3), (0, 6), (0, 3)]),
@@ -35,9 +47,34 @@ fn Trial.new(seed: u64) -> Trial {
 
   var rng = random.new(seed)
   frame = pick(edit rng, frames)
-  map = ParcelMap(corners.map(corner => frame.place(corner)))
+  map = ParcelMap(corners.map(corner => frame.place(corner)), edge_limit)
   fields = Map.of_pairs([(map.fields()[0], plane.ring_steps(corners))])
-  Trial { rng, frame, map, plain: PlainMap { fields, junctions: Set.of(corners) } }
+  plain = PlainMap { fields, junctions: Set.of(corners) }
+  expect room_of(map) == edge_limit - corners.size
+  Trial { rng, frame, map, plain }
+}
+
+// Draws and removes one cut until each of its ten edge numbers has only a few uses left.
+fn Trial.wear_out(edit self) {
+  cut = points([
+    (0, 0),
+    (1, 1),
+    (1, 2),
+    (2, 2),
+    (3, 2),
+    (4, 3),
+    (5, 2),
+    (5, 3),
+    (5, 4),
+    (5, 5),
+    (6, 6),
+  ])
+  field = @map.fields()[0]
+  for _ in 0..250 + @rng.below(6) {
+    half = @map.split(field, cut.map(point => @frame.place(point)))
+    @map.merge(field, half)
+    @absorbed.push(half)
+  }
 }
 
 // Tries a change, and then compares everything.
@@ -53,7 +90,11 @@ fn Trial.check(edit self, change: fn(edit Trial) -> Bool) {
   @check_boundaries()
   @check_water()
   @check_old_handles(before)
+  @check_room(before)
 }
+
+// How many edge numbers are freed by removing these boundaries.
+fn reusable(edges: [Edge]) -> Int { edges.count(edge => edge.generation() < 255) }
 
 fn total_area(map: ParcelMap) -> i128 { map.fields().sum(field => map.twice_area(field)) }
 
@@ -93,13 +134,19 @@ fn Trial.split(edit self) -> Bool {
   while @rng.chance(0.3) { path.push(@any_point()) }
   path.push(if @rng.chance(0.05) { @any_point() } else { pick(edit @rng, ring).from })
 
+  new_junctions = [path[0], path[path.size - 1]].count(end => not @plain.junctions.has(end))
+  has_room = room_of(@map) >= path.size - 1 + new_junctions * 2
   new_field = @map.split(field, path.map(point => @frame.place(point))) catch reason {
-    expect not plane.is_cut(ring, path)
-      and reasons.is_true_of_cut(@reason_on_grid(reason), ring, path)
+    expect if plane.is_cut(ring, path) {
+      reason is :full and not has_room
+    } else {
+      reasons.is_true_of_cut(@reason_on_grid(reason), ring, path)
+    }
+
     return false
   }
 
-  expect plane.is_cut(ring, path) and not @plain.fields.has(new_field)
+  expect has_room and plane.is_cut(ring, path) and not @plain.fields.has(new_field)
   expect not @absorbed.has(new_field)
   @plain.junctions.extend(path)
   @plain.fields[new_field] = @plain.left_of(field, path.reversed())
@@ -114,6 +161,7 @@ fn Trial.merge(edit self) -> Bool {
   absorbed = pick(edit @rng, neighbors + neighbors + @map.fields().first_items(2))
   expected = @plain.merged(kept, absorbed)
   lost = @plain.between(absorbed, kept)
+  before = copy @map
   @map.merge(kept, absorbed) catch reason {
     expect expected is none
     expect match reason {
@@ -129,12 +177,30 @@ fn Trial.merge(edit self) -> Bool {
   @plain.fields[kept] = expected else panic("that merge should have been refused")
   @plain.fields.swap_remove(absorbed)
   @absorbed.push(absorbed)
-  for point in lost.flat_map(step => [step.from, step.to]) {
-    is_on_border = @plain.fields[kept].any(step => step.from == point)
-    if not is_on_border or @plain.is_needless(point) { @plain.junctions.swap_remove(point) }
-  }
-
+  @drop_junctions(before, lost)
   true
+}
+
+// The junctions partway along the boundary that a merge removed go with it. Those at its end and
+// then at its start go if they're needless, and there's an edge number for what replaces them.
+fn Trial.drop_junctions(edit self, before: ParcelMap, lost: [plane.Step]) {
+  (starts, stops) = (lost.map(step => step.from), lost.map(step => step.to))
+  for point in starts.filter(start => stops.has(start)) { @plain.junctions.swap_remove(point) }
+
+  shared = before.boundaries().filter(edge => {
+    line = @ends(before, edge)
+    plane.steps([line.from, line.to, line.from]).any(step => lost.has(step))
+  })
+
+  var room = room_of(before) + reusable(shared)
+  for end in stops.filter(stop => not starts.has(stop))
+      + starts.filter(start => not stops.has(start)) {
+    if room == 0 or not @plain.is_needless(end) { continue }
+    @plain.junctions.swap_remove(end)
+    at_end = before.boundaries()
+      .filter(edge => @ends(before, edge).from == end or @ends(before, edge).to == end)
+    room += reusable(at_end.filter(edge => not shared.has(edge))) - 1
+  }
 }
 
 fn Trial.any_boundary(edit self) -> Edge {
@@ -147,10 +213,12 @@ fn Trial.add_junction(edit self) -> Bool {
   boundary = @ends(@map, edge)
   along = plane.points_along(boundary.from, boundary.to)
   point = pick(edit @rng, along + [@any_point()])
+  has_room = room_of(@map) >= 2
   (first, second) = @map.add_junction(edge, @frame.place(point)) catch reason {
     expect match @reason_on_grid(reason) {
       :repeated_point(given) => given == point and (point == boundary.from or point == boundary.to)
       :not_on_border(given) => given == point and not along.has(point)
+      :full => not has_room and along.has(point) and not @plain.junctions.has(point)
       else => false
     }
 
@@ -159,7 +227,7 @@ fn Trial.add_junction(edit self) -> Bool {
 
   expect @ends(@map, first) == Segment { from: boundary.from, to: point }
   expect @ends(@map, second) == Segment { from: point, to: boundary.to }
-  expect along.has(point) and not @plain.junctions.has(point)
+  expect has_room and along.has(point) and not @plain.junctions.has(point)
   @plain.junctions.add(point)
   true
 }
@@ -289,4 +357,27 @@ fn Trial.check_old_handles(edit self, before: ParcelMap) {
   }
 
   expect_same(@edges_seen.keys().filter(edge => @map.has_edge(edge)), current)
+}
+
+// Each new boundary takes an edge number, and each that's gone gives its number back unless that
+// was its last use.
+fn Trial.check_room(self, before: ParcelMap) {
+  gone = before.boundaries().filter(edge => not @map.has_edge(edge))
+  drawn = @map.boundaries().filter(edge => not before.has_edge(edge))
+  expected = room_of(before) + reusable(gone) - drawn.size
+  if room_of(@map) == expected { return }
+
+  // Cutting a boundary in three, or joining three, draws one on the way that no caller sees. That
+  // may be its number's last use too.
+  expect room_of(@map) == expected - 1
+  (gone_lines, drawn_lines) =
+    (gone.map(edge => @ends(before, edge)), drawn.map(edge => @ends(@map, edge)))
+  expect any_has_three(gone_lines, drawn_lines) or any_has_three(drawn_lines, gone_lines)
+}
+
+fn any_has_three(wholes: [Segment], parts: [Segment]) -> Bool {
+  wholes.any(whole => {
+    along = plane.points_along(whole.from, whole.to)
+    parts.count(piece => along.has(piece.from) and along.has(piece.to)) == 3
+  })
 }
