@@ -5,7 +5,7 @@ import parcels {
   Ditch, Edge, EdgeLimit, Field, Link, ParcelMap, Point, Refusal, Segment, max_edges, room_of,
 }
 import random { Rng }
-import ./frames { Frame, frames, grid_size }
+import ./frames { Frame, frames }
 import ./plain_map { PlainMap }
 import ./plane { points }
 import ./reasons
@@ -15,6 +15,7 @@ const ditches = [Ditch(0), Ditch(1)]
 type Trial {
   rng: Rng,
   frame: Frame,
+  width: Int,
   map: ParcelMap,
   plain: PlainMap,
   edges_seen: Map<Edge, Segment> = Map(),
@@ -39,11 +40,40 @@ test "so does a map that's nearly full, while its edge numbers retire" (seed: u6
   expect room_of(trial.map) + trial.map.boundaries().size < 26
 }
 
-fn Trial.new(seed: u64, edge_limit: EdgeLimit) -> Trial {
+test "so does a cut of so many legs that it's checked by a sweep" (seed: u64) {
+  var trial = Trial(seed, max_edges, scale: 2), accepted = 0
+  for _ in 0..3 {
+    trial.check((edit changed) => changed.change(split_chance: 0.7))
+  }
+
+  // Each sound cut grows by one more bend, and is tried on a copy once it's long enough.
+  field = trial.map.fields().max_by(field => trial.map.twice_area(field)) else panic("no fields")
+  ring = copy trial.plain.fields[field]
+  var path = List<Point>()
+  while accepted < 2 {
+    if path.is_empty() or trial.rng.chance(0.001) {
+      path = [pick(edit trial.rng, ring).from, pick(edit trial.rng, ring).from]
+    }
+
+    var longer = copy path
+    longer.insert(1 + trial.rng.below(path.size - 1), trial.any_point())
+    is_cut = plane.is_cut(ring, longer)
+    if longer.size > 17 {
+      var fork = copy trial
+      fork.check((edit changed) => changed.cut(field, longer))
+      if is_cut { fork.check((edit changed) => changed.merge()) }
+      accepted += Int(is_cut)
+    }
+
+    if is_cut { path = longer } else if path.size == 2 { path = [] }
+  }
+}
+
+fn Trial.new(seed: u64, edge_limit: EdgeLimit, scale: i32 = 1) -> Trial {
   corners = each(
     points([(0, 0), (6, 0), (6, 6), (0, 6)]),
     points([(0, 0), (4, 2), (6, 0), (6, 6), (4, 6), (3, 3), (0, 6), (0, 3)]),
-  )
+  ).map(corner => Point(corner.x * scale, corner.y * scale))
 
   var rng = random.new(seed)
   frame = pick(edit rng, frames)
@@ -51,7 +81,7 @@ fn Trial.new(seed: u64, edge_limit: EdgeLimit) -> Trial {
   fields = Map.of_pairs([(map.fields()[0], plane.ring_steps(corners))])
   plain = PlainMap { fields, junctions: Set.of(corners) }
   expect room_of(map) == edge_limit - corners.size
-  Trial { rng, frame, map, plain }
+  Trial { rng, frame, width: 6 * scale, map, plain }
 }
 
 // Draws and removes one cut until each of its ten edge numbers has only a few uses left.
@@ -111,7 +141,7 @@ fn Trial.change(edit self, split_chance: F64) -> Bool {
 fn pick<T: Copy>(edit rng: Rng, items: [T]) -> T { items[rng.below(items.size)] }
 
 fn Trial.any_point(edit self) -> Point {
-  Point(i32(@rng.below(grid_size + 1)), i32(@rng.below(grid_size + 1)))
+  Point(i32(@rng.below(@width + 1)), i32(@rng.below(@width + 1)))
 }
 
 fn Trial.on_grid(self, segment: Segment) -> Segment {
@@ -133,7 +163,11 @@ fn Trial.split(edit self) -> Bool {
   var path: List<Point> = [pick(edit @rng, ring).from]
   while @rng.chance(0.3) { path.push(@any_point()) }
   path.push(if @rng.chance(0.05) { @any_point() } else { pick(edit @rng, ring).from })
+  @cut(field, path)
+}
 
+fn Trial.cut(edit self, field: Field, path: [Point]) -> Bool {
+  ring = copy @plain.fields[field]
   new_junctions = [path[0], path[path.size - 1]].count(end => not @plain.junctions.has(end))
   has_room = room_of(@map) >= path.size - 1 + new_junctions * 2
   new_field = @map.split(field, path.map(point => @frame.place(point))) catch reason {

@@ -3,7 +3,7 @@
 import parcels { Point }
 
 // The grid's coordinates go from 0 to this.
-pub const grid_size = 6
+const grid_size = 12
 
 // Where the grid's origin goes, and where a step east and a step north lead.
 pub data Frame { origin: (Int, Int), east: (Int, Int), north: (Int, Int) }
@@ -20,7 +20,7 @@ pub const frames = [
   Frame { origin: (high, low), east: (0, 1), north: (-1, 0) },
   // Over the whole plane, and turned by a half.
   Frame { origin: (high, high), east: (-widest, 0), north: (0, -widest) },
-  // A sliver from corner to corner, whose cells have an area of 1 and sides of half a billion.
+  // A sliver from corner to corner, whose cells have an area of 1 and sides of a quarter of a billion.
   Frame { origin: (low, low), east: (slant, slant - 1), north: (slant + 1, slant) },
 ]
 
