@@ -4,6 +4,8 @@
 
 must not panic
 
+part proofs/geometry
+
 pub data Point { x: i32, y: i32 }
 
 pub fn Point.new(x: i32, y: i32) -> Point { Point { x, y } }
@@ -56,31 +58,37 @@ fn Segment.is_to_one_side_of(self, line: Segment) -> Bool {
   (start > 0 and end > 0) or (start < 0 and end < 0)
 }
 
-// No contact is missed. If going a / whole of the way along one segment and b / whole of the way
-// along another reaches the same point, then `meets` says so.
-pub proof fn common_point_is_found(first: Segment, second: Segment, a: Int, b: Int, whole: Int) {
-  require whole > 0, 0 <= a <= whole, 0 <= b <= whole
-  require mix(first.from.x, first.to.x, a, whole) == mix(second.from.x, second.to.x, b, whole)
-  require mix(first.from.y, first.to.y, a, whole) == mix(second.from.y, second.to.y, b, whole)
-  claim first.meets(second)
+// The places that are first / whole of the way along one segment, and second / whole along another.
+pub spec data Shares { first: Int, second: Int, whole: Int }
 
-  reaches_line(first, second, a, b, whole)
-  reaches_line(second, first, b, a, whole)
-}
-
-// `cross` is linear along a segment and 0 on the line, so it can't have one sign at both ends.
-proof fn reaches_line(segment: Segment, line: Segment, a: Int, b: Int, whole: Int) {
-  require whole > 0, 0 <= a <= whole
-  require mix(segment.from.x, segment.to.x, a, whole) == mix(line.from.x, line.to.x, b, whole)
-  require mix(segment.from.y, segment.to.y, a, whole) == mix(line.from.y, line.to.y, b, whole)
-  claim not segment.is_to_one_side_of(line)
-
-  start = cross(line.from, line.to, segment.from)
-  end = cross(line.from, line.to, segment.to)
-  prove mix(start, end, a, whole) == 0
+pub spec fn is_common_point(first: Segment, second: Segment, at: Shares) -> Bool {
+  at.whole > 0
+    and 0 <= at.first <= at.whole
+    and 0 <= at.second <= at.whole
+    and mix(first.from.x, first.to.x, at.first, at.whole)
+      == mix(second.from.x, second.to.x, at.second, at.whole)
+    and mix(first.from.y, first.to.y, at.first, at.whole)
+      == mix(second.from.y, second.to.y, at.second, at.whole)
 }
 
 // The number that's share / whole of the way from start to end, multiplied by whole.
 pub spec fn mix(start: Int, end: Int, share: Int, whole: Int) -> Int {
   start * (whole - share) + end * share
+}
+
+// No contact is missed.
+pub proof fn common_point_is_found(first: Segment, second: Segment, at: Shares) {
+  require is_common_point(first, second, at)
+  claim first.meets(second)
+
+  reaches_line(first, second, at.first, at.second, at.whole)
+  reaches_line(second, first, at.second, at.first, at.whole)
+}
+
+// No contact is made up.
+pub proof fn contact_is_real(first: Segment, second: Segment) {
+  require first.meets(second)
+  claim any at: Shares { is_common_point(first, second, at) }
+
+  prove is_common_point(first, second, contact(first, second))
 }

@@ -20,7 +20,8 @@ pub const frames = [
   Frame { origin: (high, low), east: (0, 1), north: (-1, 0) },
   // Over the whole plane, and turned by a half.
   Frame { origin: (high, high), east: (-widest, 0), north: (0, -widest) },
-  // A sliver from corner to corner, whose cells have an area of 1 and sides of a quarter of a billion.
+  // A sliver from corner to corner, whose cells have an area of 1 and sides of a quarter of a
+  // billion.
   Frame { origin: (low, low), east: (slant, slant - 1), north: (slant + 1, slant) },
 ]
 
