@@ -45,6 +45,11 @@ pub inline fn Segment.meets(self, other: Segment) -> Bool {
   @box_meets(other) and not @is_to_one_side_of(other) and not other.is_to_one_side_of(self)
 }
 
+// Whether the leg from tip to tail has its tip on this segment, and doesn't run along it.
+pub fn Segment.is_only_touched_by(self, tip: Point, tail: Point) -> Bool {
+  @has(tip) and not is_same_direction(tip, tail, @from) and not is_same_direction(tip, tail, @to)
+}
+
 inline fn Segment.box_meets(self, other: Segment) -> Bool {
   min(@from.x, @to.x) <= max(other.from.x, other.to.x)
     and min(other.from.x, other.to.x) <= max(@from.x, @to.x)
@@ -71,6 +76,16 @@ pub spec fn is_common_point(first: Segment, second: Segment, at: Shares) -> Bool
       == mix(second.from.y, second.to.y, at.second, at.whole)
 }
 
+// A leg has no point in common with another segment, except perhaps at its own start or end.
+pub spec fn is_clear_of(leg: Segment, other: Segment, but_start: Bool, but_end: Bool) -> Bool {
+  opaque
+  every at: Shares {
+    if is_common_point(leg, other, at) {
+      (but_start and at.first == 0) or (but_end and at.first == at.whole)
+    }
+  }
+}
+
 // The number that's share / whole of the way from start to end, multiplied by whole.
 pub spec fn mix(start: Int, end: Int, share: Int, whole: Int) -> Int {
   start * (whole - share) + end * share
@@ -91,4 +106,28 @@ pub proof fn contact_is_real(first: Segment, second: Segment) {
   claim any at: Shares { is_common_point(first, second, at) }
 
   prove is_common_point(first, second, contact(first, second))
+}
+
+// These checks are enough to keep a leg clear of another segment.
+pub proof fn is_clear_if_checked(leg: Segment, other: Segment, but_start: Bool, but_end: Bool) {
+  require leg.from != leg.to
+  require not leg.meets(other)
+    or (but_start and other.is_only_touched_by(leg.from, leg.to))
+    or (but_end and other.is_only_touched_by(leg.to, leg.from))
+  claim is_clear_of(leg, other, but_start, but_end)
+
+  prove every at: Shares {
+    if is_common_point(leg, other, at) {
+      (but_start and at.first == 0) or (but_end and at.first == at.whole)
+    }
+  } by {
+    common_point_is_found(leg, other, at)
+    if other.is_only_touched_by(leg.from, leg.to) { touch_is_at_tip(leg, other, at) }
+    if other.is_only_touched_by(leg.to, leg.from) {
+      touch_is_at_tip(Segment { from: leg.to, to: leg.from }, other, Shares {
+        ..at,
+        first: at.whole - at.first,
+      })
+    }
+  }
 }

@@ -53,6 +53,8 @@ fn sweep_past(edit line: SweepLine, corners: [Point], corner: Int) -> (Int, Int)
   (incoming, outgoing) = (before(corners, corner), corner)
   gap = line.find_gap(i => height_above(side(corners, i), point) > 0)
   while line.above(gap) is some(i) and height_above(side(corners, i), point) == 0 {
+    decreases line.size()
+
     if i != incoming and i != outgoing { return (i, outgoing) }
     line.remove_above(gap)
   }

@@ -1,14 +1,49 @@
 // Decides whether new boundaries may be drawn. It only sees lists of points, so a refusal can't
 // leave a map half changed.
-import ./geometry { Point, Segment, cross, is_same_direction }
+import ./geometry { Point, Segment, cross, is_clear_if_checked, is_clear_of }
 import ./polygon
 import ./refusal { Refusal }
 
 // Up to this many legs, testing each one against every side is faster than a sweep.
 const max_direct_legs = 16
 
+// Each point differs from the one before it, and the last from the first.
+pub spec fn has_no_repeats(ring: [Point]) -> Bool {
+  (every i in 1..ring.size { ring[i - 1] != ring[i] })
+    and (ring.size == 0 or ring[0] != ring[ring.size - 1])
+}
+
+// The side from corner i to the next.
+pub spec fn side_at(corners: [Point], i: Int) -> Segment {
+  require 0 <= i < corners.size
+
+  Segment { from: corners[i], to: corners[if i + 1 == corners.size { 0 } else { i + 1 }] }
+}
+
+// A corner belongs to the side that leaves it.
+pub spec fn is_on_side(corners: [Point], i: Int, point: Point) -> Bool {
+  0 <= i < corners.size and side_at(corners, i).has(point) and point != side_at(corners, i).to
+}
+
+// A path meets a border only at its own two ends, and meets itself only where two legs join.
+pub spec fn keeps_clear(corners: [Point], path: [Point]) -> Bool {
+  every i in 0..path.size - 1 { leg_keeps_clear(corners, path, i) }
+}
+
+spec fn leg_keeps_clear(corners: [Point], path: [Point], i: Int) -> Bool {
+  require 0 <= i < path.size - 1
+
+  leg = side_at(path, i)
+  (every k in 0..corners.size {
+    is_clear_of(leg, side_at(corners, k), i == 0, i == path.size - 2)
+  }) and every k in 0..i { is_clear_of(leg, side_at(path, k), k == i - 1, false) }
+}
+
 // Refuses corners that aren't a simple polygon's.
 pub fn check_outline(corners: [Point]) fails Refusal {
+  claim terminates
+  claim if succeeds { corners.size >= 3 and has_no_repeats(corners) }
+
   if corners.size < 3 { fail :too_few_points }
   check_no_repeats(corners)
   if polygon.find_clash(corners) is some((i, j)) {
@@ -19,6 +54,14 @@ pub fn check_outline(corners: [Point]) fails Refusal {
 // Refuses a path unless it runs through the inside of a field, from one point on its border to
 // another. The corners go counterclockwise. Returns the sides where the path starts and ends.
 pub fn check_cut(corners: [Point], path: [Point]) -> (Int, Int) fails Refusal {
+  claim terminates
+  claim if succeeds { path.size >= 2 and has_no_repeats(path) }
+  claim if succeeds {
+    is_on_side(corners, result.0, path[0]) and is_on_side(corners, result.1, path[path.size - 1])
+  }
+
+  claim if succeeds and path.size - 1 <= 16 { keeps_clear(corners, path) }
+
   if path.size < 2 { fail :too_few_points }
   check_no_repeats(path)
   start = find_side(corners, path[0])
@@ -36,13 +79,16 @@ pub fn check_cut(corners: [Point], path: [Point]) -> (Int, Int) fails Refusal {
 }
 
 fn check_no_repeats(ring: [Point]) fails Refusal {
+  claim succeeds == has_no_repeats(ring)
+
   for i, point in ring {
     if point == ring[polygon.after(ring, i)] { fail :repeated_point(point) }
   }
 }
 
-// A corner belongs to the side that leaves it.
 fn find_side(corners: [Point], point: Point) -> Int fails Refusal {
+  claim if succeeds { is_on_side(corners, result, point) }
+
   for i in 0..corners.size {
     side = polygon.side(corners, i)
     if side.has(point) and point != side.to { return i }
@@ -52,30 +98,41 @@ fn find_side(corners: [Point], point: Point) -> Int fails Refusal {
 }
 
 fn check_each_leg(corners: [Point], path: [Point]) fails Refusal {
+  proved require has_no_repeats(path)
+  claim if succeeds { keeps_clear(corners, path) }
+
   for i in 0..path.size - 1 {
+    invariant every j in 0..i { leg_keeps_clear(corners, path, j) }
+
     leg = polygon.side(path, i)
     for k in 0..corners.size {
-      side = polygon.side(corners, k)
-      if not leg.meets(side) { continue }
+      invariant every j in 0..k {
+        is_clear_of(leg, side_at(corners, j), i == 0, i == path.size - 2)
+      }
 
-      is_start = i == 0 and only_touches(side, leg.from, leg.to)
-      is_end = i == path.size - 2 and only_touches(side, leg.to, leg.from)
-      if not is_start and not is_end { fail :crossing(leg, side) }
+      check_leg(leg, polygon.side(corners, k), i == 0, i == path.size - 2)
     }
 
     for k in 0..i {
-      earlier = polygon.side(path, k)
-      is_bend = k == i - 1 and only_touches(earlier, leg.from, leg.to)
-      if not is_bend and leg.meets(earlier) { fail :crossing(leg, earlier) }
+      invariant every j in 0..k { is_clear_of(leg, side_at(path, j), j == i - 1, false) }
+
+      check_leg(leg, polygon.side(path, k), k == i - 1, false)
     }
   }
 }
 
-// Whether the leg from tip to tail has its tip on the side, and doesn't run along it.
-fn only_touches(side: Segment, tip: Point, tail: Point) -> Bool {
-  side.has(tip)
-    and not is_same_direction(tip, tail, side.from)
-    and not is_same_direction(tip, tail, side.to)
+inline fn check_leg(leg: Segment, other: Segment, may_start_on: Bool, may_end_on: Bool)
+    fails Refusal {
+  proved require leg.from != leg.to
+  claim if succeeds { is_clear_of(leg, other, may_start_on, may_end_on) }
+
+  if leg.meets(other) {
+    is_start = may_start_on and other.is_only_touched_by(leg.from, leg.to)
+    is_end = may_end_on and other.is_only_touched_by(leg.to, leg.from)
+    if not is_start and not is_end { fail :crossing(leg, other) }
+  }
+
+  proof is_clear_if_checked(leg, other, may_start_on, may_end_on)
 }
 
 // Each piece has the whole path, and between them they have the whole border.
@@ -86,11 +143,15 @@ fn check_both_pieces(corners: [Point], path: [Point], start: Int, end: Int) fail
 
 // The path, and then the border from its end around to its start.
 fn left_piece(corners: [Point], path: [Point], start: Int, end: Int) -> List<Point> {
+  require 0 <= start < corners.size, 0 <= end < corners.size
+
   var piece = copy path, at = end
   rest_of_side = Segment { from: path[path.size - 1], to: polygon.side(corners, end).to }
   if rest_of_side.has(path[0]) { return piece }
 
   loop {
+    decreases if at < start { start - at } else { start + corners.size - at }
+
     at = polygon.after(corners, at)
     if corners[at] != path[0] { piece.push(corners[at]) }
     if at == start { return piece }

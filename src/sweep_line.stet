@@ -13,6 +13,8 @@ pub type Gap { block: Int, at: Int }
 
 pub fn SweepLine.new() -> SweepLine { SweepLine { blocks: [[]] } }
 
+pub spec fn SweepLine.size(self) -> Int { @blocks.sum(sides => sides.size) }
+
 // Finds the gap above all the sides that pass the test, which have to be the lowest ones.
 pub fn SweepLine.find_gap(self, is_below: fn(Int) -> Bool) -> Gap {
   block = @blocks[1..].partition_point(sides => is_below(sides[0]))
@@ -27,6 +29,8 @@ pub fn SweepLine.above(self, gap: Gap) -> Int? {
 
 // Removes the side just above a gap. The gap can still be used.
 pub fn SweepLine.remove_above(edit self, gap: Gap) {
+  claim @size() == (old self).size() - 1
+
   if gap.at < @blocks[gap.block].size {
     @blocks[gap.block].remove(gap.at)
   } else {

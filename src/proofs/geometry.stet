@@ -75,3 +75,40 @@ proof fn on_line(segment: Segment, point: Point) {
   prove (b.x - a.x) * (point.y - a.y) == (b.y - a.y) * (point.x - a.x)
   prove (b.x - a.x) * (point.y - b.y) == (b.y - a.y) * (point.x - b.x)
 }
+
+// Any other common point would be a way along the leg that also leads to one of the side's ends.
+proof fn touch_is_at_tip(leg: Segment, side: Segment, at: Shares) {
+  require leg.from != leg.to,
+    side.is_only_touched_by(leg.from, leg.to),
+    is_common_point(leg, side, at)
+  claim at.first == 0
+
+  tip = along(side, leg.from)
+  ahead = at.second * tip.whole - tip.first * at.whole
+  reach = at.first * tip.whole
+  prove reach * (leg.to.x - leg.from.x) == ahead * (side.to.x - side.from.x)
+  prove reach * (leg.to.y - leg.from.y) == ahead * (side.to.y - side.from.y)
+  if at.first > 0 {
+    prove reach > 0
+    prove ahead != 0
+    if ahead > 0 {
+      prove tip.first < tip.whole
+      is_parallel(leg.from, leg.to, side.to, reach * (tip.whole - tip.first), ahead * tip.whole)
+    } else {
+      prove tip.first > 0
+      is_parallel(leg.from, leg.to, side.from, reach * tip.first, -ahead * tip.whole)
+    }
+  }
+}
+
+proof fn is_parallel(corner: Point, a: Point, b: Point, times_a: Int, times_b: Int) {
+  require a != corner, times_a > 0, times_b > 0
+  require times_a * (a.x - corner.x) == times_b * (b.x - corner.x)
+  require times_a * (a.y - corner.y) == times_b * (b.y - corner.y)
+  claim is_same_direction(corner, a, b)
+
+  (x, y) = (a.x - corner.x, a.y - corner.y)
+  prove times_b * cross(corner, a, b) == 0
+  prove times_b * (x * (b.x - corner.x) + y * (b.y - corner.y)) == times_a * (x * x + y * y)
+  prove x * x + y * y > 0
+}
