@@ -7,7 +7,8 @@ pub fn ParcelMap.dig(edit self, edge: Edge, ditch: Ditch) fails Refusal {
 
   @check_boundary(edge)
   if @mesh.ditch(edge) is some(other) and other != ditch { fail :ditch_in_the_way(other) }
-  @add_to_ditch(edge, ditch)
+  @mesh.set_ditch(edge, ditch)
+  @courses.add(ditch, edge)
 }
 
 // Leaves a boundary with no ditch.
@@ -15,14 +16,13 @@ pub fn ParcelMap.fill_in(edit self, edge: Edge) fails Refusal {
   claim if fails { identical(self, old self) } else { @mesh.ditch(edge) is none }
 
   @check_boundary(edge)
-  @remove_from_ditch(edge)
+  ditch = @mesh.ditch(edge) else return
+  @mesh.set_ditch(edge, none)
+  @courses.remove(ditch, edge)
 }
 
 // The boundaries that a ditch runs along, in no particular order or direction.
-pub fn ParcelMap.course(self, ditch: Ditch) -> List<Edge> {
-  course = @courses.get(ditch) else return []
-  course.keys()
-}
+pub fn ParcelMap.course(self, ditch: Ditch) -> List<Edge> { @courses.of(ditch) }
 
 // The fields that have a side on this ditch, each once, in no particular order.
 pub fn ParcelMap.fields_along(self, ditch: Ditch) -> List<Field> {
@@ -34,16 +34,4 @@ pub fn ParcelMap.fields_along(self, ditch: Ditch) -> List<Field> {
   }
 
   found.keys()
-}
-
-fn ParcelMap.add_to_ditch(edit self, edge: Edge, ditch: Ditch) {
-  @mesh.set_ditch(edge, ditch)
-  @courses.get_or_insert(ditch, Set()).add(edge.unturned())
-}
-
-fn ParcelMap.remove_from_ditch(edit self, edge: Edge) {
-  ditch = @mesh.ditch(edge) else return
-  @mesh.set_ditch(edge, none)
-  @courses[ditch].swap_remove(edge.unturned())
-  if @courses[ditch].is_empty() { @courses.swap_remove(ditch) }
 }

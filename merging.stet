@@ -6,35 +6,35 @@ part of parcels
 pub fn ParcelMap.merge(edit self, kept: Field, absorbed: Field) fails Refusal {
   claim if fails { identical(self, old self) } else { @field_table.has_expired(absorbed) }
 
-  shared_sides = @sides_facing(absorbed, kept)
-  if shared_sides.is_empty() { fail :not_neighbors }
-  (first, last) = @ends_of_stretch(shared_sides[0])
-  if @touches_elsewhere(first, last, kept) { fail :would_surround }
-  for side in shared_sides {
+  stretch = @stretch_between(absorbed, kept)
+  for side in stretch {
     if @mesh.ditch(side) is some(ditch) { fail :ditch_in_the_way(ditch) }
   }
 
-  // These will leave the stretch's two ends, with the merged field on their left.
-  absorbed_side = @mesh.next_side(last)
-  kept_side = @mesh.next_side(first.reversed())
-
-  @mesh.set_left_until(absorbed_side, first, kept.number)
-  for side in shared_sides { @mesh.remove(side) }
-  @anchor_fields(kept_side)
-
-  // The first of these replaces kept_side too, if that runs straight on into absorbed_side.
-  joined = @drop_needless_junction(absorbed_side)
-  _ = @drop_needless_junction(if @mesh.has(kept_side) { kept_side } else { joined })
+  (from_start, from_end) = @mesh.erase(stretch)
   @field_table.remove(absorbed)
+  anchor_fields(edit @field_table, @mesh, from_start)
+
+  // The first of these replaces from_start too, if that runs straight on into from_end.
+  joined = @drop_needless_junction(from_end)
+  _ = @drop_needless_junction(if @mesh.has(from_start) { from_start } else { joined })
 }
 
-// The first and last of the unbroken run of sides that have the same two fields as this one.
-fn ParcelMap.ends_of_stretch(self, side: Edge) -> (Edge, Edge) {
-  neighbor = @mesh.right(side)
-  var first = side, last = side
-  while @mesh.right(@mesh.previous_side(first)) == neighbor { first = @mesh.previous_side(first) }
-  while @mesh.right(@mesh.next_side(last)) == neighbor { last = @mesh.next_side(last) }
-  (first, last)
+// The sides that a field shares with a neighbor, in order. It's refused unless they're one unbroken
+// stretch, and the two fields touch nowhere else.
+fn ParcelMap.stretch_between(self, field: Field, neighbor: Field) -> List<Edge> fails Refusal {
+  var sides = @sides_facing(field, neighbor)
+  if sides.is_empty() { fail :not_neighbors }
+
+  // The walk may have set out partway along the stretch.
+  start = sides.find_where(side => @mesh.right(@mesh.previous_side(side)) != neighbor.number)
+    else fail :would_surround
+  sides.rotate_left(start)
+  if not @mesh.is_stretch(sides) or @touches_elsewhere(sides[0], sides[sides.size - 1], neighbor) {
+    fail :would_surround
+  }
+
+  sides
 }
 
 // Whether the neighbor comes to any junction of the field that isn't on this stretch. The two would
@@ -65,12 +65,21 @@ fn ParcelMap.junction_has(self, side: Edge, field: Field) -> Bool {
 fn ParcelMap.drop_needless_junction(edit self, side: Edge) -> Edge {
   previous = @mesh.previous_side(side)
   whole = Segment { from: @mesh.origin(previous), to: @mesh.segment(side).to }
-  is_needless = @mesh.next(previous.reversed()) == side
+  is_needless = @mesh.is_only_way_on(previous, side)
     and whole.has(@mesh.origin(side))
     and @mesh.ditch(previous) == @mesh.ditch(side)
 
   // There's no room only if the map was full and the merge retired a slot. The junction does no
   // harm, so that's no reason to refuse the merge.
   if not is_needless or @mesh.room() == 0 { return side }
-  @redraw([previous, side], [whole.from, whole.to])
+
+  joined = @mesh.join(previous, side)
+  if @mesh.ditch(joined) is some(ditch) {
+    @courses.add(ditch, joined)
+    @courses.remove(ditch, previous)
+    @courses.remove(ditch, side)
+  }
+
+  anchor_fields(edit @field_table, @mesh, joined)
+  joined
 }

@@ -5,6 +5,7 @@ pub module
 
 part splitting, merging, ditches, routes
 
+import ./src/courses { Courses }
 import ./src/edge as edges
 import ./src/field_table { FieldTable, outside }
 import ./src/geometry
@@ -28,11 +29,7 @@ pub const max_edges = edges.max_edges
 
 // A district that's divided into fields, each of which is a simple polygon. Nothing ties a handle
 // to one map, so use it only with the map that it came from, or with a later copy of that.
-pub type ParcelMap {
-  mesh: Mesh,
-  field_table: FieldTable,
-  courses: Map<Ditch, Set<Edge>> = Map(),  // An index of the mesh's ditches, by rotation 0.
-}
+pub type ParcelMap { mesh: Mesh, field_table: FieldTable, courses: Courses }
   // An edge's handle keeps its two ends until it expires, and no handle comes back from that.
   claim every method {
     @mesh.honors_handles_of(old @mesh) and @field_table.honors_handles_of(old @field_table)
@@ -54,13 +51,11 @@ pub fn ParcelMap.new(outline: [Point], edge_limit: EdgeLimit = max_edges) -> Par
   survey.check_outline(corners)
   if polygon.twice_area(corners) < 0 { corners[1..].reverse() }
 
-  var map = ParcelMap { mesh: Mesh(edge_limit), field_table: FieldTable() }
-  field = map.field_table.add()
+  var district = Mesh(edge_limit), table = FieldTable()
+  field = table.add()
   corners.push(corners[0])
-  (first, last) = map.mesh.add_path(corners, field.number, outside)
-  map.mesh.splice(last.reversed(), first)
-  map.field_table.set_side(field.number, first)
-  map
+  table.set_side(field.number, district.add_ring(corners, field.number, outside))
+  ParcelMap { mesh: district, field_table: table, courses: Courses() }
 }
 
 pub fn ParcelMap.fields(self) -> List<Field> { @field_table.handles() }

@@ -45,11 +45,7 @@ pub fn ParcelMap.distances_to_water(self) -> List<(Field, Int)> {
   var found = List<(Field, Int)>(), is_found = List.filled(@field_table.slot_count(), false)
 
   // Each of these sides has a field on its left that's no further than `distance` from water.
-  var entrances = List<Edge>(), distance = 0
-  for _, course in @courses {
-    for edge in course { entrances.extend([edge, edge.reversed()]) }
-  }
-
+  var entrances = @courses.banks(), distance = 0
   while not entrances.is_empty() {
     for entrance in entrances.take() {
       field = @field_table.handle(@mesh.left(entrance)) else continue

@@ -19,11 +19,8 @@ pub fn ParcelMap.split(edit self, field: Field, path: [Point]) -> Field fails Re
 
   (from_start, from_end) = @junctions_at(sides[start_at], start, sides[end_at], end)
   new_field = @field_table.add()
-  (first, last) = @mesh.add_path(path, field.number, new_field.number)
-  @mesh.set_left_until(from_start, from_end, new_field.number)
-  @mesh.splice(from_start, first)
-  @mesh.splice(from_end, last.reversed())
-  @anchor_fields(first)
+  first = @mesh.cut(from_start, from_end, path, new_field.number)
+  anchor_fields(edit @field_table, @mesh, first)
   new_field
 }
 
@@ -38,14 +35,12 @@ pub fn ParcelMap.add_junction(edit self, edge: Edge, point: Point) -> (Edge, Edg
   if point == segment.from or point == segment.to { fail :repeated_point(point) }
   if @mesh.room() < room_per_junction { fail :full }
 
-  second = @junction_at(edge, point)
-  (@mesh.previous_side(second), second)
+  @divide(edge, point)
 }
 
 // Returns the side that leaves a point on this side, after adding a junction there if need be.
 fn ParcelMap.junction_at(edit self, side: Edge, point: Point) -> Edge {
-  segment = @mesh.segment(side)
-  if point == segment.from { side } else { @redraw([side], [segment.from, point, segment.to]) }
+  if point == @mesh.origin(side) { side } else { @divide(side, point).1 }
 }
 
 // Does that for two points. If they're on one side, its handle is only good for the first.
@@ -61,31 +56,24 @@ fn ParcelMap.junctions_at(
   is_a_nearer = Segment { from: @mesh.origin(a_side), to: b }.has(a)
   (near, far) = if is_a_nearer { (a, b) } else { (b, a) }
   rest = @junction_at(a_side, near)
-  from_far = @junction_at(rest, far)
-  from_near = @mesh.previous_side(from_far)
+  (from_near, from_far) = @divide(rest, far)
   if is_a_nearer { (from_near, from_far) } else { (from_far, from_near) }
 }
 
-// Replaces a straight run of boundaries with one or two that join these points, and have the same
-// ends, fields and ditch. Returns the last of the new boundaries.
-fn ParcelMap.redraw(edit self, run: [Edge], points: [Point]) -> Edge {
-  require 2 <= points.size <= 3
-
-  (first, last) = @mesh.add_path(points, @mesh.left(run[0]), @mesh.right(run[0]))
-  @mesh.splice(run[0], first)
-  @mesh.splice(run[run.size - 1].reversed(), last.reversed())
-  if @mesh.ditch(run[0]) is some(ditch) {
-    for edge in [first, last] { @add_to_ditch(edge, ditch) }
-    for edge in run { @remove_from_ditch(edge) }
+fn ParcelMap.divide(edit self, side: Edge, point: Point) -> (Edge, Edge) {
+  (first, last) = @mesh.divide(side, point)
+  if @mesh.ditch(first) is some(ditch) {
+    @courses.add(ditch, first)
+    @courses.add(ditch, last)
+    @courses.remove(ditch, side)
   }
 
-  for edge in run { @mesh.remove(edge) }
-  @anchor_fields(first)
-  last
+  anchor_fields(edit @field_table, @mesh, first)
+  (first, last)
 }
 
 // Has the fields on both sides of a boundary start their walks from it.
-fn ParcelMap.anchor_fields(edit self, edge: Edge) {
-  @field_table.set_side(@mesh.left(edge), edge)
-  @field_table.set_side(@mesh.right(edge), edge.reversed())
+fn anchor_fields(edit table: FieldTable, district: Mesh, edge: Edge) {
+  table.set_side(district.left(edge), edge)
+  table.set_side(district.right(edge), edge.reversed())
 }

@@ -2,6 +2,9 @@
 //
 // Only `has` looks at a handle's generation. Every other method needs a handle that passes it, as
 // all those that a walk leads to do.
+
+part reshaping
+
 import ./edge { Edge, max_edges, pack }
 import ./geometry { Point, Segment }
 
@@ -91,7 +94,7 @@ pub inline fn Mesh.right(self, edge: Edge) -> u32 {
 pub inline fn Mesh.left(self, edge: Edge) -> u32 { @right(edge.reversed()) }
 
 // Gives a field the left of each side from `first` up to `stop`, which isn't included.
-pub fn Mesh.set_left_until(edit self, first: Edge, stop: Edge, field: u32) {
+fn Mesh.set_left_until(edit self, first: Edge, stop: Edge, field: u32) {
   var side = first
   while side != stop {
     @quads[side.number()].fields[side.reversed().rotation() >> 1] = field
@@ -104,7 +107,7 @@ pub fn Mesh.ditch(self, edge: Edge) -> Ditch? { @quads[edge.number()].ditch }
 pub fn Mesh.set_ditch(edit self, edge: Edge, ditch: Ditch?) { @quads[edge.number()].ditch = ditch }
 
 // Adds a boundary that isn't joined to any other. There has to be room.
-pub fn Mesh.add(edit self, segment: Segment, left: u32, right: u32) -> Edge {
+fn Mesh.add(edit self, segment: Segment, left: u32, right: u32) -> Edge {
   claim not (old self).has(result) and not (old self).has_expired(result)
   claim @has(result) and @segment(result) == segment
   claim @left(result) == left and @right(result) == right
@@ -128,7 +131,7 @@ pub fn Mesh.add(edit self, segment: Segment, left: u32, right: u32) -> Edge {
 }
 
 // Adds a chain of boundaries through the points, and returns the first and the last of them.
-pub fn Mesh.add_path(edit self, path: [Point], left: u32, right: u32) -> (Edge, Edge) {
+fn Mesh.add_path(edit self, path: [Point], left: u32, right: u32) -> (Edge, Edge) {
   require path.size >= 2
 
   first = @add(Segment { from: path[0], to: path[1] }, left, right)
@@ -144,7 +147,7 @@ pub fn Mesh.add_path(edit self, path: [Point], left: u32, right: u32) -> (Edge, 
 
 // Joins the rings of edges around two origins, or parts them if they're one ring. If b was alone,
 // it comes next after a, in the field on a's left.
-pub fn Mesh.splice(edit self, a: Edge, b: Edge) {
+fn Mesh.splice(edit self, a: Edge, b: Edge) {
   @swap_next(@next(a).turned_left(), @next(b).turned_left())
   @swap_next(a, b)
 }
@@ -155,7 +158,7 @@ inline fn Mesh.swap_next(edit self, a: Edge, b: Edge) {
   @quads[b.number()].next[b.rotation()] = after_a
 }
 
-pub fn Mesh.remove(edit self, edge: Edge) {
+fn Mesh.remove(edit self, edge: Edge) {
   claim if (old self).has(edge) { @has_expired(edge) }
 
   @splice(edge, @previous(edge))
