@@ -3,7 +3,7 @@
 // Only `has` looks at a handle's generation. Every other method needs a handle that passes it, as
 // all those that a walk leads to do.
 
-part reshaping
+part reshaping, soundness, proofs/rings, proofs/splice
 
 import ./edge { Edge, max_edges, pack }
 import ./geometry { Point, Segment }
@@ -25,6 +25,9 @@ type Quad {
 }
 
 pub type Mesh { quads: List<Quad> = [], vacant: List<u32> = [], limit: EdgeLimit }
+  // No slot is handed out while it's in use.
+  claim every number in @vacant { number < @quads.size and not @quads[number].is_live }
+  claim @vacant.all_distinct(number => number)
   claim every method { @honors_handles_of(old self) }
 
 pub fn Mesh.new(limit: EdgeLimit) -> Mesh { Mesh { limit } }
@@ -66,51 +69,114 @@ pub fn Mesh.edges(self) -> List<Edge> {
 }
 
 // The next edge counterclockwise around the junction or the field that this one leaves (Onext).
-pub inline fn Mesh.next(self, edge: Edge) -> Edge { @quads[edge.number()].next[edge.rotation()] }
+pub inline fn Mesh.next(self, edge: Edge) -> Edge {
+  claim result == @before(edge).reversed()
+
+  @quads[edge.number()].next[edge.rotation()]
+}
 
 // The next one clockwise (Oprev).
-pub inline fn Mesh.previous(self, edge: Edge) -> Edge { @next(edge.turned_left()).turned_left() }
+pub inline fn Mesh.previous(self, edge: Edge) -> Edge {
+  claim result == @after(edge.reversed())
+
+  @next(edge.turned_left()).turned_left()
+}
 
 // The next edge counterclockwise around what's on this one's left (Lnext).
-pub inline fn Mesh.next_side(self, edge: Edge) -> Edge { @next(edge.turned_right()).turned_left() }
+pub inline fn Mesh.next_side(self, edge: Edge) -> Edge {
+  claim result == @after(edge)
+
+  @next(edge.turned_right()).turned_left()
+}
 
 // The next one clockwise (Lprev).
-pub inline fn Mesh.previous_side(self, edge: Edge) -> Edge { @next(edge).reversed() }
+pub inline fn Mesh.previous_side(self, edge: Edge) -> Edge {
+  claim result == @before(edge)
+
+  @next(edge).reversed()
+}
 
 // The junction that a boundary leaves.
 pub inline fn Mesh.origin(self, edge: Edge) -> Point {
+  claim result == @side(edge).from
+
   @quads[edge.number()].junctions[edge.rotation() >> 1]
 }
 
 pub inline fn Mesh.segment(self, edge: Edge) -> Segment {
+  claim result == @side(edge).segment()
+
   Segment { from: @origin(edge), to: @origin(edge.reversed()) }
 }
 
 // The number of the field on a boundary's right.
 pub inline fn Mesh.right(self, edge: Edge) -> u32 {
+  claim result == @side(edge).right
+
   @quads[edge.number()].fields[edge.rotation() >> 1]
 }
 
-pub inline fn Mesh.left(self, edge: Edge) -> u32 { @right(edge.reversed()) }
+pub inline fn Mesh.left(self, edge: Edge) -> u32 {
+  claim result == @side(edge).left
+
+  @right(edge.reversed())
+}
 
 // Gives a field the left of each side from `first` up to `stop`, which isn't included.
 fn Mesh.set_left_until(edit self, first: Edge, stop: Edge, field: u32) {
+  proved require @is_linked() and @is_side(first) and @ring(first).has(stop)
+  claim terminates
+  claim @is_linked() and @is_relabeled(old self, (old self).run(first, stop), field)
+
+  spec ring = @ring(first)
+  spec end = ring.find(stop) else 0
+  spec var at = 0
   var side = first
   while side != stop {
-    @quads[side.number()].fields[side.reversed().rotation() >> 1] = field
+    invariant 0 <= at <= end and side == ring[at]
+    invariant @is_relabeled(old self, ring[..at], field)
+    decreases end - at
+
+    spec was = self
+    @set_left(side, field)
+    prove ring[..at + 1] == ring[..at] + [side]
+    proof relabeling_grows(old self, was, self, ring[..at], side, field)
     side = @next_side(side)
+    spec at += 1
   }
+
+  prove at == end
+  proof relabeling_keeps_links(old self, self, ring[..at], field)
 }
 
-pub fn Mesh.ditch(self, edge: Edge) -> Ditch? { @quads[edge.number()].ditch }
+inline fn Mesh.set_left(edit self, side: Edge, field: u32) {
+  proved require @is_side(side)
+  claim @is_relabeled(old self, [side], field)
 
-pub fn Mesh.set_ditch(edit self, edge: Edge, ditch: Ditch?) { @quads[edge.number()].ditch = ditch }
+  @quads[side.number()].fields[side.reversed().rotation() >> 1] = field
+}
+
+pub fn Mesh.ditch(self, edge: Edge) -> Ditch? {
+  claim result == @side(edge).ditch
+
+  @quads[edge.number()].ditch
+}
+
+pub fn Mesh.set_ditch(edit self, edge: Edge, ditch: Ditch?) {
+  proved require @is_side(edge)
+  claim @has_links_of(old self) and @side(edge) == Side { ..(old self).side(edge), ditch }
+  claim every other: Edge { is_either_way(other, edge) or @agrees_with(old self, other) }
+  claim if (old self).is_linked() { @is_linked() }
+
+  @quads[edge.number()].ditch = ditch
+}
 
 // Adds a boundary that isn't joined to any other. There has to be room.
 fn Mesh.add(edit self, segment: Segment, left: u32, right: u32) -> Edge {
   claim not (old self).has(result) and not (old self).has_expired(result)
-  claim @has(result) and @segment(result) == segment
-  claim @left(result) == left and @right(result) == right
+  claim @has_added(old self, result)
+  claim @side(result) == Side { from: segment.from, to: segment.to, left, right, ditch: none }
+  claim if (old self).is_linked() and segment.from != segment.to { @is_linked() }
 
   edge = if @vacant.pop() is some(number) {
     pack(number, @quads[number].generation + 1)
@@ -130,39 +196,78 @@ fn Mesh.add(edit self, segment: Segment, left: u32, right: u32) -> Edge {
   edge
 }
 
-// Adds a chain of boundaries through the points, and returns the first and the last of them.
-fn Mesh.add_path(edit self, path: [Point], left: u32, right: u32) -> (Edge, Edge) {
+// A chain of boundaries that isn't joined to any other yet.
+data Chain { first: Edge, last: Edge, legs: ProofOnly<List<Edge>> }
+
+// Adds a chain of boundaries through the points.
+fn Mesh.add_path(edit self, path: [Point], left: u32, right: u32) -> Chain {
   require path.size >= 2
+  proved require @is_linked() and left != right
+  proved require every i in 1..path.size { path[i - 1] != path[i] }
+  claim @is_linked() and @has_chain(old self, result.legs, path, left, right)
+  claim result.first == result.legs[0] and result.last == result.legs[path.size - 2]
 
   first = @add(Segment { from: path[0], to: path[1] }, left, right)
   var last = first
+  spec var legs: List<Edge> = [first]
   for i in 2..path.size {
+    invariant @is_linked() and @has_chain(old self, legs, path[..i], left, right)
+    invariant first == legs[0] and last == legs[i - 2]
+
+    spec shorter = self
     leg = @add(Segment { from: path[i - 1], to: path[i] }, left, right)
+    spec apart = self
     @splice(last.reversed(), leg)
+    proof chain_grows(old self, shorter, apart, self, legs, leg, path[..i], path[i], left, right)
+    prove path[..i] + [path[i]] == path[..i + 1]
+    spec legs = legs + [leg]
     last = leg
   }
 
-  (first, last)
+  Chain { first, last, legs: proof_only(legs) }
 }
 
 // Joins the rings of edges around two origins, or parts them if they're one ring. If b was alone,
 // it comes next after a, in the field on a's left.
 fn Mesh.splice(edit self, a: Edge, b: Edge) {
-  @swap_next(@next(a).turned_left(), @next(b).turned_left())
+  proved require @is_linked() and @is_side(a) and @is_side(b) and @side(a).from == @side(b).from
+  claim @is_linked() and @has_boundaries_of(old self) and @is_spliced(old self, a, b)
+
+  spec was = self
+  prove @is_side(@before(a)) and @is_side(@before(b))
+  @swap_next(@previous_side(a).turned_right(), @previous_side(b).turned_right())
+  spec halfway = self
   @swap_next(a, b)
+  proof two_swaps_splice(was, halfway, self, a, b)
+  proof splice_keeps_links(was, self, a, b)
 }
 
 inline fn Mesh.swap_next(edit self, a: Edge, b: Edge) {
+  proved require @has(a) and @has(b)
+  claim @has_boundaries_of(old self) and @has_links_swapped(old self, a, b)
+
   (after_a, after_b) = (@next(a), @next(b))
   @quads[a.number()].next[a.rotation()] = after_b
   @quads[b.number()].next[b.rotation()] = after_a
 }
 
 fn Mesh.remove(edit self, edge: Edge) {
-  claim if (old self).has(edge) { @has_expired(edge) }
+  proved require @is_linked() and @is_side(edge)
+  claim @has_expired(edge) and @is_linked() and @is_without(old self, edge)
 
+  spec was = self
   @splice(edge, @previous(edge))
+  spec halfway = self
   @splice(edge.reversed(), @previous(edge.reversed()))
+  spec detached = self
+  @release(edge)
+  proof removal_keeps_links(was, halfway, detached, self, edge)
+}
+
+fn Mesh.release(edit self, edge: Edge) {
+  proved require @is_side(edge)
+  claim @has_expired(edge) and @only_lacks(old self, edge)
+
   @quads[edge.number()].is_live = false
 
   // A slot is retired after its last generation, since starting over would revive old handles.
@@ -170,14 +275,41 @@ fn Mesh.remove(edit self, edge: Edge) {
 }
 
 // Walks once around the field on a boundary's left, starting with that boundary.
-pub fn Mesh.sides_from(self, first: Edge) -> Sides { Sides { mesh: self, first, upcoming: first } }
+pub fn Mesh.sides_from(self, first: Edge) -> Sides {
+  proved require @is_linked() and @is_side(first)
+  claim result.remaining() == @ring(first)
+
+  Sides { mesh: self, first, upcoming: first }
+}
 
 pub type Sides { mesh: read Mesh, first: Edge, upcoming: Edge? }
+  claim @mesh.is_linked() and @mesh.is_side(@first)
+  claim if @upcoming is some(side) { @mesh.ring(@first).has(side) }
+
+pub spec fn Sides.remaining(self) -> [Edge] {
+  ring = @mesh.ring(@first)
+  side = @upcoming else return []
+  ring[(ring.find(side) else 0)..]
+}
 
 pub Sides is Iterator {
   inline fn next(edit self) -> Edge? {
+    claim if result is some(side) {
+      (old self).remaining() == [side] + @remaining()
+    } else {
+      (old self).remaining() == [] and @remaining() == []
+    }
+
     side = try @upcoming
     following = @mesh.next_side(side)
+    spec ring = @mesh.ring(@first)
+    spec at = ring.find(side) else 0
+    prove if at + 1 == ring.size {
+      following == @first
+    } else {
+      following == ring[at + 1] and following != @first and ring.find(following) == at + 1
+    }
+
     @upcoming = if following == @first { none } else { following }
     side
   }

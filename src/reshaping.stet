@@ -3,7 +3,7 @@ part of mesh
 
 // Draws the first field, through points that end where they start. Returns its first side.
 pub fn Mesh.add_ring(edit self, path: [Point], inside: u32, outside: u32) -> Edge {
-  (first, last) = @add_path(path, inside, outside)
+  Chain { first, last, legs } = @add_path(path, inside, outside)
   @splice(last.reversed(), first)
   first
 }
@@ -11,7 +11,8 @@ pub fn Mesh.add_ring(edit self, path: [Point], inside: u32, outside: u32) -> Edg
 // Replaces a boundary with the two that meet at a point partway along it.
 pub fn Mesh.divide(edit self, side: Edge, point: Point) -> (Edge, Edge) {
   segment = @segment(side)
-  (first, last) = @add_path([segment.from, point, segment.to], @left(side), @right(side))
+  Chain { first, last, legs } =
+    @add_path([segment.from, point, segment.to], @left(side), @right(side))
   @set_ditch(first, @ditch(side))
   @set_ditch(last, @ditch(side))
   @splice(side, first)
@@ -41,7 +42,7 @@ pub fn Mesh.cut(
   path: [Point],
   new_field: u32,
 ) -> Edge {
-  (first, last) = @add_path(path, @left(from_start), new_field)
+  Chain { first, last, legs } = @add_path(path, @left(from_start), new_field)
   @set_left_until(from_start, from_end, new_field)
   @splice(from_start, first)
   @splice(from_end, last.reversed())

@@ -1,0 +1,247 @@
+// What a splice does to the sides of a mesh. The rest of the proofs never look at a handle's bits.
+part of mesh
+
+spec fn swapped(edge: Edge, a: Edge, b: Edge) -> Edge {
+  if edge == a { b } else if edge == b { a } else { edge }
+}
+
+spec fn Mesh.has_boundaries_of(self, was: Mesh) -> Bool {
+  every edge: Edge {
+    @is_side(edge) == was.is_side(edge) and @side(edge) == was.side(edge)
+  }
+}
+
+spec fn Mesh.has_links_swapped(self, was: Mesh, a: Edge, b: Edge) -> Bool {
+  every edge: Edge {
+    @has(edge) == was.has(edge) and (not @has(edge) or @link(edge) == was.link(swapped(edge, a, b)))
+  }
+}
+
+// The sides that led to a and b have traded places.
+spec fn Mesh.is_spliced(self, was: Mesh, a: Edge, b: Edge) -> Bool {
+  every edge: Edge {
+    if was.is_side(edge) {
+      @after(edge) == swapped(was.after(edge), a, b)
+        and @before(edge) == was.before(swapped(edge, a, b))
+    }
+  }
+}
+
+proof fn two_swaps_splice(was: Mesh, halfway: Mesh, now: Mesh, a: Edge, b: Edge) {
+  require was.is_linked(), was.is_side(a), was.is_side(b)
+  require halfway.has_links_swapped(was, was.before(a).turned_right(), was.before(b).turned_right())
+  require now.has_links_swapped(halfway, a, b)
+  claim now.is_spliced(was, a, b)
+
+  prove every edge: Edge {
+    if was.is_side(edge) {
+      now.after(edge) == swapped(was.after(edge), a, b)
+        and now.before(edge) == was.before(swapped(edge, a, b))
+    }
+  } by {
+    follows_two_swaps(was, halfway, now, a, b, was.before(a), was.before(b), edge)
+  }
+}
+
+proof fn follows_two_swaps(
+  was: Mesh,
+  halfway: Mesh,
+  now: Mesh,
+  a: Edge,
+  b: Edge,
+  to_a: Edge,
+  to_b: Edge,
+  edge: Edge,
+) {
+  require was.is_side(a), was.is_side(b), was.is_side(to_a), was.is_side(to_b), was.is_side(edge)
+  require halfway.has_links_swapped(was, to_a.turned_right(), to_b.turned_right())
+  require now.has_links_swapped(halfway, a, b)
+  claim now.after(edge) == was.after(swapped(edge, to_a, to_b))
+  claim now.before(edge) == was.before(swapped(edge, a, b))
+
+  prove not a.is_link() and not b.is_link() and not to_a.is_link() and not to_b.is_link()
+  prove was.has(a) and was.has(b) and was.has(edge) and not edge.is_link()
+  prove was.has(edge.turned_right())
+  prove (edge.turned_right() == to_a.turned_right()) == (edge == to_a)
+  prove (edge.turned_right() == to_b.turned_right()) == (edge == to_b)
+  prove now.link(edge.turned_right()) == halfway.link(edge.turned_right())
+  prove now.link(edge.turned_right()) == was.link(swapped(edge, to_a, to_b).turned_right())
+  prove now.link(edge) == halfway.link(swapped(edge, a, b))
+  prove now.link(edge) == was.link(swapped(edge, a, b))
+}
+
+proof fn splice_keeps_links(was: Mesh, now: Mesh, a: Edge, b: Edge) {
+  require was.is_linked(), was.is_side(a), was.is_side(b), was.side(a).from == was.side(b).from
+  require now.has_boundaries_of(was), now.is_spliced(was, a, b)
+  claim now.is_linked()
+}
+
+spec fn Mesh.has_links_of(self, was: Mesh) -> Bool {
+  every edge: Edge {
+    @is_side(edge) == was.is_side(edge)
+      and @after(edge) == was.after(edge)
+      and @before(edge) == was.before(edge)
+  }
+}
+
+// A side that's still there, just as it was and with the same links.
+spec fn Mesh.keeps(self, was: Mesh, edge: Edge) -> Bool {
+  @is_side(edge)
+    and @side(edge) == was.side(edge)
+    and @after(edge) == was.after(edge)
+    and @before(edge) == was.before(edge)
+}
+
+spec fn Mesh.has_added(self, was: Mesh, new: Edge) -> Bool {
+  @is_side(new)
+    and not was.is_side(new)
+    and @after(new) == new.reversed()
+    and @after(new.reversed()) == new
+    and @before(new) == new.reversed()
+    and @before(new.reversed()) == new
+    and every edge: Edge {
+      if was.is_side(edge) { @keeps(was, edge) } else { @is_side(edge) == is_either_way(edge, new) }
+    }
+}
+
+spec fn Mesh.only_lacks(self, was: Mesh, gone: Edge) -> Bool {
+  every edge: Edge {
+    if was.is_side(edge) and not is_either_way(edge, gone) {
+      @keeps(was, edge)
+    } else {
+      not @is_side(edge)
+    }
+  }
+}
+
+// A boundary is gone, and what led to it leads on to the next side at the same junction.
+spec fn Mesh.is_without(self, was: Mesh, gone: Edge) -> Bool {
+  every edge: Edge {
+    next = was.after(edge)
+    if was.is_side(edge) and not is_either_way(edge, gone) {
+      @is_side(edge)
+        and @side(edge) == was.side(edge)
+        and @after(edge)
+          == if is_either_way(next, gone) { was.after(next.reversed()) } else { next }
+    } else {
+      not @is_side(edge)
+    }
+  }
+}
+
+proof fn removal_keeps_links(was: Mesh, halfway: Mesh, detached: Mesh, now: Mesh, gone: Edge) {
+  spec back = gone.reversed()
+
+  require was.is_linked(), halfway.is_linked(), detached.is_linked(), was.is_side(gone)
+  require halfway.has_boundaries_of(was), halfway.is_spliced(was, gone, was.after(back))
+  require detached.has_boundaries_of(halfway),
+    detached.is_spliced(halfway, back, halfway.after(gone))
+  require now.only_lacks(detached, gone)
+
+  claim now.is_linked() and now.is_without(was, gone)
+
+  prove was.after(gone) != gone and was.after(back) != back and was.after(gone) != was.after(back)
+  prove halfway.after(gone) == was.after(gone)
+  prove detached.after(gone) == back and detached.after(back) == gone
+  prove detached.before(gone) == back and detached.before(back) == gone
+}
+
+// The mesh has gained these legs, which only lead to each other.
+spec fn Mesh.has_chain(
+  self,
+  was: Mesh,
+  legs: [Edge],
+  path: [Point],
+  left: u32,
+  right: u32,
+) -> Bool {
+  legs.size == path.size - 1
+    and legs.size > 0
+    and (every i, leg in legs {
+      @is_side(leg)
+        and not was.is_side(leg)
+        and @side(leg) == Side { from: path[i], to: path[i + 1], left, right, ditch: none }
+    })
+    and (every i in 1..legs.size {
+      @after(legs[i - 1]) == legs[i] and @after(legs[i].reversed()) == legs[i - 1].reversed()
+    })
+    and @after(legs[0].reversed()) == legs[0]
+    and @after(legs[legs.size - 1]) == legs[legs.size - 1].reversed()
+    and (every edge: Edge {
+      if was.is_side(edge) {
+        @is_side(edge) and @side(edge) == was.side(edge) and @after(edge) == was.after(edge)
+      }
+    })
+    and every edge: Edge {
+      if @is_side(edge) and not was.is_side(edge) { legs.has(edge) or legs.has(edge.reversed()) }
+    }
+}
+
+proof fn chain_grows(
+  was: Mesh,
+  shorter: Mesh,
+  apart: Mesh,
+  now: Mesh,
+  legs: [Edge],
+  leg: Edge,
+  path: [Point],
+  point: Point,
+  left: u32,
+  right: u32,
+) {
+  require was.is_linked(),
+    shorter.is_linked(),
+    left != right,
+    shorter.has_chain(was, legs, path, left, right)
+  require apart.has_added(shorter, leg)
+  require apart.side(leg) == Side { from: path[path.size - 1], to: point, left, right, ditch: none }
+  require now.has_boundaries_of(apart), now.is_spliced(apart, legs[legs.size - 1].reversed(), leg)
+  claim now.has_chain(was, legs + [leg], path + [point], left, right)
+
+  last = legs[legs.size - 1]
+  prove every edge: Edge {
+    if shorter.is_side(edge) and edge != last { now.after(edge) == shorter.after(edge) }
+  }
+
+  prove every i in 1..legs.size { legs[i - 1] != last and legs[i].reversed() != last }
+  prove now.after(last) == leg
+    and now.after(leg) == leg.reversed()
+    and now.after(leg.reversed()) == last.reversed()
+}
+
+// The sides from `first` up to `stop`, which isn't included.
+spec fn Mesh.run(self, first: Edge, stop: Edge) -> [Edge] {
+  ring = @ring(first)
+  ring[..(ring.find(stop) else 0)]
+}
+
+// These sides have been given to a field, and nothing else has changed.
+spec fn Mesh.is_relabeled(self, was: Mesh, sides: [Edge], field: u32) -> Bool {
+  @has_links_of(was) and every edge: Edge {
+    held = was.side(edge)
+    if was.is_side(edge) {
+      @side(edge) == Side {
+        ..held,
+        left: if sides.has(edge) { field } else { held.left },
+        right: if sides.has(edge.reversed()) { field } else { held.right },
+      }
+    }
+  }
+}
+
+proof fn relabeling_grows(
+  was: Mesh,
+  halfway: Mesh,
+  now: Mesh,
+  sides: [Edge],
+  side: Edge,
+  field: u32,
+) {
+  require halfway.is_relabeled(was, sides, field), now.is_relabeled(halfway, [side], field)
+  claim now.is_relabeled(was, sides + [side], field)
+}
+
+proof fn relabeling_keeps_links(was: Mesh, now: Mesh, sides: [Edge], field: u32) {
+  require was.is_linked(), now.is_relabeled(was, sides, field)
+  claim now.is_linked()
+}

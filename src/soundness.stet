@@ -1,0 +1,121 @@
+// What makes a mesh sound, in words that only claims use.
+part of mesh
+
+// What one direction of a boundary holds, apart from its links.
+pub data Side { from: Point, to: Point, left: u32, right: u32, ditch: Ditch? }
+
+pub spec fn Side.reversed(self) -> Side {
+  Side { from: @to, to: @from, left: @right, right: @left, ditch: @ditch }
+}
+
+pub spec fn Side.segment(self) -> Segment { Segment { from: @from, to: @to } }
+
+// Whether a handle is current, and is for a boundary.
+pub spec fn Mesh.is_side(self, edge: Edge) -> Bool {
+  opaque
+  @has(edge) and not edge.is_link()
+}
+
+pub spec fn Mesh.side(self, edge: Edge) -> Side {
+  opaque
+  quad = @quads.get(edge.number())
+    else return Side { from: Point(0, 0), to: Point(0, 0), left: 0, right: 0, ditch: none }
+  forward = Side {
+    from: quad.junctions[0],
+    to: quad.junctions[1],
+    left: quad.fields[1],
+    right: quad.fields[0],
+    ditch: quad.ditch,
+  }
+
+  if edge.rotation() < 2 { forward } else { forward.reversed() }
+}
+
+// These are `next`, `next_side` and `previous_side`, with a value for any handle.
+spec fn Mesh.link(self, edge: Edge) -> Edge {
+  opaque
+  quad = @quads.get(edge.number()) else return edge
+  quad.next[edge.rotation()]
+}
+
+pub spec fn Mesh.after(self, edge: Edge) -> Edge {
+  opaque
+  @link(edge.turned_right()).turned_left()
+}
+
+pub spec fn Mesh.before(self, edge: Edge) -> Edge {
+  opaque
+  @link(edge).reversed()
+}
+
+// Each side has a length, and is linked both ways to one that starts where it ends.
+pub spec fn Mesh.is_linked(self) -> Bool {
+  every edge: Edge {
+    if @is_side(edge) {
+      @is_side(@after(edge))
+        and @is_side(@before(edge))
+        and @before(@after(edge)) == edge
+        and @after(@before(edge)) == edge
+        and @side(@after(edge)).from == @side(edge).to
+        and @side(edge).from != @side(edge).to
+    }
+  }
+}
+
+// These are different sides, and each leads to the next.
+pub spec fn Mesh.is_walk(self, sides: [Edge]) -> Bool {
+  sides.size > 0
+    and (every edge in sides { @is_side(edge) })
+    and (every i in 1..sides.size { @after(sides[i - 1]) == sides[i] })
+    and sides.all_distinct(edge => edge)
+}
+
+pub spec fn Mesh.is_ring(self, sides: [Edge]) -> Bool {
+  @is_walk(sides) and @after(sides[sides.size - 1]) == sides[0]
+}
+
+// The sides that a walk from this one visits.
+pub spec fn Mesh.ring(self, first: Edge) -> [Edge] {
+  opaque
+
+  claim if @is_linked() and @is_side(first) { @is_ring(result) and result[0] == first }
+
+  @finish_walk([first])
+}
+
+// A side lies between two different fields, and leads to another side of the one on its left.
+pub spec fn Mesh.is_labeled(self) -> Bool {
+  every edge: Edge {
+    if @is_side(edge) {
+      @side(edge).left != @side(edge).right and @side(@after(edge)).left == @side(edge).left
+    }
+  }
+}
+
+pub spec fn Mesh.has_one_ring_each(self) -> Bool {
+  opaque
+  every a: Edge {
+    every b: Edge {
+      if @is_side(a) and @is_side(b) and @side(a).left == @side(b).left { @ring(a).has(b) }
+    }
+  }
+}
+
+pub spec fn Mesh.is_sound(self) -> Bool { @is_linked() and @is_labeled() and @has_one_ring_each() }
+
+// The two meshes have the same boundary under this handle, or neither has one.
+pub spec fn Mesh.agrees_with(self, other: Mesh, edge: Edge) -> Bool {
+  @is_side(edge) == other.is_side(edge) and (not @is_side(edge) or @side(edge) == other.side(edge))
+}
+
+// Whether two handles are for the same boundary, in either direction.
+pub spec fn is_either_way(edge: Edge, other: Edge) -> Bool {
+  edge == other or edge == other.reversed()
+}
+
+pub proof fn both_directions(mesh: Mesh, edge: Edge) {
+  about mesh.is_side(edge)
+  claim mesh.is_side(edge.reversed()) == mesh.is_side(edge)
+  claim if mesh.is_side(edge) { mesh.side(edge.reversed()) == mesh.side(edge).reversed() }
+  claim edge.reversed() != edge and edge.reversed().reversed() == edge
+}
