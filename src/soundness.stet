@@ -119,3 +119,120 @@ pub proof fn both_directions(mesh: Mesh, edge: Edge) {
   claim if mesh.is_side(edge) { mesh.side(edge.reversed()) == mesh.side(edge).reversed() }
   claim edge.reversed() != edge and edge.reversed().reversed() == edge
 }
+
+// One side leads to the other, at a junction that has no third boundary.
+pub spec fn Mesh.is_run(self, side: Edge, next: Edge) -> Bool {
+  @after(side) == next and @after(next.reversed()) == side.reversed()
+}
+
+// The boundaries `first` and `last` have given way to two new ones, between the same two fields,
+// and all others are as they were. Either pair may be one boundary, given twice.
+pub spec fn Mesh.has_replaced(
+  self,
+  was: Mesh,
+  first: Edge,
+  last: Edge,
+  new_first: Edge,
+  new_last: Edge,
+) -> Bool {
+  (left, right) = (was.side(first).left, was.side(first).right)
+  was.is_side(first)
+    and was.is_side(last)
+    and not was.is_side(new_first)
+    and not was.is_side(new_last)
+    and was.side(last).left == left
+    and was.side(last).right == right
+    and @side(new_first).left == left
+    and @side(new_first).right == right
+    and @side(new_last).left == left
+    and @side(new_last).right == right
+    and every edge: Edge {
+      if is_either_way(edge, first) or is_either_way(edge, last) {
+        not @is_side(edge)
+      } else if is_either_way(edge, new_first) or is_either_way(edge, new_last) {
+        @is_side(edge)
+      } else {
+        @agrees_with(was, edge)
+      }
+    }
+}
+
+pub spec fn Mesh.is_empty(self) -> Bool {
+  every edge: Edge { not @is_side(edge) }
+}
+
+pub spec fn Mesh.has_field(self, field: u32) -> Bool {
+  any edge: Edge { @is_side(edge) and @side(edge).left == field }
+}
+
+// Whether this has one of two fields on its left, and the other on its right.
+pub spec fn Side.is_between(self, a: u32, b: u32) -> Bool {
+  (@left == a and @right == b) or (@left == b and @right == a)
+}
+
+// The same side, with one field's place taken by another.
+pub spec fn Side.given(self, giver: u32, taker: u32) -> Side {
+  Side {
+    ..self,
+    left: if @left == giver { taker } else { @left },
+    right: if @right == giver { taker } else { @right },
+  }
+}
+
+pub spec fn Mesh.only_divides(self, a: u32, b: u32) -> Bool {
+  every edge: Edge {
+    if @is_side(edge) { @side(edge).is_between(a, b) and @side(edge).ditch is none }
+  }
+}
+
+// Some of a field's sides have gone to a new field, and the only new boundaries are between those
+// two.
+pub spec fn Mesh.is_split(self, was: Mesh, field: u32, new_field: u32) -> Bool {
+  every edge: Edge {
+    if was.is_side(edge) {
+      @is_side(edge) and @side(edge).given(new_field, field) == was.side(edge)
+    } else {
+      not @is_side(edge) or (@side(edge).is_between(field, new_field) and @side(edge).ditch is none)
+    }
+  }
+}
+
+pub spec fn Mesh.has_side(self, side: Side) -> Bool {
+  opaque
+  any edge: Edge { @is_side(edge) and @side(edge) == side }
+}
+
+// Each leg of this path is a boundary, between these two fields.
+pub spec fn Mesh.has_path(self, path: [Point], left: u32, right: u32) -> Bool {
+  every i in 1..path.size {
+    @has_side(Side { from: path[i - 1], to: path[i], left, right, ditch: none })
+  }
+}
+
+// The boundaries between two fields are gone, and one of them has the other's sides.
+pub spec fn Mesh.is_merged(self, was: Mesh, kept: u32, absorbed: u32) -> Bool {
+  every edge: Edge {
+    if was.is_side(edge) and not was.side(edge).is_between(kept, absorbed) {
+      @is_side(edge) and @side(edge) == was.side(edge).given(absorbed, kept)
+    } else {
+      not @is_side(edge)
+    }
+  }
+}
+
+// These are all of the sides that one field shares with another, each once.
+pub spec fn Mesh.lists_facing(self, sides: [Edge], left: u32, right: u32) -> Bool {
+  sides.all_distinct(edge => edge) and every edge: Edge {
+    sides.has(edge) == (@is_side(edge) and @side(edge).left == left and @side(edge).right == right)
+  }
+}
+
+// They're also in order along one stretch, after which both fields go on to other neighbors.
+pub spec fn Mesh.is_whole_stretch(self, sides: [Edge]) -> Bool {
+  last = sides.last() else return false
+  (left, right) = (@side(sides[0]).left, @side(sides[0]).right)
+  @lists_facing(sides, left, right)
+    and (every i in 1..sides.size { @is_run(sides[i - 1], sides[i]) })
+    and @side(@after(last)).right != right
+    and @side(@after(sides[0].reversed())).right != left
+}

@@ -59,20 +59,77 @@ proof fn ring_is_closed(mesh: Mesh, first: Edge) {
   prove every edge in ring { ring.has(mesh.after(edge)) and ring.has(mesh.before(edge)) }
 }
 
-// If each side of a field passes a test just when the next one does, then all of them agree.
-proof fn sides_agree(mesh: Mesh, a: Edge, b: Edge, passes: fn(Edge) -> Bool) {
+// What's true of one side of a field, and passes from each side to the next, is true of them all.
+proof fn holds_all_around(mesh: Mesh, a: Edge, b: Edge, holds: fn(Edge) -> Bool) {
   require mesh.is_sound(), mesh.is_side(a), mesh.is_side(b), mesh.side(a).left == mesh.side(b).left
+  require holds(a)
   require every edge: Edge {
-    if mesh.is_side(edge) and mesh.side(edge).left == mesh.side(a).left {
-      passes(edge) == passes(mesh.after(edge))
+    if mesh.is_side(edge) and mesh.side(edge).left == mesh.side(a).left and holds(edge) {
+      holds(mesh.after(edge))
     }
   }
 
-  claim passes(a) == passes(b)
+  claim holds(b)
 
   ring = mesh.ring(a)
   ring_is_field(mesh, a)
-  prove every i in 0..ring.size { passes(ring[i]) == passes(a) }
+  prove every i in 1..ring.size { not holds(ring[i - 1]) or holds(ring[i]) }
+  marks = ring.map(edge => holds(edge))
+  spreads_from_first(marks)
+  if ring.find(b) is some(at) { prove marks[at] }
+}
+
+proof fn spreads_from_first(marks: [Bool]) {
+  require marks.size > 0, marks[0], every i in 1..marks.size { not marks[i - 1] or marks[i] }
+  claim every i in 0..marks.size { marks[i] }
+}
+
+// A run is only entered at its first side, and only left for `stop`.
+spec fn Mesh.runs_between(self, run: [Edge], first: Edge, stop: Edge) -> Bool {
+  run.has(first)
+    and not run.has(stop)
+    and (every edge in run { @is_side(edge) and @side(edge).left == @side(first).left })
+    and every edge: Edge {
+      next = @after(edge)
+      if @is_side(edge) {
+        run.has(edge) == (next == stop or (next != first and run.has(next)))
+      }
+    }
+}
+
+proof fn run_has_two_ends(mesh: Mesh, first: Edge, stop: Edge) {
+  require mesh.is_sound(), mesh.is_side(first), mesh.is_side(stop), first != stop
+  require mesh.side(first).left == mesh.side(stop).left
+  claim mesh.ring(first).has(stop) and mesh.runs_between(mesh.run(first, stop), first, stop)
+
+  ring_is_field(mesh, first)
+  run = mesh.run(first, stop)
+  prove mesh.is_walk(run)
+    and run[0] == first
+    and mesh.after(run[run.size - 1]) == stop
+    and not run.has(stop)
+  walk_has_two_ends(mesh, run)
+}
+
+proof fn walk_has_two_ends(mesh: Mesh, run: [Edge]) {
+  spec stop = mesh.after(run[run.size - 1])
+
+  require mesh.is_linked(), mesh.is_labeled(), mesh.is_walk(run), not run.has(stop)
+
+  claim mesh.runs_between(run, run[0], stop)
+
+  prove every i in 0..run.size { mesh.side(run[i]).left == mesh.side(run[0]).left }
+  prove every i in 0..run.size {
+    i == run.size - 1 or (mesh.after(run[i]) == run[i + 1] and run[i + 1] != run[0])
+  }
+
+  prove every edge in run {
+    mesh.after(edge) == stop or (mesh.after(edge) != run[0] and run.has(mesh.after(edge)))
+  }
+
+  prove every i in 1..run.size { mesh.before(run[i]) == run[i - 1] }
+  prove every edge in run { edge == run[0] or run.has(mesh.before(edge)) }
+  prove run.has(mesh.before(stop))
 }
 
 // A walk from any side of a field visits all of that field's sides, and no others.

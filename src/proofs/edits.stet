@@ -1,4 +1,4 @@
-// What a splice does to the sides of a mesh. The rest of the proofs never look at a handle's bits.
+// What each small edit does to the sides of a mesh, so that other proofs needn't look at its slots.
 part of mesh
 
 spec fn swapped(edge: Edge, a: Edge, b: Edge) -> Edge {
@@ -146,7 +146,26 @@ proof fn removal_keeps_links(was: Mesh, halfway: Mesh, detached: Mesh, now: Mesh
   prove detached.before(gone) == back and detached.before(back) == gone
 }
 
-// The mesh has gained these legs, which only lead to each other.
+// The mesh has gained these legs and nothing else. Each leads to the next, between two fields.
+spec fn Mesh.has_legs(self, was: Mesh, legs: [Edge], left: u32, right: u32) -> Bool {
+  opaque
+  legs.size > 0
+    and left != right
+    and legs.all_distinct(leg => leg)
+    and (every leg in legs {
+      @is_side(leg)
+        and not was.is_side(leg)
+        and @side(leg).left == left
+        and @side(leg).right == right
+        and @side(leg).ditch is none
+    })
+    and (every i in 1..legs.size { @is_run(legs[i - 1], legs[i]) })
+    and every edge: Edge {
+      if @is_side(edge) and not was.is_side(edge) { legs.has(edge) or legs.has(edge.reversed()) }
+    }
+}
+
+// They follow a path, and aren't joined to any other boundary.
 spec fn Mesh.has_chain(
   self,
   was: Mesh,
@@ -157,24 +176,83 @@ spec fn Mesh.has_chain(
 ) -> Bool {
   legs.size == path.size - 1
     and legs.size > 0
-    and (every i, leg in legs {
-      @is_side(leg)
-        and not was.is_side(leg)
-        and @side(leg) == Side { from: path[i], to: path[i + 1], left, right, ditch: none }
-    })
-    and (every i in 1..legs.size {
-      @after(legs[i - 1]) == legs[i] and @after(legs[i].reversed()) == legs[i - 1].reversed()
-    })
+    and @has_legs(was, legs, left, right)
+    and (every i, leg in legs { @side(leg).from == path[i] and @side(leg).to == path[i + 1] })
     and @after(legs[0].reversed()) == legs[0]
     and @after(legs[legs.size - 1]) == legs[legs.size - 1].reversed()
-    and (every edge: Edge {
+    and every edge: Edge {
       if was.is_side(edge) {
         @is_side(edge) and @side(edge) == was.side(edge) and @after(edge) == was.after(edge)
       }
-    })
-    and every edge: Edge {
-      if @is_side(edge) and not was.is_side(edge) { legs.has(edge) or legs.has(edge.reversed()) }
     }
+}
+
+proof fn legs_lead_on(was: Mesh, now: Mesh, legs: [Edge], left: u32, right: u32) {
+  spec last = legs[legs.size - 1]
+
+  require now.has_legs(was, legs, left, right)
+
+  claim legs.size > 0 and left != right
+  claim now.is_side(legs[0]) and not was.is_side(legs[0]) and now.side(legs[0]).left == left
+  claim now.is_side(last) and not was.is_side(last) and now.side(last).left == left
+  claim every edge: Edge {
+    if now.is_side(edge) and not was.is_side(edge) {
+      now.side(edge).is_between(left, right)
+        and now.side(edge).ditch is none
+        and (edge == last
+          or edge == legs[0].reversed()
+          or now.side(now.after(edge)).left == now.side(edge).left)
+    }
+  }
+
+  unfold now.has_legs(was, legs, left, right)
+  prove every i in 0..legs.size { i + 1 == legs.size or now.after(legs[i]) == legs[i + 1] }
+  prove every leg in legs { leg == last or now.side(now.after(leg)).left == left }
+  prove every i in 0..legs.size {
+    i == 0 or now.side(now.after(legs[i].reversed())).left == right
+  } by {
+    if i > 0 {
+      prove now.is_run(legs[i - 1], legs[i]) and now.is_side(legs[i - 1])
+    }
+  }
+
+  prove every edge: Edge {
+    if legs.has(edge.reversed()) and edge != legs[0].reversed() {
+      now.side(now.after(edge)).left == right
+    }
+  } by {
+    if legs.find(edge.reversed()) is some(at) { prove edge == legs[at].reversed() }
+  }
+
+  prove every edge: Edge {
+    if now.is_side(edge) and legs.has(edge.reversed()) {
+      now.side(edge).left == right and now.side(edge).right == left and now.side(edge).ditch is none
+    }
+  }
+}
+
+// Joining a chain's two ends to something leaves the rest of it alone.
+proof fn legs_stay(was: Mesh, drawn: Mesh, now: Mesh, legs: [Edge], left: u32, right: u32) {
+  require legs.size > 0, drawn.has_legs(was, legs, left, right), now.has_boundaries_of(drawn)
+  require every edge: Edge {
+    if drawn.is_side(edge)
+        and not was.is_side(edge)
+        and edge != legs[legs.size - 1]
+        and edge != legs[0].reversed() {
+      now.after(edge) == drawn.after(edge)
+    }
+  }
+
+  claim now.has_legs(was, legs, left, right)
+
+  unfold drawn.has_legs(was, legs, left, right)
+  prove every i in 1..legs.size { now.is_run(legs[i - 1], legs[i]) } by {
+    prove drawn.is_side(legs[i])
+      and drawn.is_side(legs[i - 1])
+      and drawn.is_side(legs[0])
+      and drawn.is_side(legs[legs.size - 1])
+    prove legs[i - 1] != legs[legs.size - 1] and legs[i] != legs[0]
+  }
 }
 
 proof fn chain_grows(
@@ -199,6 +277,7 @@ proof fn chain_grows(
   claim now.has_chain(was, legs + [leg], path + [point], left, right)
 
   last = legs[legs.size - 1]
+  unfold shorter.has_legs(was, legs, left, right)
   prove every edge: Edge {
     if shorter.is_side(edge) and edge != last { now.after(edge) == shorter.after(edge) }
   }
@@ -215,17 +294,19 @@ spec fn Mesh.run(self, first: Edge, stop: Edge) -> [Edge] {
   ring[..(ring.find(stop) else 0)]
 }
 
-// These sides have been given to a field, and nothing else has changed.
+// What a side becomes when these ones are given to a field.
+spec fn relabeled(mesh: Mesh, edge: Edge, sides: [Edge], field: u32) -> Side {
+  side = mesh.side(edge)
+  Side {
+    ..side,
+    left: if sides.has(edge) { field } else { side.left },
+    right: if sides.has(edge.reversed()) { field } else { side.right },
+  }
+}
+
 spec fn Mesh.is_relabeled(self, was: Mesh, sides: [Edge], field: u32) -> Bool {
   @has_links_of(was) and every edge: Edge {
-    held = was.side(edge)
-    if was.is_side(edge) {
-      @side(edge) == Side {
-        ..held,
-        left: if sides.has(edge) { field } else { held.left },
-        right: if sides.has(edge.reversed()) { field } else { held.right },
-      }
-    }
+    if was.is_side(edge) { @side(edge) == relabeled(was, edge, sides, field) }
   }
 }
 

@@ -1,0 +1,261 @@
+// Why erasing the stretch between two fields leaves a sound mesh.
+part of mesh
+
+// These sides make a line that nothing else joins partway, and that doesn't lead back into itself.
+spec fn Mesh.is_strand(self, sides: [Edge]) -> Bool {
+  last = sides.last() else return false
+  (from_start, from_end) = (@after(sides[0].reversed()), @after(last))
+  sides.all_distinct(edge => edge)
+    and (every edge in sides {
+      @is_side(edge)
+        and not sides.has(edge.reversed())
+        and not is_either_way(from_start, edge)
+        and not is_either_way(from_end, edge)
+    })
+    and every i in 1..sides.size { @is_run(sides[i - 1], sides[i]) }
+}
+
+// These sides are gone, and what led into them at either end leads on at the same junction.
+spec fn Mesh.is_without_all(self, was: Mesh, gone: [Edge]) -> Bool {
+  every edge: Edge {
+    next = was.after(edge)
+    is_cut_short = gone.size > 0 and (next == gone[0] or next == gone[gone.size - 1].reversed())
+    if was.is_side(edge) and not gone.has(edge) and not gone.has(edge.reversed()) {
+      @is_side(edge)
+        and @side(edge) == was.side(edge)
+        and @after(edge) == if is_cut_short { was.after(next.reversed()) } else { next }
+    } else {
+      not @is_side(edge)
+    }
+  }
+}
+
+proof fn next_of_strand_is_there(was: Mesh, now: Mesh, sides: [Edge], i: Int) {
+  require 0 <= i < sides.size, was.is_strand(sides), now.is_without_all(was, sides[..i])
+  claim now.is_side(sides[i])
+
+  prove not sides[..i].has(sides[i]) and not sides[..i].has(sides[i].reversed())
+}
+
+proof fn strand_shrinks(was: Mesh, longer: Mesh, now: Mesh, sides: [Edge], i: Int) {
+  require 0 <= i < sides.size, was.is_linked(), was.is_strand(sides)
+  require longer.is_without_all(was, sides[..i]), now.is_without(longer, sides[i])
+  claim now.is_without_all(was, sides[..i + 1])
+
+  (gone, side) = (sides[..i], sides[i])
+  prove sides[..i + 1] == gone + [side]
+  prove not gone.has(side) and not gone.has(side.reversed())
+  prove i + 1 == sides.size or was.after(side) == sides[i + 1]
+  prove was.after(side) != sides[0] and not sides.has(was.after(side).reversed())
+  prove i == 0
+    or (was.is_run(sides[i - 1], side)
+      and gone.has(sides[i - 1])
+      and was.before(side) == sides[i - 1]
+      and was.before(sides[i - 1].reversed()) == side.reversed())
+  prove longer.after(side) == was.after(side)
+  prove not is_either_way(was.after(sides[0].reversed()), side)
+  strand_shrinks_by(was, longer, now, gone, side)
+}
+
+proof fn strand_shrinks_by(was: Mesh, longer: Mesh, now: Mesh, gone: [Edge], side: Edge) {
+  require was.is_linked(), was.is_side(side), not gone.has(side), not gone.has(side.reversed())
+  require longer.is_without_all(was, gone),
+    now.is_without(longer, side),
+    longer.after(side) == was.after(side)
+  require if gone.last() is some(last) {
+    was.is_side(last)
+      and was.is_run(last, side)
+      and not is_either_way(was.after(gone[0].reversed()), side)
+  }
+
+  claim now.is_without_all(was, gone + [side])
+
+  cases gone.size == 0
+}
+
+proof fn stretch_is_strand(mesh: Mesh, stretch: [Edge]) {
+  require mesh.is_linked(), mesh.is_labeled(), mesh.is_whole_stretch(stretch)
+  claim mesh.is_strand(stretch)
+}
+
+// The walk from the stretch's end around to its start has all of the field's other sides.
+proof fn rest_of_field(mesh: Mesh, stretch: [Edge]) {
+  spec from_end = mesh.after(stretch[stretch.size - 1])
+  spec rest = mesh.run(from_end, stretch[0])
+
+  require mesh.is_sound(), mesh.is_whole_stretch(stretch)
+
+  claim mesh.ring(from_end).has(stretch[0])
+  claim every edge: Edge {
+    rest.has(edge)
+      == (mesh.is_side(edge)
+        and mesh.side(edge).left == mesh.side(stretch[0]).left
+        and not stretch.has(edge))
+  }
+
+  walk_has_two_ends(mesh, stretch)
+  run_has_two_ends(mesh, from_end, stretch[0])
+  prove every edge: Edge {
+    if mesh.is_side(edge) and mesh.side(edge).left == mesh.side(stretch[0]).left {
+      rest.has(edge) != stretch.has(edge)
+    }
+  } by {
+    holds_all_around(mesh, from_end, edge, side => rest.has(side) != stretch.has(side))
+  }
+}
+
+// What led into the stretch from `first` to `last` leads on at the same junction.
+spec fn Mesh.is_closed_up(self, was: Mesh, first: Edge, last: Edge) -> Bool {
+  (absorbed, kept) = (was.side(first).left, was.side(first).right)
+  was.is_side(first)
+    and was.is_side(last)
+    and was.side(last).left == absorbed
+    and was.side(last).right == kept
+    and @is_merged(was, kept, absorbed)
+    and @is_side(was.after(last))
+    and @is_side(was.after(first.reversed()))
+    and every edge: Edge {
+      next = was.after(edge)
+      if @is_side(edge) {
+        @after(edge)
+          == if next == first or next == last.reversed() {
+            was.after(next.reversed())
+          } else {
+            next
+          }
+      }
+    }
+}
+
+proof fn erasing_closes_up(was: Mesh, given: Mesh, now: Mesh, stretch: [Edge], rest: [Edge]) {
+  spec absorbed = was.side(stretch[0]).left
+  spec kept = was.side(stretch[0]).right
+
+  require was.is_linked(), was.is_labeled(), was.is_whole_stretch(stretch)
+  require every edge: Edge {
+    rest.has(edge)
+      == (was.is_side(edge) and was.side(edge).left == absorbed and not stretch.has(edge))
+  }
+
+  require given.is_relabeled(was, rest, kept), now.is_without_all(given, stretch)
+
+  claim now.is_closed_up(was, stretch[0], stretch[stretch.size - 1])
+
+  prove now.is_merged(was, kept, absorbed)
+}
+
+proof fn erasing_is_sound(was: Mesh, now: Mesh, first: Edge, last: Edge) {
+  require was.is_sound(), now.is_linked(), now.is_closed_up(was, first, last)
+  require every edge: Edge {
+    if was.is_side(edge) and not now.is_side(edge) and edge != last and edge != first.reversed() {
+      not now.is_side(was.after(edge))
+    }
+  }
+
+  require now.is_side(was.before(first))
+  claim now.is_sound()
+
+  prove now.is_labeled()
+  prove every a: Edge {
+    every b: Edge {
+      if now.is_side(a) and now.is_side(b) and now.side(a).left == now.side(b).left {
+        now.ring(a).has(b)
+      }
+    }
+  } by {
+    ring_is_closed(now, a)
+    group = now.ring(a)
+    (from_start, from_end) = (was.after(first.reversed()), was.after(last))
+    if now.side(a).left == was.side(first).right {
+      rest_is_connected(was, now, first, last, group, from_end, was.before(first))
+      prove group.has(from_start) == group.has(from_end)
+      rest_is_connected(
+        was,
+        now,
+        first,
+        last,
+        group,
+        if was.side(a).left == was.side(first).left { from_end } else { from_start },
+        a,
+      )
+      rest_is_connected(
+        was,
+        now,
+        first,
+        last,
+        group,
+        if was.side(b).left == was.side(first).left { from_end } else { from_start },
+        b,
+      )
+    } else {
+      rest_is_connected(was, now, first, last, group, a, b)
+    }
+  }
+}
+
+// What's left of an old field is all in the group or all out of it.
+proof fn rest_is_connected(
+  was: Mesh,
+  now: Mesh,
+  first: Edge,
+  last: Edge,
+  group: [Edge],
+  start: Edge,
+  side: Edge,
+) {
+  require was.is_sound(), now.is_closed_up(was, first, last), now.is_closed(group)
+  require now.is_side(start), now.is_side(side), was.side(start).left == was.side(side).left
+  require every edge: Edge {
+    if was.is_side(edge) and not now.is_side(edge) and was.side(edge).left == was.side(start).left {
+      was.after(edge) == start or not now.is_side(was.after(edge))
+    }
+  }
+
+  claim group.has(side) == group.has(start)
+
+  prove every edge: Edge {
+    if now.is_side(edge) and now.is_side(was.after(edge)) {
+      group.has(edge) == group.has(was.after(edge))
+    }
+  }
+
+  holds_all_around(
+    was,
+    start,
+    side,
+    edge => not now.is_side(edge) or group.has(edge) == group.has(start),
+  )
+}
+
+proof fn stretch_has_two_exits(was: Mesh, now: Mesh, stretch: [Edge]) {
+  spec last = stretch[stretch.size - 1]
+
+  require was.is_linked(),
+    was.is_labeled(),
+    was.is_whole_stretch(stretch),
+    now.is_merged(was, was.side(stretch[0]).right, was.side(stretch[0]).left)
+
+  claim every edge: Edge {
+    if was.is_side(edge)
+        and not now.is_side(edge)
+        and edge != last
+        and edge != stretch[0].reversed() {
+      not now.is_side(was.after(edge))
+    }
+  }
+
+  claim now.is_side(was.before(stretch[0]))
+
+  prove every i in 0..stretch.size {
+    i + 1 == stretch.size
+      or (was.after(stretch[i]) == stretch[i + 1] and stretch[i + 1] != stretch[0])
+  }
+
+  prove every edge in stretch {
+    edge == last or (stretch.has(was.after(edge)) and was.after(edge) != stretch[0])
+  }
+
+  prove every edge in stretch {
+    edge == stretch[0] or stretch.has(was.after(edge.reversed()).reversed())
+  }
+}
