@@ -7,7 +7,7 @@ pub fn ParcelMap.dig(edit self, edge: Edge, ditch: Ditch) fails Refusal {
 
   @check_boundary(edge)
   if @mesh.ditch(edge) is some(other) and other != ditch { fail :ditch_in_the_way(other) }
-  @mesh.set_ditch(edge, ditch)
+  @mesh.change_ditch(edge, ditch)
   @courses.add(ditch, edge)
 }
 
@@ -17,7 +17,7 @@ pub fn ParcelMap.fill_in(edit self, edge: Edge) fails Refusal {
 
   @check_boundary(edge)
   ditch = @mesh.ditch(edge) else return
-  @mesh.set_ditch(edge, none)
+  @mesh.change_ditch(edge, none)
   @courses.remove(ditch, edge)
 }
 

@@ -5,64 +5,145 @@ part of parcels
 // absorbed field's handle expires. Only that field is walked, so it's quicker to keep the larger.
 pub fn ParcelMap.merge(edit self, kept: Field, absorbed: Field) fails Refusal {
   claim if fails { identical(self, old self) } else { @field_table.has_expired(absorbed) }
+  claim terminates
+
+  // Every other field keeps its handle.
+  claim if succeeds {
+    every other: Field {
+      @field_table.has(other) == ((old @field_table).has(other) and other != absorbed)
+    }
+  }
+
+  // So does every boundary that has no junction in common with those between the two.
+  claim if succeeds {
+    every edge: Edge {
+      was = (old @mesh).side(edge)
+      if (old @mesh).is_side(edge) {
+        @keeps(old self, edge)
+          or (old self).is_on_line_between(was.from, kept, absorbed)
+          or (old self).is_on_line_between(was.to, kept, absorbed)
+      }
+    }
+  }
 
   stretch = @stretch_between(absorbed, kept)
   for side in stretch {
     if @mesh.ditch(side) is some(ditch) { fail :ditch_in_the_way(ditch) }
   }
 
+  (from_start, from_end) = @erase(stretch, absorbed)
+  prove (old self).is_on_line_between(@mesh.side(from_start).from, kept, absorbed) by {
+    prove (old @mesh).is_side(stretch[0])
+  }
+
+  prove (old self).is_on_line_between(@mesh.side(from_end).from, kept, absorbed) by {
+    prove (old @mesh).is_side(stretch[stretch.size - 1].reversed())
+  }
+
+  @drop_needless_junctions(from_end, from_start)
+}
+
+fn ParcelMap.erase(edit self, stretch: [Edge], absorbed: Field) -> (Edge, Edge) {
+  spec first = (old @mesh).side(stretch[0])
+  proved require @mesh.is_whole_stretch(stretch)
+    and @is_side_of(stretch[0], absorbed)
+    and first.right != outside
+  proved require every side in stretch { @mesh.side(side).ditch is none }
+  claim @field_table.has_expired(absorbed)
+    and @mesh.is_merged(old @mesh, first.right, absorbed.number)
+  claim every other: Field {
+    @field_table.has(other) == ((old @field_table).has(other) and other != absorbed)
+  }
+
+  claim result.0 != result.1 and @mesh.side(result.0).left == @mesh.side(result.1).left
+  claim @mesh.is_side(result.0) and @mesh.side(result.0).from == first.from
+  claim @mesh.is_side(result.1)
+    and @mesh.side(result.1).from == (old @mesh).side(stretch[stretch.size - 1]).to
+
   (from_start, from_end) = @mesh.erase(stretch)
   @field_table.remove(absorbed)
-  anchor_fields(edit @field_table, @mesh, from_start)
+  @field_table.set_side(@mesh.left(from_start), from_start)
+  proof merge_keeps_fields(
+    old @mesh,
+    @mesh,
+    old @field_table,
+    @field_table,
+    from_start,
+    absorbed.number,
+  )
+  proof merge_keeps_ditches(old @mesh, @mesh, @courses, stretch, first.right, absorbed.number)
+  (from_start, from_end)
+}
 
-  // The first of these replaces from_start too, if that runs straight on into from_end.
-  joined = @drop_needless_junction(from_end)
-  _ = @drop_needless_junction(if @mesh.has(from_start) { from_start } else { joined })
+// Removes the junctions that two sides leave, if they're needless.
+fn ParcelMap.drop_needless_junctions(edit self, a: Edge, b: Edge) {
+  proved require @mesh.is_side(a) and @mesh.is_side(b) and a != b
+  proved require @mesh.side(a).left == @mesh.side(b).left
+  claim @field_table.has_fields_of(old @field_table)
+  claim every edge: Edge {
+    was = (old @mesh).side(edge)
+    if (old @mesh).is_side(edge) {
+      @mesh.agrees_with(old @mesh, edge)
+        or was.ends_at((old @mesh).side(a).from)
+        or was.ends_at((old @mesh).side(b).from)
+    }
+  }
+
+  // The first of these replaces b too, if that runs straight on into a.
+  joined = @drop_needless_junction(a)
+  _ = @drop_needless_junction(if @mesh.has(b) { b } else { joined })
 }
 
 // The sides that a field shares with a neighbor, in order. It's refused unless they're one unbroken
 // stretch, and the two fields touch nowhere else.
 fn ParcelMap.stretch_between(self, field: Field, neighbor: Field) -> List<Edge> fails Refusal {
+  claim if succeeds { @field_table.has(field) and @field_table.has(neighbor) }
+  claim if succeeds {
+    @mesh.is_whole_stretch(result) and @mesh.lists_facing(result, field.number, neighbor.number)
+  }
+
   var sides = @sides_facing(field, neighbor)
   if sides.is_empty() { fail :not_neighbors }
 
   // The walk may have set out partway along the stretch.
   start = sides.find_where(side => @mesh.right(@mesh.previous_side(side)) != neighbor.number)
     else fail :would_surround
+  spec unturned = sides
   sides.rotate_left(start)
-  if not @mesh.is_stretch(sides) or @touches_elsewhere(sides[0], sides[sides.size - 1], neighbor) {
+  prove every edge: Edge { sides.has(edge) == unturned.has(edge) }
+  prove @mesh.lists_facing(sides, field.number, neighbor.number)
+    and sides.has(sides[0])
+    and sides.has(sides[sides.size - 1])
+  if not @mesh.is_stretch(sides)
+      or @mesh.touches_elsewhere(sides[0], sides[sides.size - 1], neighbor.number) {
     fail :would_surround
   }
 
   sides
 }
 
-// Whether the neighbor comes to any junction of the field that isn't on this stretch. The two would
-// then close a ring around the land between that junction and the stretch.
-fn ParcelMap.touches_elsewhere(self, first: Edge, last: Edge, neighbor: Field) -> Bool {
-  var side = @mesh.next_side(@mesh.next_side(last))
-  while side != first {
-    if @junction_has(side, neighbor) { return true }
-    side = @mesh.next_side(side)
-  }
-
-  false
-}
-
-// Whether a field is among the others around the junction that a side leaves.
-fn ParcelMap.junction_has(self, side: Edge, field: Field) -> Bool {
-  var spoke = @mesh.next(side)
-  while spoke != side {
-    if @mesh.left(spoke) == field.number { return true }
-    spoke = @mesh.next(spoke)
-  }
-
-  false
-}
-
 // Removes the junction that a side leaves, if all that it does is break a straight line. Otherwise
 // each split and merge would leave two more behind. Returns the side, or what replaced it.
 fn ParcelMap.drop_needless_junction(edit self, side: Edge) -> Edge {
+  spec junction = (old @mesh).side(side).from
+  proved require @mesh.is_side(side)
+  claim @field_table.has_fields_of(old @field_table)
+  claim @mesh.is_side(result)
+  claim every edge: Edge {
+    if (old @mesh).is_side(edge)
+        and (old @mesh).side(edge).left == (old @mesh).side(side).left
+        and edge != side {
+      @mesh.agrees_with(old @mesh, edge)
+        or (not @mesh.is_side(edge) and @mesh.side(result).from == (old @mesh).side(edge).from)
+    }
+  }
+
+  claim every edge: Edge {
+    if (old @mesh).is_side(edge) {
+      @mesh.agrees_with(old @mesh, edge) or (old @mesh).side(edge).ends_at(junction)
+    }
+  }
+
   previous = @mesh.previous_side(side)
   whole = Segment { from: @mesh.origin(previous), to: @mesh.segment(side).to }
   is_needless = @mesh.is_only_way_on(previous, side)
@@ -80,6 +161,16 @@ fn ParcelMap.drop_needless_junction(edit self, side: Edge) -> Edge {
     @courses.remove(ditch, side)
   }
 
+  proof redrawing_keeps_ditches(
+    old @mesh,
+    @mesh,
+    old @courses,
+    @courses,
+    previous,
+    side,
+    joined,
+    joined,
+  )
   anchor_fields(edit @field_table, @mesh, joined)
   joined
 }

@@ -3,13 +3,14 @@
 
 pub module
 
-part splitting, merging, ditches, routes
+part splitting, merging, ditches, routes, rules
+part proofs/tables
 
 import ./src/courses { Courses }
 import ./src/edge as edges
 import ./src/field_table { FieldTable, outside }
 import ./src/geometry
-import ./src/mesh { Mesh }
+import ./src/mesh { Mesh, Side, is_either_way }
 import ./src/polygon
 import ./src/refusal
 import ./src/survey
@@ -30,6 +31,9 @@ pub const max_edges = edges.max_edges
 // A district that's divided into fields, each of which is a simple polygon. Nothing ties a handle
 // to one map, so use it only with the map that it came from, or with a later copy of that.
 pub type ParcelMap { mesh: Mesh, field_table: FieldTable, courses: Courses }
+  // Each field has one closed ring of sides, and the two tables agree with the mesh.
+  claim @mesh.is_sound() and lists_fields(@field_table, @mesh) and lists_ditches(@courses, @mesh)
+
   // An edge's handle keeps its two ends until it expires, and no handle comes back from that.
   claim every method {
     @mesh.honors_handles_of(old @mesh) and @field_table.honors_handles_of(old @field_table)
@@ -45,16 +49,17 @@ pub data Link { from: Field?, to: Field? }
 // repeated at the end. A lower edge_limit caps the map's memory.
 pub fn ParcelMap.new(outline: [Point], edge_limit: EdgeLimit = max_edges) -> ParcelMap
     fails Refusal {
+  claim terminates
+
   var corners = copy outline
   if corners.first() == corners.last() { corners.pop() }
   if corners.size > edge_limit { fail :full }
   survey.check_outline(corners)
-  if polygon.twice_area(corners) < 0 { corners[1..].reverse() }
+  corners.push(corners[0])
+  if polygon.twice_area(corners) < 0 { corners.reverse() }
 
   var district = Mesh(edge_limit), table = FieldTable()
-  field = table.add()
-  corners.push(corners[0])
-  table.set_side(field.number, district.add_ring(corners, field.number, outside))
+  _ = table.add(district.add_ring(corners, table.next_number(), outside))
   ParcelMap { mesh: district, field_table: table, courses: Courses() }
 }
 
@@ -69,16 +74,40 @@ pub fn ParcelMap.has_edge(self, edge: Edge) -> Bool { @mesh.has(edge) }
 
 // One of the boundaries that have this field on their left, for a walk to start from.
 pub fn ParcelMap.first_side(self, field: Field) -> Edge fails Refusal {
+  claim if succeeds { @field_table.anchor(field.number) == result }
+  claim if @field_table.has(field) {
+    succeeds and @is_side_of(result, field)
+  } else {
+    fails :stale_field
+  }
+
   @field_table.side(field) else fail :stale_field
 }
 
 // A field's boundaries, counterclockwise, each with the field on its left.
 pub fn ParcelMap.sides(self, field: Field) -> List<Edge> fails Refusal {
-  @mesh.sides_from(@first_side(field)).list()
+  claim terminates
+  claim if @field_table.has(field) {
+    succeeds and result == @ring_of(field)
+  } else {
+    fails :stale_field
+  }
+
+  claim if succeeds {
+    @mesh.is_ring(result) and every edge: Edge { result.has(edge) == @is_side_of(edge, field) }
+  }
+
+  first = @first_side(field)
+  proof mesh.ring_is_field(@mesh, first)
+  @mesh.sides_from(first).list()
 }
 
 // The point where each of those sides starts.
 pub fn ParcelMap.corners(self, field: Field) -> List<Point> fails Refusal {
+  claim terminates
+  claim succeeds == @field_table.has(field)
+  claim if succeeds { result == @corners_of(field) }
+
   @mesh.sides_from(@first_side(field)).map(side => @mesh.origin(side))
 }
 
@@ -107,8 +136,17 @@ pub fn ParcelMap.neighbors(self, field: Field) -> List<Field> fails Refusal {
 
 // The sides of a field that have the other on their right. There are none unless they're neighbors.
 pub fn ParcelMap.sides_facing(self, field: Field, other: Field) -> List<Edge> fails Refusal {
+  claim terminates
+  claim succeeds == (@field_table.has(field) and @field_table.has(other))
+  claim if succeeds { @mesh.lists_facing(result, field.number, other.number) }
+
   if not @has_field(other) { fail :stale_field }
-  @mesh.sides_from(@first_side(field)).filter(side => @mesh.right(side) == other.number)
+  first = @first_side(field)
+  proof mesh.ring_is_field(@mesh, first)
+  proof filter_is_distinct(@mesh.ring(first), side => @mesh.side(side).right == other.number)
+  facing = @mesh.sides_from(first).filter(side => @mesh.right(side) == other.number)
+  prove facing == @mesh.ring(first).filter(side => @mesh.side(side).right == other.number)
+  facing
 }
 
 pub fn ParcelMap.boundary(self, edge: Edge) -> Boundary fails Refusal {
@@ -157,6 +195,8 @@ fn ParcelMap.check_edge(self, edge: Edge) fails Refusal {
 }
 
 fn ParcelMap.check_boundary(self, edge: Edge) fails Refusal {
+  claim succeeds == @mesh.is_side(edge)
+
   if edge.is_link() { fail :not_a_boundary }
   @check_edge(edge)
 }

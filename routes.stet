@@ -12,7 +12,13 @@ pub fn ParcelMap.route_to_water(self, field: Field) -> Route? fails Refusal {
   // so this is the queue too.
   var entrances = Map.of_pairs([(field.number, @first_side(field))]), visited = 0
   while visited < entrances.size {
+    invariant every _, side in entrances { @mesh.is_side(side) }
+
+    proof mesh.ring_is_field(@mesh, entrances.value_at(visited))
     for side in @mesh.sides_from(entrances.value_at(visited)) {
+      invariant every _, entrance in entrances { @mesh.is_side(entrance) }
+      invariant every later in _rest.remaining() { @mesh.is_side(later) }
+
       if @mesh.ditch(side) is not none { return @retrace(entrances, side) }
 
       neighbor = @mesh.right(side)

@@ -8,26 +8,79 @@ const room_per_junction = 2
 // another. The field keeps the land on the path's left, and the land on its right is returned as a
 // new field. Where the path ends partway along a boundary, a junction is added as by add_junction.
 pub fn ParcelMap.split(edit self, field: Field, path: [Point]) -> Field fails Refusal {
+  claim terminates
   claim if fails { identical(self, old self) }
+
+  // No field has or had the new handle, and every other field keeps its own.
+  claim if succeeds {
+    not (old @field_table).has(result) and not (old @field_table).has_expired(result)
+  }
+
+  claim if succeeds {
+    every other: Field {
+      @field_table.has(other) == ((old @field_table).has(other) or other == result)
+    }
+  }
+
+  // The path becomes the boundary between the two.
+  claim if succeeds { @mesh.has_path(path, field.number, result.number) }
+
+  // Every boundary keeps its handle, unless the path starts or ends partway along it.
+  claim if succeeds {
+    every edge: Edge {
+      was = (old @mesh).side(edge).segment()
+      if (old @mesh).is_side(edge) {
+        @keeps(old self, edge) or was.has_inside(path[0]) or was.has_inside(path[path.size - 1])
+      }
+    }
+  }
+
+  claim if succeeds and path.size - 1 <= 16 {
+    survey.keeps_clear((old self).corners_of(field), path)
+  }
 
   sides = @sides(field)
   corners = sides.map(side => @mesh.origin(side))
+  prove corners == @corners_of(field)
   (start_at, end_at) = survey.check_cut(corners, path)
   (start, end) = (path[0], path[path.size - 1])
   new_junctions = Int(start != corners[start_at]) + Int(end != corners[end_at])
   if @mesh.room() < path.size - 1 + new_junctions * room_per_junction { fail :full }
 
+  prove every i in 0..sides.size { survey.side_at(corners, i) == @mesh.side(sides[i]).segment() }
   (from_start, from_end) = @junctions_at(sides[start_at], start, sides[end_at], end)
-  new_field = @field_table.add()
-  first = @mesh.cut(from_start, from_end, path, new_field.number)
-  anchor_fields(edit @field_table, @mesh, first)
-  new_field
+  @cut(from_start, from_end, path)
+}
+
+fn ParcelMap.cut(edit self, start: Edge, end: Edge, path: [Point]) -> Field {
+  spec field = (old @mesh).side(start).left
+  proved require path.size >= 2 and survey.has_no_repeats(path)
+  proved require @mesh.is_side(start) and @mesh.side(start).from == path[0] and field != outside
+  proved require @mesh.is_side(end)
+    and @mesh.side(end).from == path[path.size - 1]
+    and @mesh.side(end).left == field
+  claim not (old @field_table).has(result) and not (old @field_table).has_expired(result)
+  claim every other: Field {
+    @field_table.has(other) == ((old @field_table).has(other) or other == result)
+  }
+
+  claim @mesh.has_path(path, field, result.number)
+    and @mesh.is_split(old @mesh, field, result.number)
+
+  first = @mesh.cut(start, end, path, @field_table.next_number())
+  @field_table.set_side(@mesh.left(first), first)
+  @field_table.add(first.reversed())
 }
 
 // Replaces a boundary with the two that meet at a point partway along it, and returns them in
 // order. The old handle expires, so that it can't come to mean a shorter boundary.
 pub fn ParcelMap.add_junction(edit self, edge: Edge, point: Point) -> (Edge, Edge) fails Refusal {
-  claim if fails { identical(self, old self) }
+  claim terminates
+  claim if fails {
+    identical(self, old self)
+  } else {
+    @has_divided(old self, edge, point, result.0, result.1)
+  }
 
   @check_boundary(edge)
   segment = @mesh.segment(edge)
@@ -40,6 +93,17 @@ pub fn ParcelMap.add_junction(edit self, edge: Edge, point: Point) -> (Edge, Edg
 
 // Returns the side that leaves a point on this side, after adding a junction there if need be.
 fn ParcelMap.junction_at(edit self, side: Edge, point: Point) -> Edge {
+  spec whole = (old @mesh).side(side)
+  proved require @mesh.is_side(side) and whole.segment().has(point) and point != whole.to
+  claim @field_table.has_fields_of(old @field_table)
+  claim @mesh.is_side(result) and @mesh.side(result) == Side { ..whole, from: point }
+  claim result == side or not (old @mesh).is_side(result)
+  claim every edge: Edge {
+    if (old @mesh).is_side(edge) {
+      @mesh.agrees_with(old @mesh, edge) or (is_either_way(edge, side) and point != whole.from)
+    }
+  }
+
   if point == @mesh.origin(side) { side } else { @divide(side, point).1 }
 }
 
@@ -51,16 +115,44 @@ fn ParcelMap.junctions_at(
   b_side: Edge,
   b: Point,
 ) -> (Edge, Edge) {
+  spec field = (old @mesh).side(a_side).left
+  proved require @mesh.is_side(a_side)
+    and @mesh.side(a_side).segment().has(a)
+    and a != @mesh.side(a_side).to
+  proved require @mesh.is_side(b_side)
+    and @mesh.side(b_side).segment().has(b)
+    and b != @mesh.side(b_side).to
+  proved require a != b and @mesh.side(b_side).left == field
+  claim @field_table.has_fields_of(old @field_table)
+  claim @mesh.is_side(result.0)
+    and @mesh.side(result.0).from == a
+    and @mesh.side(result.0).left == field
+  claim @mesh.is_side(result.1)
+    and @mesh.side(result.1).from == b
+    and @mesh.side(result.1).left == field
+  claim every edge: Edge {
+    was = (old @mesh).side(edge).segment()
+    if (old @mesh).is_side(edge) {
+      @mesh.agrees_with(old @mesh, edge) or was.has_inside(a) or was.has_inside(b)
+    }
+  }
+
+  proof geometry.has_either_way(@mesh.side(a_side).segment(), a)
+  proof geometry.has_either_way(@mesh.side(b_side).segment(), b)
   if a_side != b_side { return (@junction_at(a_side, a), @junction_at(b_side, b)) }
 
   is_a_nearer = Segment { from: @mesh.origin(a_side), to: b }.has(a)
   (near, far) = if is_a_nearer { (a, b) } else { (b, a) }
+  proof geometry.comes_in_order(@mesh.side(a_side).segment(), a, b)
   rest = @junction_at(a_side, near)
   (from_near, from_far) = @divide(rest, far)
   if is_a_nearer { (from_near, from_far) } else { (from_far, from_near) }
 }
 
 fn ParcelMap.divide(edit self, side: Edge, point: Point) -> (Edge, Edge) {
+  proved require @mesh.is_side(side) and @mesh.side(side).segment().has_inside(point)
+  claim @has_divided(old self, side, point, result.0, result.1)
+
   (first, last) = @mesh.divide(side, point)
   if @mesh.ditch(first) is some(ditch) {
     @courses.add(ditch, first)
@@ -68,12 +160,30 @@ fn ParcelMap.divide(edit self, side: Edge, point: Point) -> (Edge, Edge) {
     @courses.remove(ditch, side)
   }
 
+  proof redrawing_keeps_ditches(old @mesh, @mesh, old @courses, @courses, side, side, first, last)
   anchor_fields(edit @field_table, @mesh, first)
   (first, last)
 }
 
 // Has the fields on both sides of a boundary start their walks from it.
 fn anchor_fields(edit table: FieldTable, district: Mesh, edge: Edge) {
+  spec side = district.side(edge)
+  proved require side.left == outside or table.anchor(side.left) is not none
+  proved require side.right == outside or table.anchor(side.right) is not none
+  claim table.has_fields_of(old table) and table.honors_handles_of(old table)
+  claim every number: u32 {
+    table.anchor(number)
+      == if number == outside {
+        none
+      } else if number == side.right {
+        edge.reversed()
+      } else if number == side.left {
+        edge
+      } else {
+        (old table).anchor(number)
+      }
+  }
+
   table.set_side(district.left(edge), edge)
   table.set_side(district.right(edge), edge.reversed())
 }

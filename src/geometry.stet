@@ -46,7 +46,7 @@ pub inline fn Segment.meets(self, other: Segment) -> Bool {
 }
 
 // Whether the leg from tip to tail has its tip on this segment, and doesn't run along it.
-pub fn Segment.is_only_touched_by(self, tip: Point, tail: Point) -> Bool {
+internal fn Segment.is_only_touched_by(self, tip: Point, tail: Point) -> Bool {
   @has(tip) and not is_same_direction(tip, tail, @from) and not is_same_direction(tip, tail, @to)
 }
 
@@ -61,6 +61,11 @@ fn Segment.is_to_one_side_of(self, line: Segment) -> Bool {
   start = cross(line.from, line.to, @from)
   end = cross(line.from, line.to, @to)
   (start > 0 and end > 0) or (start < 0 and end < 0)
+}
+
+// Whether a point is on a segment, and isn't one of its ends.
+pub spec fn Segment.has_inside(self, point: Point) -> Bool {
+  @has(point) and point != @from and point != @to
 }
 
 // The places that are first / whole of the way along one segment, and second / whole along another.
@@ -129,5 +134,68 @@ pub proof fn is_clear_if_checked(leg: Segment, other: Segment, but_start: Bool, 
         first: at.whole - at.first,
       })
     }
+  }
+}
+
+pub proof fn has_either_way(segment: Segment, point: Point) {
+  claim segment.has(point) == Segment { from: segment.to, to: segment.from }.has(point)
+}
+
+// Of two points on a segment, one is on the way to the other, which is on the rest of the segment.
+pub proof fn comes_in_order(segment: Segment, a: Point, b: Point) {
+  require segment.has(a), segment.has(b), a != b
+  claim if Segment { ..segment, to: b }.has(a) {
+    Segment { ..segment, from: a }.has(b)
+  } else {
+    Segment { ..segment, from: b }.has(a)
+  }
+
+  halves_make_whole(segment, a, Spot { x: b.x, y: b.y, scale: 1 })
+  halves_make_whole(segment, b, Spot { x: a.x, y: a.y, scale: 1 })
+}
+
+// The point (x / scale, y / scale), whose coordinates needn't be whole.
+pub spec data Spot { x: Int, y: Int, scale: Int }
+
+pub spec fn passes(segment: Segment, spot: Spot) -> Bool {
+  opaque
+  spot.scale > 0
+    and is_between(scaled(segment.from, spot.scale), scaled(segment.to, spot.scale), Place {
+      x: spot.x,
+      y: spot.y,
+    })
+}
+
+spec data Place { x: Int, y: Int }
+
+spec fn scaled(point: Point, scale: Int) -> Place {
+  Place { x: point.x * scale, y: point.y * scale }
+}
+
+spec fn is_between(a: Place, b: Place, place: Place) -> Bool {
+  min(a.x, b.x) <= place.x <= max(a.x, b.x)
+    and min(a.y, b.y) <= place.y <= max(a.y, b.y)
+    and is_in_line(a, b, place)
+}
+
+spec fn is_in_line(a: Place, b: Place, c: Place) -> Bool {
+  (b.x - a.x) * (c.y - a.y) == (b.y - a.y) * (c.x - a.x)
+}
+
+// Dividing a segment at one of its points neither adds any point nor loses one.
+pub proof fn halves_make_whole(segment: Segment, point: Point, spot: Spot) {
+  require segment.has(point)
+  claim passes(segment, spot)
+    == (passes(Segment { ..segment, to: point }, spot)
+      or passes(Segment { ..segment, from: point }, spot))
+
+  if spot.scale > 0 {
+    stays_between(segment, point, spot.scale)
+    between_in_halves(
+      scaled(segment.from, spot.scale),
+      scaled(segment.to, spot.scale),
+      scaled(point, spot.scale),
+      Place { x: spot.x, y: spot.y },
+    )
   }
 }

@@ -31,7 +31,11 @@ pub type Mesh { quads: List<Quad> = [], vacant: List<u32> = [], limit: EdgeLimit
   claim @vacant.all_distinct(number => number)
   claim every method { @honors_handles_of(old self) }
 
-pub fn Mesh.new(limit: EdgeLimit) -> Mesh { Mesh { limit } }
+pub fn Mesh.new(limit: EdgeLimit) -> Mesh {
+  claim result.is_empty()
+
+  Mesh { limit }
+}
 
 pub fn Mesh.has(self, edge: Edge) -> Bool {
   claim if @has_expired(edge) { not result }
@@ -163,7 +167,7 @@ pub fn Mesh.ditch(self, edge: Edge) -> Ditch? {
   @quads[edge.number()].ditch
 }
 
-pub fn Mesh.set_ditch(edit self, edge: Edge, ditch: Ditch?) {
+fn Mesh.set_ditch(edit self, edge: Edge, ditch: Ditch?) {
   proved require @is_side(edge)
   claim @has_links_of(old self) and @side(edge) == Side { ..(old self).side(edge), ditch }
   claim every other: Edge { is_either_way(other, edge) or @agrees_with(old self, other) }

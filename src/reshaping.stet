@@ -17,6 +17,22 @@ pub fn Mesh.add_ring(edit self, path: [Point], inside: u32, outside: u32) -> Edg
   chain.first
 }
 
+pub fn Mesh.change_ditch(edit self, side: Edge, ditch: Ditch?) {
+  proved require @is_sound() and @is_side(side)
+  claim @is_sound() and @is_side(side) and @side(side) == Side { ..(old self).side(side), ditch }
+  claim every edge: Edge { is_either_way(edge, side) or @agrees_with(old self, edge) }
+
+  @set_ditch(side, ditch)
+  prove every edge: Edge {
+    if @is_side(edge) {
+      @side(edge).left == (old self).side(edge).left
+        and @side(edge).right == (old self).side(edge).right
+    }
+  }
+
+  proof same_links_are_sound(old self, self)
+}
+
 // Replaces a boundary with the two that meet at a point partway along it.
 pub fn Mesh.divide(edit self, side: Edge, point: Point) -> (Edge, Edge) {
   spec whole = (old self).side(side)
@@ -124,6 +140,7 @@ pub fn Mesh.erase(edit self, stretch: [Edge]) -> (Edge, Edge) {
   claim @is_side(result.0)
     and @side(result.0).left == first.right
     and @side(result.0).from == first.from
+  claim result.1 != result.0 and @side(result.1).left == first.right
   claim @is_side(result.1) and @side(result.1).from == last.to
 
   from_start = @next_side(stretch[0].reversed())
@@ -175,4 +192,52 @@ pub fn Mesh.is_only_way_on(self, side: Edge, next: Edge) -> Bool {
   claim result == @is_run(side, next)
 
   @next_side(side) == next and @next_side(next.reversed()) == side.reversed()
+}
+
+// Whether a neighbor comes to any junction of the field that isn't on the stretch from first to
+// last. The two would then close a ring around the land between that junction and the stretch.
+pub fn Mesh.touches_elsewhere(self, first: Edge, last: Edge, neighbor: u32) -> Bool {
+  proved require @is_sound()
+    and @is_side(first)
+    and @is_side(last)
+    and @side(first).left == @side(last).left
+  claim terminates
+
+  var side = @next_side(@next_side(last))
+  spec ring = @ring(side)
+  proof ring_is_field(self, side)
+  spec end = ring.find(first) else 0
+  spec var at = 0
+  while side != first {
+    invariant 0 <= at <= end and side == ring[at]
+    decreases end - at
+
+    if @junction_has(side, neighbor) { return true }
+    side = @next_side(side)
+    spec at += 1
+  }
+
+  false
+}
+
+// Whether a field is among the others around the junction that a side leaves.
+fn Mesh.junction_has(self, side: Edge, field: u32) -> Bool {
+  proved require @is_linked() and @is_side(side)
+  claim terminates
+
+  var spoke = @next(side)
+  spec var passed: List<Edge> = [side]
+  while spoke != side {
+    invariant @is_fan(passed)
+      and passed[0] == side
+      and spoke == @before(passed[passed.size - 1]).reversed()
+    decreases max(handle_count - passed.size, 0)
+
+    proof fan_goes_on(self, passed)
+    if @left(spoke) == field { return true }
+    spec passed = passed + [spoke]
+    spoke = @next(spoke)
+  }
+
+  false
 }

@@ -10,6 +10,8 @@ pub spec fn Side.reversed(self) -> Side {
 
 pub spec fn Side.segment(self) -> Segment { Segment { from: @from, to: @to } }
 
+pub spec fn Side.ends_at(self, point: Point) -> Bool { @from == point or @to == point }
+
 // Whether a handle is current, and is for a boundary.
 pub spec fn Mesh.is_side(self, edge: Edge) -> Bool {
   opaque

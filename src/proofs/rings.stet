@@ -143,3 +143,45 @@ pub proof fn ring_is_field(mesh: Mesh, first: Edge) {
   ring = mesh.ring(first)
   prove every i in 0..ring.size { mesh.side(ring[i]).left == mesh.side(first).left }
 }
+
+proof fn same_links_are_sound(was: Mesh, now: Mesh) {
+  require was.is_sound(), now.is_linked(), now.has_links_of(was)
+  require every edge: Edge {
+    if now.is_side(edge) {
+      now.side(edge).left == was.side(edge).left and now.side(edge).right == was.side(edge).right
+    }
+  }
+
+  claim now.is_sound()
+
+  prove every a: Edge {
+    every b: Edge {
+      if now.is_side(a) and now.is_side(b) and now.side(a).left == now.side(b).left {
+        now.ring(a).has(b)
+      }
+    }
+  } by {
+    ring_is_closed(now, a)
+    holds_all_around(was, a, b, edge => now.ring(a).has(edge))
+  }
+}
+
+// These are different sides that leave one junction, in order. A walk around that ends too.
+spec fn Mesh.is_fan(self, sides: [Edge]) -> Bool {
+  sides.size > 0
+    and (every edge in sides { @is_side(edge) })
+    and (every i in 1..sides.size { @after(sides[i].reversed()) == sides[i - 1] })
+    and sides.all_distinct(edge => edge)
+}
+
+proof fn fan_goes_on(mesh: Mesh, passed: [Edge]) {
+  spec next = mesh.before(passed[passed.size - 1]).reversed()
+
+  require mesh.is_linked(), mesh.is_fan(passed), next != passed[0]
+
+  claim mesh.is_fan(passed + [next]) and passed.size < handle_count
+
+  prove mesh.is_side(next) and mesh.after(next.reversed()) == passed[passed.size - 1]
+  prove every i in 1..passed.size { passed[i] != next }
+  handles_run_out(passed + [next])
+}

@@ -1,0 +1,93 @@
+// Why the table of fields and the index of ditches still agree with the mesh after a change.
+part of parcels
+
+proof fn merge_keeps_fields(
+  was: Mesh,
+  now: Mesh,
+  old_table: FieldTable,
+  table: FieldTable,
+  side: Edge,
+  absorbed: u32,
+) {
+  spec kept = now.side(side).left
+
+  require lists_fields(old_table, was), now.is_merged(was, kept, absorbed), now.is_side(side)
+  require kept != absorbed, kept != outside, absorbed != outside
+  require every number: u32 {
+    table.anchor(number)
+      == if number == kept {
+        side
+      } else if number == absorbed {
+        none
+      } else {
+        old_table.anchor(number)
+      }
+  }
+
+  claim lists_fields(table, now)
+}
+
+proof fn merge_keeps_ditches(
+  was: Mesh,
+  now: Mesh,
+  index: Courses,
+  stretch: [Edge],
+  kept: u32,
+  absorbed: u32,
+) {
+  require lists_ditches(index, was), now.is_merged(was, kept, absorbed)
+  require was.lists_facing(stretch, absorbed, kept),
+    every side in stretch { was.side(side).ditch is none }
+  claim lists_ditches(index, now)
+
+  prove every edge: Edge {
+    if was.is_side(edge) and was.side(edge).is_between(kept, absorbed) {
+      was.side(edge).ditch is none
+    }
+  } by {
+    prove stretch.has(edge) or stretch.has(edge.reversed())
+  }
+}
+
+proof fn redrawing_keeps_ditches(
+  was: Mesh,
+  now: Mesh,
+  old_index: Courses,
+  index: Courses,
+  first: Edge,
+  last: Edge,
+  new_first: Edge,
+  new_last: Edge,
+) {
+  spec dug = was.side(first).ditch
+
+  require lists_ditches(old_index, was), now.has_replaced(was, first, last, new_first, new_last)
+  require was.side(last).ditch == dug,
+    now.side(new_first).ditch == dug,
+    now.side(new_last).ditch == dug
+  require every ditch: Ditch {
+    every edge: Edge {
+      is_old = is_either_way(edge, first) or is_either_way(edge, last)
+      is_new = is_either_way(edge, new_first) or is_either_way(edge, new_last)
+      index.has(ditch, edge)
+        == if dug == ditch and (is_old or is_new) { not is_old } else { old_index.has(ditch, edge) }
+    }
+  }
+
+  claim lists_ditches(index, now)
+
+  prove every ditch: Ditch {
+    every edge: Edge {
+      index.has(ditch, edge) == (now.is_side(edge) and now.side(edge).ditch == ditch)
+    }
+  } by {
+    cases is_either_way(edge, first) or is_either_way(edge, last),
+      is_either_way(edge, new_first) or is_either_way(edge, new_last)
+  }
+}
+
+// A list that's filtered has no item twice, if the whole list had none.
+proof fn filter_is_distinct(edges: [Edge], passes: fn(Edge) -> Bool) {
+  require edges.all_distinct(edge => edge)
+  claim edges.filter(passes).all_distinct(edge => edge)
+}

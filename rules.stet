@@ -1,0 +1,71 @@
+// What makes a map sound, and the words that its claims are written in.
+part of parcels
+
+// The table has just the mesh's fields, each with one of its own sides.
+spec fn lists_fields(table: FieldTable, district: Mesh) -> Bool {
+  (every number: u32 {
+    if table.anchor(number) is some(edge) {
+      district.is_side(edge) and district.side(edge).left == number
+    }
+  })
+    and every edge: Edge {
+      if district.is_side(edge) {
+        district.side(edge).left == outside or table.anchor(district.side(edge).left) is not none
+      }
+    }
+}
+
+// The index has just the mesh's ditches.
+spec fn lists_ditches(index: Courses, district: Mesh) -> Bool {
+  every ditch: Ditch {
+    every edge: Edge {
+      index.has(ditch, edge) == (district.is_side(edge) and district.side(edge).ditch == ditch)
+    }
+  }
+}
+
+// Whether a field is on the map, and this is a boundary that has it on its left.
+spec fn ParcelMap.is_side_of(self, edge: Edge, field: Field) -> Bool {
+  @field_table.has(field) and @mesh.is_side(edge) and @mesh.side(edge).left == field.number
+}
+
+// The sides that a walk around a field visits, and the points where they start.
+spec fn ParcelMap.ring_of(self, field: Field) -> [Edge] {
+  first = @field_table.anchor(field.number) else return []
+  @mesh.ring(first)
+}
+
+spec fn ParcelMap.corners_of(self, field: Field) -> [Point] {
+  @ring_of(field).map(side => @mesh.side(side).from)
+}
+
+// A boundary of the earlier map still has its handle, its ends and its ditch.
+spec fn ParcelMap.keeps(self, earlier: ParcelMap, edge: Edge) -> Bool {
+  (now, was) = (@mesh.side(edge), earlier.mesh.side(edge))
+  @mesh.is_side(edge) and now.from == was.from and now.to == was.to and now.ditch == was.ditch
+}
+
+// A boundary has given way to its two halves, and nothing else has changed.
+spec fn ParcelMap.has_divided(
+  self,
+  earlier: ParcelMap,
+  edge: Edge,
+  point: Point,
+  first: Edge,
+  last: Edge,
+) -> Bool {
+  whole = earlier.mesh.side(edge)
+  @field_table.has_fields_of(earlier.field_table)
+    and @mesh.has_replaced(earlier.mesh, edge, edge, first, last)
+    and @mesh.side(first) == Side { ..whole, to: point }
+    and @mesh.side(last) == Side { ..whole, from: point }
+}
+
+// Whether a point is a junction on a boundary between two fields.
+spec fn ParcelMap.is_on_line_between(self, point: Point, a: Field, b: Field) -> Bool {
+  any edge: Edge {
+    @mesh.is_side(edge)
+      and @mesh.side(edge).is_between(a.number, b.number)
+      and @mesh.side(edge).from == point
+  }
+}
