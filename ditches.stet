@@ -3,7 +3,9 @@ part of parcels
 
 // Makes a boundary part of a ditch. It's refused if a different ditch is there.
 pub fn ParcelMap.dig(edit self, edge: Edge, ditch: Ditch) fails Refusal {
-  claim if fails { identical(self, old self) } else { @mesh.ditch(edge) == ditch }
+  claim if fails { identical(self, old self) } else { @has_only_dug(old self, edge, ditch) }
+  claim succeeds
+    == ((old @mesh).is_side(edge) and ((old @mesh).side(edge).ditch else ditch) == ditch)
 
   @check_boundary(edge)
   if @mesh.ditch(edge) is some(other) and other != ditch { fail :ditch_in_the_way(other) }
@@ -13,7 +15,8 @@ pub fn ParcelMap.dig(edit self, edge: Edge, ditch: Ditch) fails Refusal {
 
 // Leaves a boundary with no ditch.
 pub fn ParcelMap.fill_in(edit self, edge: Edge) fails Refusal {
-  claim if fails { identical(self, old self) } else { @mesh.ditch(edge) is none }
+  claim if fails { identical(self, old self) } else { @has_only_dug(old self, edge, none) }
+  claim succeeds == (old @mesh).is_side(edge)
 
   @check_boundary(edge)
   ditch = @mesh.ditch(edge) else return
@@ -22,15 +25,39 @@ pub fn ParcelMap.fill_in(edit self, edge: Edge) fails Refusal {
 }
 
 // The boundaries that a ditch runs along, in no particular order or direction.
-pub fn ParcelMap.course(self, ditch: Ditch) -> List<Edge> { @courses.of(ditch) }
+pub fn ParcelMap.course(self, ditch: Ditch) -> List<Edge> {
+  claim result.all_distinct(edge => edge.unturned())
+  claim every edge: Edge {
+    (result.has(edge) or result.has(edge.reversed()))
+      == (@mesh.is_side(edge) and @mesh.side(edge).ditch == ditch)
+  }
+
+  @courses.of(ditch)
+}
 
 // The fields that have a side on this ditch, each once, in no particular order.
 pub fn ParcelMap.fields_along(self, ditch: Ditch) -> List<Field> {
+  claim result.all_distinct(field => field)
+  claim every field: Field { result.has(field) == @is_beside(field, ditch) }
+
   var found = Set<Field>()
-  for edge in @course(ditch) {
-    for bank in [@mesh.left(edge), @mesh.right(edge)] {
-      if @field_table.handle(bank) is some(field) { found.add(field) }
+  course = @course(ditch)
+  for i, edge in course {
+    invariant every field in found { @is_beside(field, ditch) }
+    invariant every done in course[..i] {
+      @has_noted(found, done) and @has_noted(found, done.reversed())
     }
+
+    prove @mesh.is_side(edge) and @mesh.side(edge).ditch == ditch
+    @note_left(edit found, edge)
+    @note_left(edit found, edge.reversed())
+  }
+
+  prove every edge: Edge {
+    if @mesh.is_side(edge) and @mesh.side(edge).ditch == ditch { @has_noted(found, edge) }
+  } by {
+    cases course.has(edge)
+    prove course.has(edge) or (course.has(edge.reversed()) and edge.reversed().reversed() == edge)
   }
 
   found.keys()

@@ -63,10 +63,22 @@ pub fn ParcelMap.new(outline: [Point], edge_limit: EdgeLimit = max_edges) -> Par
   ParcelMap { mesh: district, field_table: table, courses: Courses() }
 }
 
-pub fn ParcelMap.fields(self) -> List<Field> { @field_table.handles() }
+pub fn ParcelMap.fields(self) -> List<Field> {
+  claim result.all_distinct(field => field)
+    and every field: Field { result.has(field) == @has_field(field) }
+
+  @field_table.handles()
+}
 
 // Every boundary, in one of its two directions.
-pub fn ParcelMap.boundaries(self) -> List<Edge> { @mesh.edges() }
+pub fn ParcelMap.boundaries(self) -> List<Edge> {
+  claim result.all_distinct(edge => edge)
+  claim every edge: Edge {
+    result.has(edge) == (@has_edge(edge) and edge.rotation() == 0)
+  }
+
+  @mesh.edges()
+}
 
 pub fn ParcelMap.has_field(self, field: Field) -> Bool { @field_table.side(field) is not none }
 
@@ -126,11 +138,33 @@ pub fn ParcelMap.twice_area(self, field: Field) -> i128 fails Refusal {
 
 // The fields that share a length of boundary with this one, each once, counterclockwise.
 pub fn ParcelMap.neighbors(self, field: Field) -> List<Field> fails Refusal {
-  var found = Set<Field>()
-  for side in @mesh.sides_from(@first_side(field)) {
-    if @field_table.handle(@mesh.right(side)) is some(neighbor) { found.add(neighbor) }
+  claim terminates
+  claim succeeds == @field_table.has(field)
+  claim if succeeds {
+    result.all_distinct(other => other) and not result.has(field)
   }
 
+  claim if succeeds {
+    every other: Field { result.has(other) == @are_neighbors(field, other) }
+  }
+
+  first = @first_side(field)
+  proof mesh.ring_is_field(@mesh, first)
+  var found = Set<Field>()
+  spec ring = @mesh.ring(first)
+  spec var done = 0
+  for side in @mesh.sides_from(first) {
+    invariant 0 <= done <= ring.size and _rest.remaining() == ring[done..]
+    invariant every other in found { @are_neighbors(field, other) }
+    invariant every edge in ring[..done] { @has_noted(found, edge.reversed()) }
+
+    prove ring[..done + 1] == ring[..done] + [side] and @is_side_of(side, field)
+    @note_left(edit found, side.reversed())
+    spec done += 1
+  }
+
+  prove ring[..done] == ring
+  proof all_neighbors_are_noted(self, field, found)
   found.keys()
 }
 
@@ -150,6 +184,16 @@ pub fn ParcelMap.sides_facing(self, field: Field, other: Field) -> List<Edge> fa
 }
 
 pub fn ParcelMap.boundary(self, edge: Edge) -> Boundary fails Refusal {
+  spec side = @mesh.side(edge)
+  claim succeeds == @mesh.is_side(edge)
+  claim if succeeds {
+    result.from == side.from and result.to == side.to and result.ditch == side.ditch
+  }
+
+  claim if succeeds {
+    @stands_for(side.left, result.left) and @stands_for(side.right, result.right)
+  }
+
   @check_boundary(edge)
   Boundary {
     from: @mesh.origin(edge),
@@ -161,6 +205,12 @@ pub fn ParcelMap.boundary(self, edge: Edge) -> Boundary fails Refusal {
 }
 
 pub fn ParcelMap.link(self, edge: Edge) -> Link fails Refusal {
+  spec side = @mesh.side(edge.turned_left())
+  claim succeeds == @mesh.is_side(edge.turned_left())
+  claim if succeeds {
+    @stands_for(side.left, result.from) and @stands_for(side.right, result.to)
+  }
+
   if not edge.is_link() { fail :not_a_link }
   crossed = @boundary(edge.turned_left())
   Link { from: crossed.left, to: crossed.right }
@@ -169,11 +219,23 @@ pub fn ParcelMap.link(self, edge: Edge) -> Link fails Refusal {
 // From a boundary, the next one counterclockwise that leaves the same junction. From a link, the
 // next one that leaves the same field.
 pub fn ParcelMap.next_around_origin(self, edge: Edge) -> Edge fails Refusal {
+  claim if @has_edge(edge) {
+    succeeds and result == @mesh.before(edge).reversed()
+  } else {
+    fails :stale_edge
+  }
+
   @check_edge(edge)
   @mesh.next(edge)
 }
 
 pub fn ParcelMap.previous_around_origin(self, edge: Edge) -> Edge fails Refusal {
+  claim if @has_edge(edge) {
+    succeeds and result == @mesh.after(edge.reversed())
+  } else {
+    fails :stale_edge
+  }
+
   @check_edge(edge)
   @mesh.previous(edge)
 }
@@ -181,13 +243,27 @@ pub fn ParcelMap.previous_around_origin(self, edge: Edge) -> Edge fails Refusal 
 // From a boundary, the next side of the field on its left. From a link, the next one in the circle
 // of links around the junction on its left.
 pub fn ParcelMap.next_around_left(self, edge: Edge) -> Edge fails Refusal {
+  claim if @has_edge(edge) { succeeds and result == @mesh.after(edge) } else { fails :stale_edge }
+
   @check_edge(edge)
   @mesh.next_side(edge)
 }
 
 pub fn ParcelMap.previous_around_left(self, edge: Edge) -> Edge fails Refusal {
+  claim if @has_edge(edge) { succeeds and result == @mesh.before(edge) } else { fails :stale_edge }
+
   @check_edge(edge)
   @mesh.previous_side(edge)
+}
+
+// Adds the field on a boundary's left, unless that's the outside.
+inline fn ParcelMap.note_left(self, edit found: Set<Field>, edge: Edge) {
+  proved require @mesh.is_side(edge)
+  claim every field: Field {
+    found.has(field) == ((old found).has(field) or @is_side_of(edge, field))
+  }
+
+  if @field_table.handle(@mesh.left(edge)) is some(field) { found.add(field) }
 }
 
 fn ParcelMap.check_edge(self, edge: Edge) fails Refusal {

@@ -29,6 +29,50 @@ spec fn ParcelMap.is_side_of(self, edge: Edge, field: Field) -> Bool {
   @field_table.has(field) and @mesh.is_side(edge) and @mesh.side(edge).left == field.number
 }
 
+// Two fields are on opposite sides of a boundary that has some length.
+spec fn ParcelMap.are_neighbors(self, a: Field, b: Field) -> Bool {
+  any edge: Edge {
+    @is_side_of(edge, a)
+      and @is_side_of(edge.reversed(), b)
+      and @mesh.side(edge).from != @mesh.side(edge).to
+  }
+}
+
+// A ditch runs along a side of the field that has some length.
+spec fn ParcelMap.is_beside(self, field: Field, ditch: Ditch) -> Bool {
+  any edge: Edge {
+    @is_side_of(edge, field)
+      and @mesh.side(edge).ditch == ditch
+      and @mesh.side(edge).from != @mesh.side(edge).to
+  }
+}
+
+// The field on a boundary's left is in this set, if there's such a field.
+spec fn ParcelMap.has_noted(self, found: Set<Field>, edge: Edge) -> Bool {
+  every field: Field {
+    if @is_side_of(edge, field) { found.has(field) }
+  }
+}
+
+// Whether a number in the mesh stands for this field, or for the outside if that's none.
+spec fn ParcelMap.stands_for(self, number: u32, land: Field?) -> Bool {
+  if land is some(field) {
+    @field_table.has(field) and field.number == number
+  } else {
+    number == outside
+  }
+}
+
+// One boundary's ditch has been set, and nothing else has changed.
+spec fn ParcelMap.has_only_dug(self, earlier: ParcelMap, edge: Edge, ditch: Ditch?) -> Bool {
+  identical(@field_table, earlier.field_table)
+    and @mesh.is_side(edge)
+    and @mesh.side(edge) == Side { ..earlier.mesh.side(edge), ditch }
+    and every other: Edge {
+      is_either_way(other, edge) or @mesh.agrees_with(earlier.mesh, other)
+    }
+}
+
 // The sides that a walk around a field visits, and the points where they start.
 spec fn ParcelMap.ring_of(self, field: Field) -> [Edge] {
   first = @field_table.anchor(field.number) else return []

@@ -91,3 +91,17 @@ proof fn filter_is_distinct(edges: [Edge], passes: fn(Edge) -> Bool) {
   require edges.all_distinct(edge => edge)
   claim edges.filter(passes).all_distinct(edge => edge)
 }
+
+proof fn all_neighbors_are_noted(map: ParcelMap, field: Field, found: Set<Field>) {
+  require every edge: Edge {
+    if map.is_side_of(edge, field) { map.has_noted(found, edge.reversed()) }
+  }
+
+  claim every other: Field {
+    if map.are_neighbors(field, other) { found.keys().has(other) }
+  }
+
+  prove every other: Field {
+    if map.are_neighbors(field, other) { found.has(other) }
+  }
+}

@@ -65,8 +65,16 @@ pub fn Mesh.room(self) -> Int { @limit - @quads.size + @vacant.size }
 
 // Every boundary, in one of its directions.
 pub fn Mesh.edges(self) -> List<Edge> {
+  claim result.all_distinct(edge => edge)
+  claim every edge: Edge { result.has(edge) == (@has(edge) and edge.rotation() == 0) }
+
   var edges = List<Edge>()
   for number, quad in @quads {
+    invariant edges.all_distinct(edge => edge)
+    invariant every edge: Edge {
+      edges.has(edge) == (@has(edge) and edge.rotation() == 0 and edge.number() < number)
+    }
+
     if quad.is_live { edges.push(pack(number, quad.generation)) }
   }
 
