@@ -16,6 +16,7 @@ pub fn ParcelMap.dig(edit self, edge: Edge, ditch: Ditch) fails Refusal {
 // Leaves a boundary with no ditch.
 pub fn ParcelMap.fill_in(edit self, edge: Edge) fails Refusal {
   claim if fails { identical(self, old self) } else { @has_only_dug(old self, edge, none) }
+  claim @mesh.has_land_of(old @mesh)
   claim succeeds == (old @mesh).is_side(edge)
 
   @check_boundary(edge)

@@ -7,6 +7,16 @@ pub fn ParcelMap.merge(edit self, kept: Field, absorbed: Field) fails Refusal {
   claim if fails { identical(self, old self) } else { @field_table.has_expired(absorbed) }
   claim terminates
 
+  // The field that's kept has exactly the area of both, and no other field's changes.
+  claim if succeeds {
+    @twice_area_of(kept) == (old self).twice_area_of(kept) + (old self).twice_area_of(absorbed)
+      and every other: Field {
+        if @field_table.has(other) and other != kept {
+          @twice_area_of(other) == (old self).twice_area_of(other)
+        }
+      }
+  }
+
   // Every other field keeps its handle.
   claim if succeeds {
     every other: Field {
@@ -55,12 +65,15 @@ fn ParcelMap.erase(edit self, stretch: [Edge], absorbed: Field) -> (Edge, Edge) 
     @field_table.has(other) == ((old @field_table).has(other) and other != absorbed)
   }
 
+  claim (old @mesh).only_trades_land(@mesh, first.right, absorbed.number)
+    and @twice_area_of(absorbed) == 0
   claim result.0 != result.1 and @mesh.side(result.0).left == @mesh.side(result.1).left
   claim @mesh.is_side(result.0) and @mesh.side(result.0).from == first.from
   claim @mesh.is_side(result.1)
     and @mesh.side(result.1).from == (old @mesh).side(stretch[stretch.size - 1]).to
 
   (from_start, from_end) = @mesh.erase(stretch)
+  proof mesh.merging_keeps_land(old @mesh, @mesh, first.right, absorbed.number)
   @field_table.remove(absorbed)
   @field_table.set_side(@mesh.left(from_start), from_start)
   proof merge_keeps_fields(
@@ -79,7 +92,7 @@ fn ParcelMap.erase(edit self, stretch: [Edge], absorbed: Field) -> (Edge, Edge) 
 fn ParcelMap.drop_needless_junctions(edit self, a: Edge, b: Edge) {
   proved require @mesh.is_side(a) and @mesh.is_side(b) and a != b
   proved require @mesh.side(a).left == @mesh.side(b).left
-  claim @field_table.has_fields_of(old @field_table)
+  claim @field_table.has_fields_of(old @field_table) and @mesh.has_land_of(old @mesh)
   claim every edge: Edge {
     was = (old @mesh).side(edge)
     if (old @mesh).is_side(edge) {
@@ -127,7 +140,7 @@ fn ParcelMap.stretch_between(self, field: Field, neighbor: Field) -> List<Edge> 
 fn ParcelMap.drop_needless_junction(edit self, side: Edge) -> Edge {
   spec junction = (old @mesh).side(side).from
   proved require @mesh.is_side(side)
-  claim @field_table.has_fields_of(old @field_table)
+  claim @field_table.has_fields_of(old @field_table) and @mesh.has_land_of(old @mesh)
   claim @mesh.is_side(result)
   claim every edge: Edge {
     if (old @mesh).is_side(edge)
@@ -161,6 +174,8 @@ fn ParcelMap.drop_needless_junction(edit self, side: Edge) -> Edge {
     @courses.remove(ditch, side)
   }
 
+  proof mesh.joining_undoes_dividing(old @mesh, @mesh, previous, side, joined)
+  proof mesh.dividing_keeps_land(@mesh, old @mesh, joined, junction, previous, side)
   proof redrawing_keeps_ditches(
     old @mesh,
     @mesh,

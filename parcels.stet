@@ -34,6 +34,9 @@ pub type ParcelMap { mesh: Mesh, field_table: FieldTable, courses: Courses }
   // Each field has one closed ring of sides, and the two tables agree with the mesh.
   claim @mesh.is_sound() and lists_fields(@field_table, @mesh) and lists_ditches(@courses, @mesh)
 
+  // No change gains or loses any land.
+  claim every method { @twice_whole_area() == (old self).twice_whole_area() }
+
   // An edge's handle keeps its two ends until it expires, and no handle comes back from that.
   claim every method {
     @mesh.honors_handles_of(old @mesh) and @field_table.honors_handles_of(old @field_table)
@@ -66,8 +69,11 @@ pub fn ParcelMap.new(outline: [Point], edge_limit: EdgeLimit = max_edges) -> Par
 pub fn ParcelMap.fields(self) -> List<Field> {
   claim result.all_distinct(field => field)
     and every field: Field { result.has(field) == @has_field(field) }
+  claim result.sum(field => @twice_area_of(field)) == @twice_whole_area()
 
-  @field_table.handles()
+  fields = @field_table.handles()
+  proof fields_cover_district(self, fields)
+  fields
 }
 
 // Every boundary, in one of its two directions.
@@ -125,14 +131,36 @@ pub fn ParcelMap.corners(self, field: Field) -> List<Point> fails Refusal {
 
 // An area on whole coordinates can end in a half, so it's doubled to keep it exact.
 pub fn ParcelMap.twice_area(self, field: Field) -> i128 fails Refusal {
+  claim terminates
+  claim if @field_table.has(field) {
+    succeeds and result == @twice_area_of(field)
+  } else {
+    fails :stale_field
+  }
+
   first = @first_side(field)
   apex = @mesh.origin(first)
   var total: i128 = 0
+  spec ring = @mesh.ring(first)
+  spec var done = 0
+  spec var reached = apex
+  proof mesh.ring_is_field(@mesh, first)
   for side in @mesh.sides_from(first) {
+    invariant 0 <= done <= ring.size and _rest.remaining() == ring[done..]
+    invariant reached == @mesh.side(if done == ring.size { first } else { ring[done] }).from
+    invariant total
+      == ring[..done].sum(edge => @mesh.share(edge, field.number)) + mesh.shoelace(reached, apex)
+
+    prove ring[..done + 1] == ring[..done] + [side] and @is_side_of(side, field)
+    prove @mesh.after(side) == if done + 1 == ring.size { first } else { ring[done + 1] }
     segment = @mesh.segment(side)
     total += geometry.cross(apex, segment.from, segment.to)
+    spec done += 1
+    spec reached = segment.to
   }
 
+  prove ring[..done] == ring
+  proof mesh.ring_has_land(@mesh, first)
   total
 }
 
@@ -177,7 +205,7 @@ pub fn ParcelMap.sides_facing(self, field: Field, other: Field) -> List<Edge> fa
   if not @has_field(other) { fail :stale_field }
   first = @first_side(field)
   proof mesh.ring_is_field(@mesh, first)
-  proof filter_is_distinct(@mesh.ring(first), side => @mesh.side(side).right == other.number)
+  proof mesh.filter_is_distinct(@mesh.ring(first), side => @mesh.side(side).right == other.number)
   facing = @mesh.sides_from(first).filter(side => @mesh.right(side) == other.number)
   prove facing == @mesh.ring(first).filter(side => @mesh.side(side).right == other.number)
   facing

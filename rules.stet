@@ -29,6 +29,11 @@ spec fn ParcelMap.is_side_of(self, edge: Edge, field: Field) -> Bool {
   @field_table.has(field) and @mesh.is_side(edge) and @mesh.side(edge).left == field.number
 }
 
+spec fn ParcelMap.twice_area_of(self, field: Field) -> Int { @mesh.land(field.number) }
+
+// `fields` claims that their areas add up to this.
+spec fn ParcelMap.twice_whole_area(self) -> Int { -@mesh.land(outside) }
+
 // Two fields are on opposite sides of a boundary that has some length.
 spec fn ParcelMap.are_neighbors(self, a: Field, b: Field) -> Bool {
   any edge: Edge {
@@ -98,11 +103,9 @@ spec fn ParcelMap.has_divided(
   first: Edge,
   last: Edge,
 ) -> Bool {
-  whole = earlier.mesh.side(edge)
   @field_table.has_fields_of(earlier.field_table)
-    and @mesh.has_replaced(earlier.mesh, edge, edge, first, last)
-    and @mesh.side(first) == Side { ..whole, to: point }
-    and @mesh.side(last) == Side { ..whole, from: point }
+    and @mesh.has_land_of(earlier.mesh)
+    and @mesh.is_divided(earlier.mesh, edge, point, first, last)
 }
 
 // Whether a point is a junction on a boundary between two fields.

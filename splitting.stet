@@ -11,6 +11,16 @@ pub fn ParcelMap.split(edit self, field: Field, path: [Point]) -> Field fails Re
   claim terminates
   claim if fails { identical(self, old self) }
 
+  // The two parts have exactly the field's area, and no other field's changes.
+  claim if succeeds {
+    @twice_area_of(field) + @twice_area_of(result) == (old self).twice_area_of(field)
+      and every other: Field {
+        if (old @field_table).has(other) and other != field {
+          @twice_area_of(other) == (old self).twice_area_of(other)
+        }
+      }
+  }
+
   // No field has or had the new handle, and every other field keeps its own.
   claim if succeeds {
     not (old @field_table).has(result) and not (old @field_table).has_expired(result)
@@ -64,10 +74,15 @@ fn ParcelMap.cut(edit self, start: Edge, end: Edge, path: [Point]) -> Field {
     @field_table.has(other) == ((old @field_table).has(other) or other == result)
   }
 
+  claim (old @field_table).anchor(result.number) is none
+  claim @mesh.only_trades_land(old @mesh, field, result.number)
+    and (old self).twice_area_of(result) == 0
   claim @mesh.has_path(path, field, result.number)
     and @mesh.is_split(old @mesh, field, result.number)
 
-  first = @mesh.cut(start, end, path, @field_table.next_number())
+  number = @field_table.next_number()
+  first = @mesh.cut(start, end, path, number)
+  proof mesh.splitting_keeps_land(old @mesh, @mesh, field, number)
   @field_table.set_side(@mesh.left(first), first)
   @field_table.add(first.reversed())
 }
@@ -95,7 +110,7 @@ pub fn ParcelMap.add_junction(edit self, edge: Edge, point: Point) -> (Edge, Edg
 fn ParcelMap.junction_at(edit self, side: Edge, point: Point) -> Edge {
   spec whole = (old @mesh).side(side)
   proved require @mesh.is_side(side) and whole.segment().has(point) and point != whole.to
-  claim @field_table.has_fields_of(old @field_table)
+  claim @field_table.has_fields_of(old @field_table) and @mesh.has_land_of(old @mesh)
   claim @mesh.is_side(result) and @mesh.side(result) == Side { ..whole, from: point }
   claim result == side or not (old @mesh).is_side(result)
   claim every edge: Edge {
@@ -123,7 +138,7 @@ fn ParcelMap.junctions_at(
     and @mesh.side(b_side).segment().has(b)
     and b != @mesh.side(b_side).to
   proved require a != b and @mesh.side(b_side).left == field
-  claim @field_table.has_fields_of(old @field_table)
+  claim @field_table.has_fields_of(old @field_table) and @mesh.has_land_of(old @mesh)
   claim @mesh.is_side(result.0)
     and @mesh.side(result.0).from == a
     and @mesh.side(result.0).left == field
@@ -160,6 +175,7 @@ fn ParcelMap.divide(edit self, side: Edge, point: Point) -> (Edge, Edge) {
     @courses.remove(ditch, side)
   }
 
+  proof mesh.dividing_keeps_land(old @mesh, @mesh, side, point, first, last)
   proof redrawing_keeps_ditches(old @mesh, @mesh, old @courses, @courses, side, side, first, last)
   anchor_fields(edit @field_table, @mesh, first)
   (first, last)

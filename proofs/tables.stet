@@ -86,12 +86,6 @@ proof fn redrawing_keeps_ditches(
   }
 }
 
-// A list that's filtered has no item twice, if the whole list had none.
-proof fn filter_is_distinct(edges: [Edge], passes: fn(Edge) -> Bool) {
-  require edges.all_distinct(edge => edge)
-  claim edges.filter(passes).all_distinct(edge => edge)
-}
-
 proof fn all_neighbors_are_noted(map: ParcelMap, field: Field, found: Set<Field>) {
   require every edge: Edge {
     if map.is_side_of(edge, field) { map.has_noted(found, edge.reversed()) }
@@ -104,4 +98,25 @@ proof fn all_neighbors_are_noted(map: ParcelMap, field: Field, found: Set<Field>
   prove every other: Field {
     if map.are_neighbors(field, other) { found.has(other) }
   }
+}
+
+proof fn fields_cover_district(map: ParcelMap, fields: [Field]) {
+  require fields.all_distinct(field => field),
+    every field: Field { fields.has(field) == map.field_table.has(field) }
+  claim fields.sum(field => map.twice_area_of(field)) == map.twice_whole_area()
+
+  numbers = fields.map(field => field.number)
+  prove every field in fields { map.field_table.has(field) and field.number != outside }
+  prove numbers.all_distinct(number => number) and not numbers.has(outside)
+  prove every number: u32 {
+    if map.field_table.anchor(number) is not none { numbers.has(number) }
+  } by {
+    if map.field_table.anchor(number) is not none {
+      if map.field_table.handle(number) is some(field) { prove fields.has(field) }
+    }
+  }
+
+  mesh.all_land_cancels(map.mesh, numbers + [outside])
+  prove numbers.sum(number => map.mesh.land(number))
+    == fields.sum(field => map.twice_area_of(field))
 }

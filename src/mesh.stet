@@ -3,8 +3,8 @@
 // Only `has` looks at a handle's generation. Every other method needs a handle that passes it, as
 // all those that a walk leads to do.
 
-part reshaping, soundness
-part proofs/cutting, proofs/edits, proofs/erasing, proofs/redrawing, proofs/rings
+part land, reshaping, soundness
+part proofs/cutting, proofs/edits, proofs/erasing, proofs/redrawing, proofs/rings, proofs/sums
 
 import ./edge { Edge, max_edges, pack }
 import ./geometry { Point, Segment }

@@ -21,6 +21,7 @@ pub fn Mesh.change_ditch(edit self, side: Edge, ditch: Ditch?) {
   proved require @is_sound() and @is_side(side)
   claim @is_sound() and @is_side(side) and @side(side) == Side { ..(old self).side(side), ditch }
   claim every edge: Edge { is_either_way(edge, side) or @agrees_with(old self, edge) }
+  claim @has_land_of(old self)
 
   @set_ditch(side, ditch)
   prove every edge: Edge {
@@ -31,6 +32,7 @@ pub fn Mesh.change_ditch(edit self, side: Edge, ditch: Ditch?) {
   }
 
   proof same_links_are_sound(old self, self)
+  proof digging_keeps_land(old self, self, side)
 }
 
 // Replaces a boundary with the two that meet at a point partway along it.

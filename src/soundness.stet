@@ -159,6 +159,20 @@ pub spec fn Mesh.has_replaced(
     }
 }
 
+// A boundary has given way to the two that meet at a point, and nothing else has changed.
+pub spec fn Mesh.is_divided(
+  self,
+  was: Mesh,
+  whole: Edge,
+  point: Point,
+  first: Edge,
+  last: Edge,
+) -> Bool {
+  @has_replaced(was, whole, whole, first, last)
+    and @side(first) == Side { ..was.side(whole), to: point }
+    and @side(last) == Side { ..was.side(whole), from: point }
+}
+
 pub spec fn Mesh.is_empty(self) -> Bool {
   every edge: Edge { not @is_side(edge) }
 }
