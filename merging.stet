@@ -175,6 +175,7 @@ fn ParcelMap.drop_needless_junction(edit self, side: Edge) -> Edge {
   }
 
   proof mesh.joining_undoes_dividing(old @mesh, @mesh, previous, side, joined)
+  proof mesh.dividing_keeps_water(@mesh, old @mesh, joined, junction, previous, side)
   proof mesh.dividing_keeps_land(@mesh, old @mesh, joined, junction, previous, side)
   proof redrawing_keeps_ditches(
     old @mesh,

@@ -37,6 +37,9 @@ pub type ParcelMap { mesh: Mesh, field_table: FieldTable, courses: Courses }
   // No change gains or loses any land.
   claim every method { @twice_whole_area() == (old self).twice_whole_area() }
 
+  // A ditch stays where it was dug.
+  claim every method except [dig, fill_in] { @mesh.has_water_of(old @mesh) }
+
   // An edge's handle keeps its two ends until it expires, and no handle comes back from that.
   claim every method {
     @mesh.honors_handles_of(old @mesh) and @field_table.honors_handles_of(old @field_table)

@@ -82,6 +82,7 @@ fn ParcelMap.cut(edit self, start: Edge, end: Edge, path: [Point]) -> Field {
 
   number = @field_table.next_number()
   first = @mesh.cut(start, end, path, number)
+  proof mesh.splitting_keeps_water(old @mesh, @mesh, field, number)
   proof mesh.splitting_keeps_land(old @mesh, @mesh, field, number)
   @field_table.set_side(@mesh.left(first), first)
   @field_table.add(first.reversed())
@@ -175,6 +176,7 @@ fn ParcelMap.divide(edit self, side: Edge, point: Point) -> (Edge, Edge) {
     @courses.remove(ditch, side)
   }
 
+  proof mesh.dividing_keeps_water(old @mesh, @mesh, side, point, first, last)
   proof mesh.dividing_keeps_land(old @mesh, @mesh, side, point, first, last)
   proof redrawing_keeps_ditches(old @mesh, @mesh, old @courses, @courses, side, side, first, last)
   anchor_fields(edit @field_table, @mesh, first)

@@ -38,7 +38,7 @@ proof fn merge_keeps_ditches(
   require lists_ditches(index, was), now.is_merged(was, kept, absorbed)
   require was.lists_facing(stretch, absorbed, kept),
     every side in stretch { was.side(side).ditch is none }
-  claim lists_ditches(index, now)
+  claim lists_ditches(index, now) and now.has_water_of(was)
 
   prove every edge: Edge {
     if was.is_side(edge) and was.side(edge).is_between(kept, absorbed) {
@@ -47,6 +47,8 @@ proof fn merge_keeps_ditches(
   } by {
     prove stretch.has(edge) or stretch.has(edge.reversed())
   }
+
+  mesh.merging_keeps_water(was, now, kept, absorbed)
 }
 
 proof fn redrawing_keeps_ditches(

@@ -199,3 +199,7 @@ pub proof fn halves_make_whole(segment: Segment, point: Point, spot: Spot) {
     )
   }
 }
+
+pub proof fn passes_either_way(segment: Segment, spot: Spot) {
+  claim passes(segment, spot) == passes(Segment { from: segment.to, to: segment.from }, spot)
+}

@@ -3,11 +3,11 @@
 // Only `has` looks at a handle's generation. Every other method needs a handle that passes it, as
 // all those that a walk leads to do.
 
-part land, reshaping, soundness
+part land, reshaping, soundness, water
 part proofs/cutting, proofs/edits, proofs/erasing, proofs/redrawing, proofs/rings, proofs/sums
 
 import ./edge { Edge, max_edges, pack }
-import ./geometry { Point, Segment }
+import ./geometry { Point, Segment, Spot, halves_make_whole, passes, passes_either_way }
 
 pub type EdgeLimit = Int where 0 <= it <= max_edges
 

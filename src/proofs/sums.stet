@@ -38,9 +38,9 @@ proof fn sum_of_kept(all: [Edge], chosen: [Edge], value: fn(Edge) -> Int) {
   claim all.sum(value) == all.filter(edge => chosen.has(edge)).sum(value)
 }
 
-pub proof fn filter_is_distinct(edges: [Edge], passes: fn(Edge) -> Bool) {
+pub proof fn filter_is_distinct(edges: [Edge], is_kept: fn(Edge) -> Bool) {
   require edges.all_distinct(edge => edge)
-  claim edges.filter(passes).all_distinct(edge => edge)
+  claim edges.filter(is_kept).all_distinct(edge => edge)
 }
 
 proof fn is_reordering(a: [Edge], b: [Edge]) {
