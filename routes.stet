@@ -8,40 +8,159 @@ pub data Route { crossed: List<Field>, links: List<Edge>, ditch_side: Edge }
 // Finds a way to a ditch that crosses the fewest other fields, or none if the map has no ditch. It
 // only looks at fields as far away as the water, however large the map is.
 pub fn ParcelMap.route_to_water(self, field: Field) -> Route? fails Refusal {
+  claim terminates
+  claim succeeds == @field_table.has(field)
+  claim if succeeds and result is some(route) {
+    @is_route(field, route) and not is_near_water(@mesh, field.number, route.crossed.size - 1)
+  }
+
+  claim if succeeds and result is none {
+    every steps: Int { not is_near_water(@mesh, field.number, steps) }
+  }
+
   // For each field that has been reached, its side where the search came in. A Map keeps its order,
   // so this is the queue too.
-  var entrances = Map.of_pairs([(field.number, @first_side(field))]), visited = 0
+  var entrances = Map<u32, Edge>(), visited = 0
+  var depths: ProofOnly<Depths> = proof_only(SpecMap())
+  entrances[field.number] = @first_side(field)
   while visited < entrances.size {
-    invariant every _, side in entrances { @mesh.is_side(side) }
+    invariant 0 <= visited <= entrances.size and is_tree(@mesh, entrances, depths, field.number)
+    invariant visited == entrances.size
+      or is_queue(entrances, depths, depth(depths, entrances.key_at(visited)))
+    invariant are_explored(@mesh, entrances, depths, entrances.keys()[..visited])
+    decreases (1 << 32) - visited
 
-    proof mesh.ring_is_field(@mesh, entrances.value_at(visited))
-    for side in @mesh.sides_from(entrances.value_at(visited)) {
-      invariant every _, entrance in entrances { @mesh.is_side(entrance) }
-      invariant every later in _rest.remaining() { @mesh.is_side(later) }
-
-      if @mesh.ditch(side) is not none { return @retrace(entrances, side) }
-
-      neighbor = @mesh.right(side)
-      if neighbor != outside { _ = entrances.position_or_insert(neighbor, side.reversed()) }
+    spec was = entrances
+    spec old_depths = depths
+    spec number = entrances.key_at(visited)
+    prove entrances.get(number) == entrances.value_at(visited)
+    if explore(@mesh, edit entrances, edit depths, entrances.value_at(visited))
+        is some(ditch_side) {
+      proof water_is_nearest(@mesh, was, old_depths, visited)
+      return @retrace(entrances, depths, proof_only(field), ditch_side)
     }
 
+    proof search_goes_on(@mesh, was, old_depths, entrances, depths, visited)
     visited += 1
+  }
+
+  prove entrances.keys()[..visited] == entrances.keys()
+  prove every steps: Int { not is_near_water(@mesh, field.number, steps) } by {
+    no_water_is_nearer(@mesh, entrances, depths, entrances.keys(), steps + 1, field.number, steps)
   }
 
   none
 }
 
-fn ParcelMap.retrace(self, entrances: Map<u32, Edge>, ditch_side: Edge) -> Route {
+// Walks around a field until it finds a ditch, and adds each neighbor on the way to the search.
+fn explore(
+  district: Mesh,
+  edit entrances: Map<u32, Edge>,
+  edit depths: ProofOnly<Depths>,
+  first: Edge,
+) -> Edge? {
+  spec number = district.side(first).left
+  spec start = (old entrances).key_at(0)
+  spec level = depth(old depths, number)
+  proved require entrances.size > 0
+    and district.is_sound()
+    and district.is_side(first)
+    and entrances.has(number)
+  proved require is_tree(district, entrances, depths, start) and is_queue(entrances, depths, level)
+  claim terminates
+  claim is_tree(district, entrances, depths, start) and is_queue(entrances, depths, level)
+  claim only_grows(old entrances, old depths, entrances, depths)
+  claim if result is some(edge) {
+    district.is_side(edge)
+      and district.side(edge).left == number
+      and district.side(edge).ditch is not none
+  } else {
+    are_explored(district, entrances, depths, [number])
+  }
+
+  spec ring = district.ring(first)
+  spec var done = 0
+  proof mesh.ring_is_field(district, first)
+  for side in district.sides_from(first) {
+    invariant 0 <= done <= ring.size and _rest.remaining() == ring[done..]
+    invariant is_tree(district, entrances, depths, start) and is_queue(entrances, depths, level)
+    invariant only_grows(old entrances, old depths, entrances, depths)
+    invariant every edge in ring[..done] { is_crossed(district, entrances, depths, edge) }
+
+    prove ring[..done + 1] == ring[..done] + [side]
+      and district.is_side(side)
+      and district.side(side).left == number
+    if district.ditch(side) is not none { return side }
+
+    enter(district, edit entrances, edit depths, side)
+    spec done += 1
+  }
+
+  prove ring[..done] == ring
+  none
+}
+
+inline fn enter(
+  district: Mesh,
+  edit entrances: Map<u32, Edge>,
+  edit depths: ProofOnly<Depths>,
+  side: Edge,
+) {
+  spec start = (old entrances).key_at(0)
+  spec level = depth(old depths, district.side(side).left)
+  proved require entrances.size > 0 and district.is_side(side) and district.side(side).ditch is none
+  proved require entrances.has(district.side(side).left)
+  proved require is_tree(district, entrances, depths, start) and is_queue(entrances, depths, level)
+  claim is_tree(district, entrances, depths, start) and is_queue(entrances, depths, level)
+  claim only_grows(old entrances, old depths, entrances, depths)
+    and is_crossed(district, entrances, depths, side)
+
+  neighbor = district.right(side)
+  if neighbor == outside { return }
+  depths = proof_only(
+    if entrances.has(neighbor) {
+      depths
+    } else {
+      depths.with_entry(neighbor, Depth { steps: level + 1 })
+    }
+  )
+  _ = entrances.position_or_insert(neighbor, side.reversed())
+}
+
+fn ParcelMap.retrace(
+  self,
+  entrances: Map<u32, Edge>,
+  depths: ProofOnly<Depths>,
+  start: ProofOnly<Field>,
+  ditch_side: Edge,
+) -> Route {
+  spec end = @mesh.side(ditch_side).left
+  proved require is_tree(@mesh, entrances, depths, start.number) and @field_table.has(start)
+  proved require @mesh.is_side(ditch_side)
+    and @mesh.side(ditch_side).ditch is not none
+    and entrances.has(end)
+  claim terminates
+  claim @is_route(start, result) and result.crossed.size == depth(depths, end)
+
   var route = Route { crossed: [], links: [], ditch_side }, number = @mesh.left(ditch_side)
   while number != entrances.key_at(0) {
+    invariant entrances.has(number)
+      and route.crossed.size + depth(depths, number) == depth(depths, end)
+    invariant route.ditch_side == ditch_side and @is_trail(route.crossed, route.links, end, number)
+    decreases depth(depths, number)
+
     entrance = entrances[number]
-    route.crossed.push(@field_table.handle(number) else panic("the search stays in the district"))
+    field = @field_table.handle(number) else panic("the search stays in the district")
+    proof trail_grows(self, route.crossed, route.links, end, field, entrance)
+    route.crossed.push(field)
     route.links.push(entrance.turned_left())
     number = @mesh.right(entrance)
   }
 
+  spec trail = route
   route.crossed.reverse()
   route.links.reverse()
+  proof trail_is_route(self, trail, route, start)
   route
 }
 

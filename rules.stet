@@ -116,3 +116,29 @@ spec fn ParcelMap.is_on_line_between(self, point: Point, a: Field, b: Field) -> 
       and @mesh.side(edge).from == point
   }
 }
+
+// Whether water can be reached from a field by crossing at most this many others. Each step is over
+// a boundary, and stays in the district.
+spec fn is_near_water(district: Mesh, number: u32, steps: Int) -> Bool {
+  opaque
+
+  decreases max(steps + 1, 0)
+
+  steps >= 0 and number != outside and any edge: Edge {
+    side = district.side(edge)
+    district.is_side(edge)
+      and side.left == number
+      and (side.ditch is not none or is_near_water(district, side.right, steps - 1))
+  }
+}
+
+// A route leads from this field over each of its links in turn, to a field that has a ditch.
+spec fn ParcelMap.is_route(self, field: Field, route: Route) -> Bool {
+  stops = [field] + route.crossed
+  route.links.size == route.crossed.size
+    and (every i, link in route.links {
+      @is_side_of(link.turned_left(), stops[i]) and @is_side_of(link.turned_right(), stops[i + 1])
+    })
+    and @is_side_of(route.ditch_side, stops[route.crossed.size])
+    and @mesh.side(route.ditch_side).ditch is not none
+}
