@@ -4,7 +4,7 @@
 pub module
 
 part splitting, merging, ditches, routes, rules
-part proofs/routes, proofs/tables
+part proofs/distances, proofs/routes, proofs/tables
 
 import ./src/courses { Courses }
 import ./src/edge as edges

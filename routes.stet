@@ -167,21 +167,145 @@ fn ParcelMap.retrace(
 // Every field, with how many others its route to water crosses, nearest first. It's one search of
 // the whole map, outward from the ditches, and is empty if there are none.
 pub fn ParcelMap.distances_to_water(self) -> List<(Field, Int)> {
+  claim terminates
+  claim every entry in result { @is_at_distance(entry.0, entry.1) }
+  claim result.all_distinct(entry => entry.0)
+    and every i in 1..result.size { result[i - 1].1 <= result[i].1 }
+
+  // No field that has a way to water is left out.
+  claim every field: Field {
+    every steps: Int {
+      if @field_table.has(field) and is_near_water(@mesh, field.number, steps) {
+        any entry in result { entry.0 == field }
+      }
+    }
+  }
+
   var found = List<(Field, Int)>(), is_found = List.filled(@field_table.slot_count(), false)
 
   // Each of these sides has a field on its left that's no further than `distance` from water.
   var entrances = @courses.banks(), distance = 0
-  while not entrances.is_empty() {
-    for entrance in entrances.take() {
-      field = @field_table.handle(@mesh.left(entrance)) else continue
-      if replace(edit is_found[field.number], true) { continue }
+  prove every edge in entrances { @mesh.is_side(edge) and @mesh.side(edge).ditch is not none }
+  prove every edge: Edge {
+    if @mesh.is_side(edge) and @mesh.side(edge).ditch is some(ditch) {
+      @courses.has(ditch, edge) and entrances.has(edge)
+    }
+  }
 
-      found.push((field, distance))
-      for side in @mesh.sides_from(entrance) { entrances.push(side.reversed()) }
+  while not entrances.is_empty() {
+    invariant distance >= 0
+      and @is_tally(found, is_found, distance)
+      and marks_all_within(@mesh, is_found, distance - 1)
+    invariant lead_near_water(@mesh, entrances, distance)
+    invariant every edge: Edge {
+      if is_frontier(@mesh, is_found, edge) { entrances.has(edge) }
     }
 
+    decreases (is_found.count(is_done => not is_done), entrances.size)
+
+    entrances = @find_fields(edit found, edit is_found, entrances, distance)
+    proof tally_holds_further(self, found, is_found, distance)
     distance += 1
   }
 
+  prove every steps: Int { marks_all_within(@mesh, is_found, steps) } by {
+    all_are_marked(@mesh, is_found, steps)
+  }
+
+  proof unfold @is_tally(found, is_found, distance)
   found
+}
+
+// Lists each new field that these sides lead into, and returns the sides that lead on from those.
+fn ParcelMap.find_fields(
+  self,
+  edit found: List<(Field, Int)>,
+  edit is_found: List<Bool>,
+  entrances: [Edge],
+  distance: Int,
+) -> List<Edge> {
+  proved require distance >= 0
+    and @is_tally(found, is_found, distance)
+    and marks_all_within(@mesh, is_found, distance - 1)
+  proved require lead_near_water(@mesh, entrances, distance)
+  proved require every edge: Edge {
+    if is_frontier(@mesh, is_found, edge) { entrances.has(edge) }
+  }
+
+  claim terminates
+  claim @is_tally(found, is_found, distance) and marks_all_within(@mesh, is_found, distance)
+  claim lead_near_water(@mesh, result, distance + 1)
+  claim every edge: Edge {
+    if is_frontier(@mesh, is_found, edge) { result.has(edge) }
+  }
+
+  claim is_found.count(is_done => not is_done) + Int(result.size > 0)
+    <= (old is_found).count(is_done => not is_done)
+
+  var onward = List<Edge>()
+  for i, entrance in entrances {
+    invariant @is_tally(found, is_found, distance) and lead_near_water(@mesh, onward, distance + 1)
+    invariant every number: u32 {
+      if is_marked(old is_found, number) { is_marked(is_found, number) }
+    }
+
+    invariant every edge in entrances[..i] {
+      @mesh.side(edge).left == outside or is_marked(is_found, @mesh.side(edge).left)
+    }
+
+    invariant every edge: Edge {
+      if is_frontier(@mesh, is_found, edge) {
+        is_frontier(@mesh, old is_found, edge) or onward.has(edge)
+      }
+    }
+
+    invariant is_found.count(is_done => not is_done) + Int(onward.size > 0)
+      <= (old is_found).count(is_done => not is_done)
+
+    prove entrances[..i + 1] == entrances[..i] + [entrance]
+    field = @field_table.handle(@mesh.left(entrance)) else continue
+    if is_found[field.number] { continue }
+
+    proof tally_grows(self, found, is_found, field, distance)
+    is_found[field.number] = true
+    found.push((field, distance))
+    add_ways_out(@mesh, edit onward, entrance, proof_only(distance))
+  }
+
+  prove entrances[..entrances.size] == entrances
+  proof level_is_done(@mesh, old is_found, is_found, distance)
+  onward
+}
+
+// Adds the far side of each boundary of the field on the left of `first`.
+inline fn add_ways_out(
+  district: Mesh,
+  edit onward: List<Edge>,
+  first: Edge,
+  distance: ProofOnly<Int>,
+) {
+  spec number = district.side(first).left
+  proved require district.is_sound() and district.is_side(first)
+  proved require is_near_water(district, number, distance)
+    and lead_near_water(district, onward, distance + 1)
+  claim terminates
+  claim lead_near_water(district, onward, distance + 1)
+  claim every edge: Edge {
+    if (old onward).has(edge) or (district.is_side(edge) and district.side(edge).right == number) {
+      onward.has(edge)
+    }
+  }
+
+  spec ring = district.ring(first)
+  spec ways = ring.map(side => side.reversed())
+  for side in district.sides_from(first) { onward.push(side.reversed()) }
+  prove onward == old onward + ways
+  proof mesh.ring_is_field(district, first)
+  proof neighbors_are_near(district, ways, number, distance)
+  prove every edge: Edge {
+    if district.is_side(edge) and district.side(edge).right == number { ways.has(edge) }
+  } by {
+    prove ring.has(edge.reversed())
+    if ring.find(edge.reversed()) is some(at) { prove ways[at] == edge }
+  }
 }

@@ -132,6 +132,12 @@ spec fn is_near_water(district: Mesh, number: u32, steps: Int) -> Bool {
   }
 }
 
+spec fn ParcelMap.is_at_distance(self, field: Field, steps: Int) -> Bool {
+  @field_table.has(field)
+    and is_near_water(@mesh, field.number, steps)
+    and not is_near_water(@mesh, field.number, steps - 1)
+}
+
 // A route leads from this field over each of its links in turn, to a field that has a ditch.
 spec fn ParcelMap.is_route(self, field: Field, route: Route) -> Bool {
   stops = [field] + route.crossed
