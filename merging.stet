@@ -7,6 +7,17 @@ pub fn ParcelMap.merge(edit self, kept: Field, absorbed: Field) fails Refusal {
   claim if fails { identical(self, old self) } else { @field_table.has_expired(absorbed) }
   claim terminates
 
+  // Only neighbors merge, and these reasons for a refusal are true.
+  claim if succeeds { (old self).are_neighbors(absorbed, kept) }
+  claim if fails :not_neighbors { not (old self).are_neighbors(absorbed, kept) }
+  claim if fails :stale_field {
+    not (old self).has_field(absorbed) or not (old self).has_field(kept)
+  }
+
+  claim if fails :ditch_in_the_way(ditch) {
+    (old self).is_beside(absorbed, ditch) and (old self).is_beside(kept, ditch)
+  }
+
   // The field that's kept has exactly the area of both, and no other field's changes.
   claim if succeeds {
     @twice_area_of(kept) == (old self).twice_area_of(kept) + (old self).twice_area_of(absorbed)
@@ -38,6 +49,7 @@ pub fn ParcelMap.merge(edit self, kept: Field, absorbed: Field) fails Refusal {
 
   stretch = @stretch_between(absorbed, kept)
   for side in stretch {
+    prove @is_side_of(side, absorbed) and @is_side_of(side.reversed(), kept)
     if @mesh.ditch(side) is some(ditch) { fail :ditch_in_the_way(ditch) }
   }
 
@@ -110,7 +122,13 @@ fn ParcelMap.drop_needless_junctions(edit self, a: Edge, b: Edge) {
 // The sides that a field shares with a neighbor, in order. It's refused unless they're one unbroken
 // stretch, and the two fields touch nowhere else.
 fn ParcelMap.stretch_between(self, field: Field, neighbor: Field) -> List<Edge> fails Refusal {
-  claim if succeeds { @field_table.has(field) and @field_table.has(neighbor) }
+  claim if succeeds { @are_neighbors(field, neighbor) }
+  claim if fails :not_neighbors { not @are_neighbors(field, neighbor) }
+  claim if fails :stale_field {
+    not @field_table.has(field) or not @field_table.has(neighbor)
+  }
+
+  claim never fails :ditch_in_the_way(_)
   claim if succeeds {
     @mesh.is_whole_stretch(result) and @mesh.lists_facing(result, field.number, neighbor.number)
   }

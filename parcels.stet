@@ -202,7 +202,12 @@ pub fn ParcelMap.neighbors(self, field: Field) -> List<Field> fails Refusal {
 // The sides of a field that have the other on their right. There are none unless they're neighbors.
 pub fn ParcelMap.sides_facing(self, field: Field, other: Field) -> List<Edge> fails Refusal {
   claim terminates
-  claim succeeds == (@field_table.has(field) and @field_table.has(other))
+  claim if @field_table.has(field) and @field_table.has(other) {
+    succeeds
+  } else {
+    fails :stale_field
+  }
+
   claim if succeeds { @mesh.lists_facing(result, field.number, other.number) }
 
   if not @has_field(other) { fail :stale_field }
