@@ -139,9 +139,7 @@ fn ParcelMap.stretch_between(self, field: Field, neighbor: Field) -> List<Edge> 
   // The walk may have set out partway along the stretch.
   start = sides.find_where(side => @mesh.right(@mesh.previous_side(side)) != neighbor.number)
     else fail :would_surround
-  spec unturned = sides
   sides.rotate_left(start)
-  prove every edge: Edge { sides.has(edge) == unturned.has(edge) }
   prove @mesh.lists_facing(sides, field.number, neighbor.number)
     and sides.has(sides[0])
     and sides.has(sides[sides.size - 1])
@@ -192,7 +190,6 @@ fn ParcelMap.drop_needless_junction(edit self, side: Edge) -> Edge {
     @courses.remove(ditch, side)
   }
 
-  proof mesh.joining_undoes_dividing(old @mesh, @mesh, previous, side, joined)
   proof mesh.dividing_keeps_water(@mesh, old @mesh, joined, junction, previous, side)
   proof mesh.dividing_keeps_land(@mesh, old @mesh, joined, junction, previous, side)
   proof redrawing_keeps_ditches(

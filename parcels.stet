@@ -155,14 +155,12 @@ pub fn ParcelMap.twice_area(self, field: Field) -> i128 fails Refusal {
       == ring[..done].sum(edge => @mesh.share(edge, field.number)) + mesh.shoelace(reached, apex)
 
     prove ring[..done + 1] == ring[..done] + [side] and @is_side_of(side, field)
-    prove @mesh.after(side) == if done + 1 == ring.size { first } else { ring[done + 1] }
     segment = @mesh.segment(side)
     total += geometry.cross(apex, segment.from, segment.to)
     spec done += 1
     spec reached = segment.to
   }
 
-  prove ring[..done] == ring
   proof mesh.ring_has_land(@mesh, first)
   total
 }

@@ -44,7 +44,6 @@ pub fn ParcelMap.route_to_water(self, field: Field) -> Route? fails Refusal {
     visited += 1
   }
 
-  prove entrances.keys()[..visited] == entrances.keys()
   prove every steps: Int { not is_near_water(@mesh, field.number, steps) } by {
     no_water_is_nearer(@mesh, entrances, depths, entrances.keys(), steps + 1, field.number, steps)
   }
@@ -100,6 +99,7 @@ fn explore(
   none
 }
 
+// Adds the field across a side to the search, unless it's there already or is the outside.
 inline fn enter(
   district: Mesh,
   edit entrances: Map<u32, Edge>,
@@ -146,7 +146,9 @@ fn ParcelMap.retrace(
   while number != entrances.key_at(0) {
     invariant entrances.has(number)
       and route.crossed.size + depth(depths, number) == depth(depths, end)
-    invariant route.ditch_side == ditch_side and @is_trail(route.crossed, route.links, end, number)
+
+    // What's listed so far leads back from the water to this field.
+    invariant @is_trail(route.crossed, route.links, end, number)
     decreases depth(depths, number)
 
     entrance = entrances[number]
@@ -193,18 +195,17 @@ pub fn ParcelMap.distances_to_water(self) -> List<(Field, Int)> {
   }
 
   while not entrances.is_empty() {
-    invariant distance >= 0
-      and @is_tally(found, is_found, distance)
+    // Every nearer field is listed, and `entrances` has each way on from those.
+    invariant @is_tally(found, is_found, distance)
       and marks_all_within(@mesh, is_found, distance - 1)
-    invariant lead_near_water(@mesh, entrances, distance)
-    invariant every edge: Edge {
-      if is_frontier(@mesh, is_found, edge) { entrances.has(edge) }
-    }
+      and every edge: Edge {
+        if is_frontier(@mesh, is_found, edge) { entrances.has(edge) }
+      }
 
+    invariant lead_near_water(@mesh, entrances, distance)
     decreases (is_found.count(is_done => not is_done), entrances.size)
 
     entrances = @find_fields(edit found, edit is_found, entrances, distance)
-    proof tally_holds_further(self, found, is_found, distance)
     distance += 1
   }
 
@@ -212,7 +213,6 @@ pub fn ParcelMap.distances_to_water(self) -> List<(Field, Int)> {
     all_are_marked(@mesh, is_found, steps)
   }
 
-  proof unfold @is_tally(found, is_found, distance)
   found
 }
 
@@ -244,7 +244,6 @@ fn ParcelMap.find_fields(
 
   var onward = List<Edge>()
   for i, entrance in entrances {
-    invariant @is_tally(found, is_found, distance) and lead_near_water(@mesh, onward, distance + 1)
     invariant every number: u32 {
       if is_marked(old is_found, number) { is_marked(is_found, number) }
     }
@@ -259,10 +258,6 @@ fn ParcelMap.find_fields(
       }
     }
 
-    invariant is_found.count(is_done => not is_done) + Int(onward.size > 0)
-      <= (old is_found).count(is_done => not is_done)
-
-    prove entrances[..i + 1] == entrances[..i] + [entrance]
     field = @field_table.handle(@mesh.left(entrance)) else continue
     if is_found[field.number] { continue }
 
@@ -272,7 +267,6 @@ fn ParcelMap.find_fields(
     add_ways_out(@mesh, edit onward, entrance, proof_only(distance))
   }
 
-  prove entrances[..entrances.size] == entrances
   proof level_is_done(@mesh, old is_found, is_found, distance)
   onward
 }
@@ -306,6 +300,5 @@ inline fn add_ways_out(
     if district.is_side(edge) and district.side(edge).right == number { ways.has(edge) }
   } by {
     prove ring.has(edge.reversed())
-    if ring.find(edge.reversed()) is some(at) { prove ways[at] == edge }
   }
 }

@@ -51,7 +51,6 @@ pub fn ParcelMap.split(edit self, field: Field, path: [Point]) -> Field fails Re
 
   sides = @sides(field)
   corners = sides.map(side => @mesh.origin(side))
-  prove corners == @corners_of(field)
   (start_at, end_at) = survey.check_cut(corners, path)
   (start, end) = (path[0], path[path.size - 1])
   new_junctions = Int(start != corners[start_at]) + Int(end != corners[end_at])

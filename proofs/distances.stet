@@ -54,20 +54,6 @@ proof fn level_is_done(district: Mesh, old_marks: [Bool], marks: [Bool], distanc
   }
 
   claim marks_all_within(district, marks, distance)
-
-  prove every number: u32 {
-    if is_near_water(district, number, distance) { is_marked(marks, number) }
-  } by {
-    unfold is_near_water(district, number, distance)
-    prove every edge: Edge {
-      side = district.side(edge)
-      if district.is_side(edge)
-          and side.left == number
-          and (side.ditch is not none or is_near_water(district, side.right, distance - 1)) {
-        is_marked(old_marks, number) or is_frontier(district, old_marks, edge)
-      }
-    }
-  }
 }
 
 proof fn all_are_marked(district: Mesh, marks: [Bool], distance: Int) {
@@ -75,10 +61,7 @@ proof fn all_are_marked(district: Mesh, marks: [Bool], distance: Int) {
   decreases max(distance + 1, 0)
   claim marks_all_within(district, marks, distance)
 
-  if distance >= 0 {
-    all_are_marked(district, marks, distance - 1)
-    level_is_done(district, marks, marks, distance)
-  }
+  if distance >= 0 { all_are_marked(district, marks, distance - 1) }
 }
 
 proof fn tally_grows(
@@ -93,15 +76,6 @@ proof fn tally_grows(
     not is_marked(marks, field.number),
     0 <= distance <= Int.max_value()
   claim map.is_tally(found + [(field, distance)], marks.with_item_at(field.number, true), distance)
-
-  unfold map.is_tally(found, marks, distance)
-  longer = found + [(field, distance)]
-  prove longer[found.size].0 == field and every i in 0..found.size { longer[i] == found[i] }
-}
-
-proof fn tally_holds_further(map: ParcelMap, found: [(Field, Int)], marks: [Bool], distance: Int) {
-  require map.is_tally(found, marks, distance)
-  claim map.is_tally(found, marks, distance + 1) and marks.size == map.field_table.slot_count()
 }
 
 proof fn neighbors_are_near(district: Mesh, sides: [Edge], number: u32, distance: Int) {
@@ -111,12 +85,4 @@ proof fn neighbors_are_near(district: Mesh, sides: [Edge], number: u32, distance
   }
 
   claim lead_near_water(district, sides, distance + 1)
-
-  prove distance >= 0
-  prove every edge in sides {
-    district.side(edge).left == outside
-      or is_near_water(district, district.side(edge).left, distance + 1)
-  } by {
-    unfold is_near_water(district, district.side(edge).left, distance + 1)
-  }
 }

@@ -98,7 +98,6 @@ proof fn no_water_is_nearer(
           and not is_near_water(district, district.side(edge).right, steps - 1)
       }
     } by {
-      prove is_crossed(district, entrances, depths, edge)
       if district.side(edge).right != outside {
         no_water_is_nearer(
           district,
@@ -125,13 +124,6 @@ proof fn water_is_nearest(district: Mesh, entrances: Map<u32, Edge>, depths: Dep
   claim not is_near_water(district, entrances.key_at(0), level - 1)
 
   keys = entrances.keys()
-  prove every other: u32 {
-    if entrances.has(other) and depth(depths, other) < level { keys[..visited].has(other) }
-  } by {
-    if keys.find(other) is some(at) {
-      prove entrances.key_at(at) == other and at < visited and keys[..visited][at] == other
-    }
-  }
 
   no_water_is_nearer(
     district,
@@ -160,8 +152,6 @@ proof fn search_goes_on(
   claim visited + 1 == now.size or is_queue(now, depths, depth(depths, now.key_at(visited + 1)))
 
   prove now.keys()[..visited + 1] == was.keys()[..visited] + [was.key_at(visited)]
-  prove every number in was.keys()[..visited] { was.has(number) }
-  prove was.has(was.key_at(visited)) and now.key_at(visited) == was.key_at(visited)
 }
 
 // These fields and links lead backward, from the field numbered `end` to the one numbered
@@ -203,25 +193,4 @@ proof fn trail_is_route(map: ParcelMap, trail: Route, route: Route, start: Field
   require map.mesh.is_side(route.ditch_side), map.mesh.side(route.ditch_side).ditch is not none
   require route.crossed == trail.crossed.reversed(), route.links == trail.links.reversed()
   claim map.is_route(start, route)
-
-  size = trail.links.size
-  stops = [start] + route.crossed
-  prove every i in 0..size {
-    map.is_side_of(trail.links[i].turned_right(), trail.crossed[i])
-  }
-
-  prove every i in 0..size {
-    map.is_side_of(route.links[i].turned_left(), stops[i])
-      and map.is_side_of(route.links[i].turned_right(), stops[i + 1])
-  } by {
-    prove route.links[i] == trail.links[size - 1 - i]
-      and stops[i + 1] == trail.crossed[size - 1 - i]
-    prove i == 0
-      or (stops[i] == trail.crossed[size - i]
-        and map.is_side_of(trail.links[size - i].turned_right(), stops[i]))
-  }
-
-  prove size == 0
-    or (stops[size] == trail.crossed[0]
-      and map.is_side_of(trail.links[0].turned_right(), stops[size]))
 }

@@ -44,11 +44,7 @@ proof fn merge_keeps_ditches(
     if was.is_side(edge) and was.side(edge).is_between(kept, absorbed) {
       was.side(edge).ditch is none
     }
-  } by {
-    prove stretch.has(edge) or stretch.has(edge.reversed())
   }
-
-  mesh.merging_keeps_water(was, now, kept, absorbed)
 }
 
 proof fn redrawing_keeps_ditches(
@@ -82,9 +78,6 @@ proof fn redrawing_keeps_ditches(
     every edge: Edge {
       index.has(ditch, edge) == (now.is_side(edge) and now.side(edge).ditch == ditch)
     }
-  } by {
-    cases is_either_way(edge, first) or is_either_way(edge, last),
-      is_either_way(edge, new_first) or is_either_way(edge, new_last)
   }
 }
 

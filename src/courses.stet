@@ -30,7 +30,6 @@ pub fn Courses.of(self, ditch: Ditch) -> List<Edge> {
   }
 
   course = @edges.get(ditch) else return []
-  proof by_rotation_0()
   course.keys()
 }
 
@@ -48,10 +47,6 @@ pub fn Courses.banks(self) -> List<Edge> {
 
   var banks = List<Edge>()
   for i in 0..@edges.size {
-    invariant every edge in banks {
-      any ditch: Ditch { @has(ditch, edge) }
-    }
-
     invariant every k in 0..i {
       every edge: Edge {
         if @has(@edges.key_at(k), edge) { banks.has(edge) }

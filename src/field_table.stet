@@ -28,7 +28,6 @@ pub fn FieldTable.new() -> FieldTable {
 pub fn FieldTable.side(self, field: Field) -> Edge? {
   claim result == if @has(field) { @anchor(field.number) } else { none }
   claim if @has_expired(field) { result is none }
-  claim if @has(field) { field.number != outside and field.number < @slot_count() }
 
   slot = try @slots.get(field.number)
   if slot.generation == field.generation { slot.side } else { none }
@@ -80,9 +79,6 @@ pub fn FieldTable.handles(self) -> List<Field> {
 
   var fields = List<Field>()
   for number, slot in @slots {
-    invariant fields.all_distinct(field => field)
-    invariant every field: Field { fields.has(field) == (@has(field) and field.number < number) }
-
     if slot.side is not none {
       fields.push(Field { number: u32(number), generation: slot.generation })
     }

@@ -151,7 +151,6 @@ pub proof fn comes_in_order(segment: Segment, a: Point, b: Point) {
   }
 
   halves_make_whole(segment, a, Spot { x: b.x, y: b.y, scale: 1 })
-  halves_make_whole(segment, b, Spot { x: a.x, y: a.y, scale: 1 })
 }
 
 // The point (x / scale, y / scale), whose coordinates needn't be whole.
@@ -190,7 +189,6 @@ pub proof fn halves_make_whole(segment: Segment, point: Point, spot: Spot) {
       or passes(Segment { ..segment, from: point }, spot))
 
   if spot.scale > 0 {
-    stays_between(segment, point, spot.scale)
     between_in_halves(
       scaled(segment.from, spot.scale),
       scaled(segment.to, spot.scale),
@@ -198,8 +196,4 @@ pub proof fn halves_make_whole(segment: Segment, point: Point, spot: Spot) {
       Place { x: spot.x, y: spot.y },
     )
   }
-}
-
-pub proof fn passes_either_way(segment: Segment, spot: Spot) {
-  claim passes(segment, spot) == passes(Segment { from: segment.to, to: segment.from }, spot)
 }

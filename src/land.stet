@@ -43,8 +43,6 @@ pub proof fn ring_has_land(mesh: Mesh, first: Edge) {
 pub proof fn no_sides_no_land(mesh: Mesh, field: u32) {
   require not mesh.has_field(field)
   claim mesh.land(field) == 0
-
-  sum_of_some(all_handles(), [], edge => mesh.share(edge, field))
 }
 
 pub proof fn digging_keeps_land(was: Mesh, now: Mesh, dug: Edge) {
@@ -69,19 +67,18 @@ pub proof fn dividing_keeps_land(
     was.side(whole).segment().has_inside(point)
   claim now.has_land_of(was)
 
-  side = was.side(whole)
+  // The point is on the line, so the halves sweep the same area as the whole.
+  prove shoelace(was.side(whole).from, was.side(whole).to)
+    == shoelace(was.side(whole).from, point) + shoelace(point, was.side(whole).to)
+
   changed = [whole, whole.reversed(), first, first.reversed(), last, last.reversed()]
-  prove shoelace(side.from, side.to) == shoelace(side.from, point) + shoelace(point, side.to)
   prove was.is_side(whole)
     and now.is_side(first)
     and now.is_side(last)
     and not is_either_way(first, last)
-  prove changed.all_distinct(edge => edge)
-  prove every edge: Edge { changed.has(edge) or now.agrees_with(was, edge) }
   prove every field: u32 { now.land(field) == was.land(field) } by {
     land_changes_by(was, now, field, changed)
     sum_of_six(changed, edge => now.share(edge, field) - was.share(edge, field))
-    halves_share_alike(was, now, whole, point, first, last, field)
   }
 }
 
@@ -108,8 +105,6 @@ pub proof fn merging_keeps_land(parts: Mesh, whole: Mesh, field: u32, other: u32
   // other.
   prove every edge: Edge {
     gain(whole, parts, field, other, edge.reversed()) == -gain(whole, parts, field, other, edge)
-  } by {
-    cases whole.is_side(edge), parts.is_side(edge)
   }
 
   opposites_cancel(edge => gain(whole, parts, field, other, edge))

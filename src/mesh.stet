@@ -7,7 +7,7 @@ part land, reshaping, soundness, water
 part proofs/cutting, proofs/edits, proofs/erasing, proofs/redrawing, proofs/rings, proofs/sums
 
 import ./edge { Edge, max_edges, pack }
-import ./geometry { Point, Segment, Spot, halves_make_whole, passes, passes_either_way }
+import ./geometry { Point, Segment, Spot, halves_make_whole, passes }
 
 pub type EdgeLimit = Int where 0 <= it <= max_edges
 
@@ -70,7 +70,6 @@ pub fn Mesh.edges(self) -> List<Edge> {
 
   var edges = List<Edge>()
   for number, quad in @quads {
-    invariant edges.all_distinct(edge => edge)
     invariant every edge: Edge {
       edges.has(edge) == (@has(edge) and edge.rotation() == 0 and edge.number() < number)
     }
@@ -152,13 +151,11 @@ fn Mesh.set_left_until(edit self, first: Edge, stop: Edge, field: u32) {
 
     spec was = self
     @set_left(side, field)
-    prove ring[..at + 1] == ring[..at] + [side]
     proof relabeling_grows(old self, was, self, ring[..at], side, field)
     side = @next_side(side)
     spec at += 1
   }
 
-  prove at == end
   proof relabeling_keeps_links(old self, self, ring[..at], field)
 }
 
@@ -232,7 +229,6 @@ fn Mesh.add_path(edit self, path: [Point], left: u32, right: u32) -> Chain {
     spec apart = self
     @splice(last.reversed(), leg)
     proof chain_grows(old self, shorter, apart, self, legs, leg, path[..i], path[i], left, right)
-    prove path[..i] + [path[i]] == path[..i + 1]
     spec legs = legs + [leg]
     last = leg
   }
@@ -315,13 +311,6 @@ pub Sides is Iterator {
 
     side = try @upcoming
     following = @mesh.next_side(side)
-    spec ring = @mesh.ring(@first)
-    spec at = ring.find(side) else 0
-    prove if at + 1 == ring.size {
-      following == @first
-    } else {
-      following == ring[at + 1] and following != @first and ring.find(following) == at + 1
-    }
 
     @upcoming = if following == @first { none } else { following }
     side

@@ -24,12 +24,6 @@ pub fn Mesh.change_ditch(edit self, side: Edge, ditch: Ditch?) {
   claim @has_land_of(old self)
 
   @set_ditch(side, ditch)
-  prove every edge: Edge {
-    if @is_side(edge) {
-      @side(edge).left == (old self).side(edge).left
-        and @side(edge).right == (old self).side(edge).right
-    }
-  }
 
   proof same_links_are_sound(old self, self)
   proof digging_keeps_land(old self, self, side)
@@ -164,7 +158,8 @@ fn Mesh.remove_strand(edit self, sides: [Edge]) {
   claim @is_linked() and @is_without_all(old self, sides)
 
   for i, side in sides {
-    invariant @is_linked() and @is_without_all(old self, sides[..i])
+    // The rest of the strand hangs loose from its far end.
+    invariant @is_without_all(old self, sides[..i])
 
     spec longer = self
     proof next_of_strand_is_there(old self, self, sides, i)

@@ -102,8 +102,6 @@ fn check_each_leg(corners: [Point], path: [Point]) fails Refusal {
   claim if succeeds { keeps_clear(corners, path) }
 
   for i in 0..path.size - 1 {
-    invariant every j in 0..i { leg_keeps_clear(corners, path, j) }
-
     leg = polygon.side(path, i)
     for k in 0..corners.size {
       invariant every j in 0..k {

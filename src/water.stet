@@ -26,16 +26,6 @@ pub proof fn merging_keeps_water(parts: Mesh, whole: Mesh, kept: u32, absorbed: 
   }
 
   claim whole.has_water_of(parts)
-
-  prove every ditch: Ditch {
-    every spot: Spot {
-      whole.has_water_at(ditch, spot) == parts.has_water_at(ditch, spot)
-    }
-  } by {
-    prove every edge: Edge {
-      whole.carries(edge, ditch, spot) == parts.carries(edge, ditch, spot)
-    }
-  }
 }
 
 pub proof fn splitting_keeps_water(whole: Mesh, parts: Mesh, field: u32, new_field: u32) {
@@ -64,8 +54,6 @@ pub proof fn dividing_keeps_water(
     halves_make_whole(was.side(whole).segment(), point, spot)
     prove was.carries(whole, ditch, spot)
       == (now.carries(first, ditch, spot) or now.carries(last, ditch, spot))
-    carries_either_way(was, whole, ditch, spot)
-    carries_either_way(now, first, ditch, spot)
     carries_either_way(now, last, ditch, spot)
     prove every edge: Edge {
       if was.carries(edge, ditch, spot) {
@@ -86,6 +74,4 @@ pub proof fn dividing_keeps_water(
 
 proof fn carries_either_way(mesh: Mesh, edge: Edge, ditch: Ditch, spot: Spot) {
   claim mesh.carries(edge.reversed(), ditch, spot) == mesh.carries(edge, ditch, spot)
-
-  passes_either_way(mesh.side(edge).segment(), spot)
 }

@@ -22,11 +22,6 @@ proof fn legs_are_connected(
   prove every i in 0..legs.size {
     group.has(legs[i].reversed()) == group.has(legs[0].reversed())
   }
-
-  prove every leg in legs {
-    group.has(leg) == group.has(legs[0])
-      and group.has(leg.reversed()) == group.has(legs[0].reversed())
-  }
 }
 
 proof fn first_ring_is_sound(
@@ -102,8 +97,6 @@ proof fn bridging_links(
     if drawn.is_side(edge) and not was.is_side(edge) and edge != last and edge != first.reversed() {
       now.after(edge) == drawn.after(edge)
     }
-  } by {
-    prove drawn.before(drawn.after(edge)) == edge
   }
 
   legs_stay(was, drawn, now, legs, left, right)
@@ -151,7 +144,6 @@ proof fn legs_follow_path(
   require drawn.has_chain(was, legs, path, left, right), now.has_boundaries_of(drawn)
   claim now.has_path(path, left, right)
 
-  unfold drawn.has_legs(was, legs, left, right)
   prove every i in 1..path.size {
     now.has_side(Side { from: path[i - 1], to: path[i], left, right, ditch: none })
   } by {
@@ -238,8 +230,6 @@ proof fn cutting_connects(
       group.has(if now.side(edge).left == field { edge } else { exit })
         == group.has(if now.side(next).left == field { next } else { exit })
     }
-  } by {
-    cases was.after(edge) == start, was.after(edge) == end, field == new_field
   }
 
   holds_all_around(

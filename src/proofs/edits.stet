@@ -65,7 +65,6 @@ proof fn follows_two_swaps(
   prove (edge.turned_right() == to_a.turned_right()) == (edge == to_a)
   prove (edge.turned_right() == to_b.turned_right()) == (edge == to_b)
   prove now.link(edge.turned_right()) == halfway.link(edge.turned_right())
-  prove now.link(edge.turned_right()) == was.link(swapped(edge, to_a, to_b).turned_right())
   prove now.link(edge) == halfway.link(swapped(edge, a, b))
   prove now.link(edge) == was.link(swapped(edge, a, b))
 }
@@ -206,27 +205,11 @@ proof fn legs_lead_on(was: Mesh, now: Mesh, legs: [Edge], left: u32, right: u32)
   }
 
   unfold now.has_legs(was, legs, left, right)
-  prove every i in 0..legs.size { i + 1 == legs.size or now.after(legs[i]) == legs[i + 1] }
-  prove every leg in legs { leg == last or now.side(now.after(leg)).left == left }
   prove every i in 0..legs.size {
     i == 0 or now.side(now.after(legs[i].reversed())).left == right
   } by {
     if i > 0 {
       prove now.is_run(legs[i - 1], legs[i]) and now.is_side(legs[i - 1])
-    }
-  }
-
-  prove every edge: Edge {
-    if legs.has(edge.reversed()) and edge != legs[0].reversed() {
-      now.side(now.after(edge)).left == right
-    }
-  } by {
-    if legs.find(edge.reversed()) is some(at) { prove edge == legs[at].reversed() }
-  }
-
-  prove every edge: Edge {
-    if now.is_side(edge) and legs.has(edge.reversed()) {
-      now.side(edge).left == right and now.side(edge).right == left and now.side(edge).ditch is none
     }
   }
 }
@@ -245,7 +228,6 @@ proof fn legs_stay(was: Mesh, drawn: Mesh, now: Mesh, legs: [Edge], left: u32, r
 
   claim now.has_legs(was, legs, left, right)
 
-  unfold drawn.has_legs(was, legs, left, right)
   prove every i in 1..legs.size { now.is_run(legs[i - 1], legs[i]) } by {
     prove drawn.is_side(legs[i])
       and drawn.is_side(legs[i - 1])
@@ -277,12 +259,10 @@ proof fn chain_grows(
   claim now.has_chain(was, legs + [leg], path + [point], left, right)
 
   last = legs[legs.size - 1]
-  unfold shorter.has_legs(was, legs, left, right)
   prove every edge: Edge {
     if shorter.is_side(edge) and edge != last { now.after(edge) == shorter.after(edge) }
   }
 
-  prove every i in 1..legs.size { legs[i - 1] != last and legs[i].reversed() != last }
   prove now.after(last) == leg
     and now.after(leg) == leg.reversed()
     and now.after(leg.reversed()) == last.reversed()

@@ -43,17 +43,9 @@ proof fn strand_shrinks(was: Mesh, longer: Mesh, now: Mesh, sides: [Edge], i: In
   claim now.is_without_all(was, sides[..i + 1])
 
   (gone, side) = (sides[..i], sides[i])
-  prove sides[..i + 1] == gone + [side]
   prove not gone.has(side) and not gone.has(side.reversed())
   prove i + 1 == sides.size or was.after(side) == sides[i + 1]
   prove was.after(side) != sides[0] and not sides.has(was.after(side).reversed())
-  prove i == 0
-    or (was.is_run(sides[i - 1], side)
-      and gone.has(sides[i - 1])
-      and was.before(side) == sides[i - 1]
-      and was.before(sides[i - 1].reversed()) == side.reversed())
-  prove longer.after(side) == was.after(side)
-  prove not is_either_way(was.after(sides[0].reversed()), side)
   strand_shrinks_by(was, longer, now, gone, side)
 }
 
@@ -69,8 +61,6 @@ proof fn strand_shrinks_by(was: Mesh, longer: Mesh, now: Mesh, gone: [Edge], sid
   }
 
   claim now.is_without_all(was, gone + [side])
-
-  cases gone.size == 0
 }
 
 proof fn stretch_is_strand(mesh: Mesh, stretch: [Edge]) {

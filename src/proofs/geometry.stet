@@ -71,9 +71,6 @@ proof fn on_line(segment: Segment, point: Point) {
   }
 
   claim if a.x == b.x and a.y != b.y { point.x == a.x }
-
-  prove (b.x - a.x) * (point.y - a.y) == (b.y - a.y) * (point.x - a.x)
-  prove (b.x - a.x) * (point.y - b.y) == (b.y - a.y) * (point.x - b.x)
 }
 
 // Any other common point would be a way along the leg that also leads to one of the side's ends.
@@ -109,34 +106,17 @@ proof fn is_parallel(corner: Point, a: Point, b: Point, times_a: Int, times_b: I
 
   (x, y) = (a.x - corner.x, a.y - corner.y)
   prove times_b * cross(corner, a, b) == 0
-  prove times_b * (x * (b.x - corner.x) + y * (b.y - corner.y)) == times_a * (x * x + y * y)
   prove x * x + y * y > 0
-}
-
-proof fn stays_between(segment: Segment, point: Point, scale: Int) {
-  require segment.has(point), scale > 0
-  claim is_between(scaled(segment.from, scale), scaled(segment.to, scale), scaled(point, scale))
-
-  prove cross(segment.from, segment.to, point) * scale * scale == 0
 }
 
 proof fn between_in_halves(a: Place, b: Place, middle: Place, place: Place) {
   require is_between(a, b, middle)
   claim is_between(a, b, place) == (is_between(a, middle, place) or is_between(middle, b, place))
 
-  if is_between(a, middle, place) { half_is_in_whole(a, b, middle, place) }
-  if is_between(middle, b, place) { half_is_in_whole(b, a, middle, place) }
   if is_between(a, b, place) {
     half_has_place(a, b, middle, place)
     half_has_place(b, a, middle, place)
   }
-}
-
-proof fn half_is_in_whole(a: Place, b: Place, middle: Place, place: Place) {
-  require is_between(a, b, middle), is_between(a, middle, place)
-  claim is_between(a, b, place)
-
-  if middle != a { lines_agree(a, middle, b, place) }
 }
 
 proof fn half_has_place(a: Place, b: Place, middle: Place, place: Place) {
@@ -150,14 +130,10 @@ proof fn half_has_place(a: Place, b: Place, middle: Place, place: Place) {
   }
 
   if a != b { lines_agree(a, b, middle, place) }
-  prove (b.x - a.x) * (middle.y - place.y) == (b.y - a.y) * (middle.x - place.x)
 }
 
 // Two places on the line from a to b are in line with a.
 proof fn lines_agree(a: Place, b: Place, c: Place, d: Place) {
   require a != b, is_in_line(a, b, c), is_in_line(a, b, d)
   claim is_in_line(a, c, d)
-
-  area = (c.x - a.x) * (d.y - a.y) - (c.y - a.y) * (d.x - a.x)
-  prove (b.x - a.x) * area == 0 and (b.y - a.y) * area == 0
 }

@@ -230,22 +230,16 @@ proof fn redrawing_connects(
       group.has(counterpart(was, now, first, new_first, edge))
         == group.has(counterpart(was, now, first, new_first, was.after(edge)))
     }
-  } by {
-    cases now.is_side(edge), now.is_side(was.after(edge))
   }
 
   (old_a, old_b) =
     (counterpart(now, was, new_first, first, a), counterpart(now, was, new_first, first, b))
-  prove group.has(counterpart(was, now, first, new_first, old_a)) == group.has(a) by {
-    cases was.is_side(a)
-  }
+  prove group.has(counterpart(was, now, first, new_first, old_a)) == group.has(a)
 
-  prove group.has(counterpart(was, now, first, new_first, old_b)) == group.has(b) by {
-    cases was.is_side(b)
-  }
+  prove group.has(counterpart(was, now, first, new_first, old_b)) == group.has(b)
 
-  prove was.is_side(old_a) and was.side(old_a).left == now.side(a).left by { cases was.is_side(a) }
-  prove was.is_side(old_b) and was.side(old_b).left == now.side(b).left by { cases was.is_side(b) }
+  prove was.is_side(old_a) and was.side(old_a).left == now.side(a).left
+  prove was.is_side(old_b) and was.side(old_b).left == now.side(b).left
   holds_all_around(
     was,
     old_a,

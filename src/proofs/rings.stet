@@ -26,7 +26,6 @@ proof fn walk_goes_on(mesh: Mesh, walked: [Edge]) {
 
   handles_run_out(walked)
   prove every i in 1..walked.size { mesh.before(walked[i]) == walked[i - 1] }
-  prove every i in 1..walked.size { walked[i] != next }
 }
 
 proof fn handles_run_out(edges: [Edge]) {
@@ -55,8 +54,6 @@ proof fn ring_is_closed(mesh: Mesh, first: Edge) {
   prove every i in 0..ring.size {
     mesh.before(ring[i]) == ring[if i == 0 { ring.size - 1 } else { i - 1 }]
   }
-
-  prove every edge in ring { ring.has(mesh.after(edge)) and ring.has(mesh.before(edge)) }
 }
 
 // What's true of one side of a field, and passes from each side to the next, is true of them all.
@@ -161,7 +158,6 @@ proof fn same_links_are_sound(was: Mesh, now: Mesh) {
       }
     }
   } by {
-    ring_is_closed(now, a)
     holds_all_around(was, a, b, edge => now.ring(a).has(edge))
   }
 }
@@ -181,7 +177,5 @@ proof fn fan_goes_on(mesh: Mesh, passed: [Edge]) {
 
   claim mesh.is_fan(passed + [next]) and passed.size < handle_count
 
-  prove mesh.is_side(next) and mesh.after(next.reversed()) == passed[passed.size - 1]
-  prove every i in 1..passed.size { passed[i] != next }
   handles_run_out(passed + [next])
 }

@@ -28,9 +28,7 @@ proof fn sum_of_some(all: [Edge], chosen: [Edge], value: fn(Edge) -> Int) {
 
   kept = all.filter(edge => chosen.has(edge))
   sum_of_kept(all, chosen, value)
-  filter_is_distinct(all, edge => chosen.has(edge))
   is_reordering(kept, chosen)
-  permutation_sum(kept, chosen, value)
 }
 
 proof fn sum_of_kept(all: [Edge], chosen: [Edge], value: fn(Edge) -> Int) {
@@ -47,25 +45,13 @@ proof fn is_reordering(a: [Edge], b: [Edge]) {
   require a.all_distinct(edge => edge), b.all_distinct(edge => edge)
   require every edge: Edge { a.has(edge) == b.has(edge) }
   claim is_permutation(a, b)
-
-  prove every edge in a + b { a.count_of(edge) == b.count_of(edge) } by {
-    counts_once(a, edge)
-    counts_once(b, edge)
-  }
-}
-
-proof fn counts_once(edges: [Edge], wanted: Edge) {
-  require edges.all_distinct(edge => edge)
-  claim edges.count_of(wanted) == if edges.has(wanted) { 1 } else { 0 }
 }
 
 proof fn opposites_cancel(value: fn(Edge) -> Int) {
   require every edge: Edge { value(edge.reversed()) == -value(edge) }
   claim all_handles().sum(value) == 0
 
-  reversed = all_handles().map(edge => edge.reversed())
   reversing_reorders()
-  permutation_sum(all_handles(), reversed, value)
   reversing_negates(all_handles(), value)
 }
 
@@ -89,8 +75,6 @@ proof fn reversing_negates(edges: [Edge], value: fn(Edge) -> Int) {
 proof fn same_shares(was: Mesh, now: Mesh, field: u32) {
   require every edge: Edge { now.share(edge, field) == was.share(edge, field) }
   claim now.land(field) == was.land(field)
-
-  sum_same(all_handles(), edge => now.share(edge, field), edge => was.share(edge, field))
 }
 
 proof fn land_changes_by(was: Mesh, now: Mesh, field: u32, changed: [Edge]) {
@@ -100,8 +84,6 @@ proof fn land_changes_by(was: Mesh, now: Mesh, field: u32, changed: [Edge]) {
     == changed.sum(edge => now.share(edge, field) - was.share(edge, field))
 
   sum_of_some(all_handles(), changed, edge => now.share(edge, field) - was.share(edge, field))
-  prove now.land(field) == all_handles().sum(edge => now.share(edge, field))
-  prove was.land(field) == all_handles().sum(edge => was.share(edge, field))
 }
 
 proof fn sum_of_six(edges: [Edge], value: fn(Edge) -> Int) {
@@ -113,25 +95,6 @@ proof fn sum_of_six(edges: [Edge], value: fn(Edge) -> Int) {
       + value(edges[3])
       + value(edges[4])
       + value(edges[5])
-}
-
-proof fn halves_share_alike(
-  was: Mesh,
-  now: Mesh,
-  whole: Edge,
-  point: Point,
-  first: Edge,
-  last: Edge,
-  field: u32,
-) {
-  spec side = was.side(whole)
-
-  require now.is_divided(was, whole, point, first, last)
-  require shoelace(side.from, side.to) == shoelace(side.from, point) + shoelace(point, side.to)
-
-  claim was.share(whole, field) == now.share(first, field) + now.share(last, field)
-  claim was.share(whole.reversed(), field)
-    == now.share(first.reversed(), field) + now.share(last.reversed(), field)
 }
 
 spec fn gain(whole: Mesh, parts: Mesh, field: u32, other: u32, edge: Edge) -> Int {
@@ -157,11 +120,7 @@ proof fn land_by_edges(mesh: Mesh, fields: [u32]) {
   if fields.last() is some(last) {
     others = fields[..fields.size - 1]
     land_by_edges(mesh, others)
-    prove fields == others + [last] and not others.has(last)
     one_more_field(mesh, others, last, all_handles())
-    prove mesh.land(last) == all_handles().sum(edge => mesh.share(edge, last))
-  } else {
-    sum_of_some(all_handles(), [], edge => share_among(mesh, edge, fields))
   }
 }
 
