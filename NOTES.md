@@ -12,7 +12,8 @@
 4. Fields are neighbors only if they share a length of boundary. A corner isn't enough, for a neighbor or for a ditch.
 5. A ditch stays where it was dug, and lists exactly the fields beside it, however they're split and merged.
 6. No way to water crosses fewer fields than the route that I'm given.
-7. A handle that I kept never comes to mean some other boundary or field.
+7. A handle that I kept never comes to mean some other boundary or field, and works for as long as that one is there.
+8. The reason that a refusal gives is true.
 
 ## Other rules
 - A cut that only touches a boundary or itself on the way, or runs along one, is refused as a crossing.

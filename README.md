@@ -82,18 +82,19 @@ These are from [bench/main.stet](bench/main.stet), on one core. All but the last
 
 ## What's proved, and what's tested
 
-Proved, for every call that returns or is refused:
+The claims are at the top of each public call and below `ParcelMap`, in words that [rules.stet](rules.stet) and [src/soundness.stet](src/soundness.stet) define. They cover every call that returns or is refused.
 
-- A refused change leaves the map exactly as it was.
-- An edge's handle keeps its two ends until it expires. A merge expires the absorbed field's handle, and no expired handle ever works again.
-- Turning a handle changes its rotation by the right amount, and nothing else.
-- The check of whether two segments meet never overflows, and never misses a common point. Choosing which segments to compare is only tested.
+| Proved | Where the proof stops, and only tests go on |
+|-|-|
+| **Every map is sound.** Each field has one closed ring of sides, each side has a length and starts where the last one ends, and no field is on both sides of a boundary. Making a map, splitting, merging, searching and listing a field's sides all come to an end. | That a ring goes counterclockwise, and that the boundaries around a junction come in order of their angles. |
+| **Area is kept exactly.** `twice_area` is the shoelace sum over all of a field's sides. A split's two parts add up to the field, a merged field has the sum of the two, no other field's area changes, and no call changes the total. | That each area is positive, and that a new map has its outline's. |
+| **A cut of up to 16 legs** is only accepted if it meets its field's border nowhere but at its own two ends, and meets itself only where two legs join. The check of two segments is exact: it finds every contact and makes none up. Any accepted cut becomes a boundary between the two parts. | **That no boundary crosses another is only tested.** It also rests on the sweep that checks outlines and longer cuts, on a cut lying inside its field, and on fields not overlapping. |
+| **A corner makes no neighbor.** `neighbors` lists just the fields across a field's boundaries, each once, and only neighbors merge. | That two fields never run side by side on separate boundaries, which would be a crossing. |
+| **A ditch stays where it was dug.** No split, merge or new junction changes the points that it runs through, and `dig` and `fill_in` change one boundary. `course` lists just its boundaries, and `fields_along` just the fields that have one as a side. | |
+| **Routes are the shortest.** A route leads from neighbor to neighbor to a ditch, no way crosses fewer fields, and the answer is none only if there's no way. `distances_to_water` has each field that has a way, once, at its distance, nearest first. | That every field has a way once the map has a ditch. |
+| **A handle keeps its meaning.** An edge's keeps its two ends until it expires, and no expired handle works again. A split's new field has a handle that no field has or had, and only an absorbed field's expires. A split keeps the handle of every boundary that it doesn't start or end partway along. A merge keeps that of every boundary that has no junction in common with those it removes. Turning a handle changes only its rotation, by the right amount. | Which junctions a merge removes, and so which of the boundaries that end there keep their handles. |
+| **A refusal changes nothing.** A merge's `not_neighbors`, `stale_field` and `ditch_in_the_way` are true. Looking at a field or a boundary is refused only for a bad handle, and digging only for that or another ditch. | That no sound outline, cut, junction or merge is refused while there's room, that the other reasons are true, that no field comes to surround another, and that the edge limit is kept. |
 
-Only tested, mainly against a slow, plain map through random splits, merges and digging:
+Most of the tests compare the map with a slow, plain one after each random split, merge, junction and dig. They do so on negative and extreme coordinates, on a nearly full map whose edge numbers are retiring, and with cuts of more than 16 legs. One script fills a map to its last edge number and merges it all back.
 
-- Splits and merges keep the total area exactly. One test fills a map to its edge limit and merges it all back.
-- No boundary crosses another, and no sound cut or merge is refused while the map has room.
-- A corner never makes a neighbor, each ditch lists just the fields beside it, and routes are the shortest.
-- Walks visit every edge in order, and come to an end.
-
-Indexes into the map's arrays are checked at run time.
+The bit operations and the checks of segments are proved never to panic. Elsewhere, indexes and overflow are checked at run time.
