@@ -98,3 +98,5 @@ The claims are at the top of each public call and below `ParcelMap`, in words th
 Most of the tests compare the map with a slow, plain one after each random split, merge, junction and dig. They do so on negative and extreme coordinates, on a nearly full map whose edge numbers are retiring, and with cuts of more than 16 legs. One script fills a map to its last edge number and merges it all back.
 
 The bit operations and the checks of segments are proved never to panic. Elsewhere, indexes and overflow are checked at run time.
+
+A project that adds this package proves some of these claims again, which adds about a minute to its first `stet prove`. After changing a proof, run [slow/importer.sh](slow/importer.sh) to see that it still passes there.

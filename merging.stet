@@ -184,6 +184,7 @@ fn ParcelMap.drop_needless_junction(edit self, side: Edge) -> Edge {
   if not is_needless or @mesh.room() == 0 { return side }
 
   joined = @mesh.join(previous, side)
+  proof mesh.is_no_link(@mesh, joined)
   if @mesh.ditch(joined) is some(ditch) {
     @courses.add(ditch, joined)
     @courses.remove(ditch, previous)

@@ -169,6 +169,8 @@ fn ParcelMap.divide(edit self, side: Edge, point: Point) -> (Edge, Edge) {
   claim @has_divided(old self, side, point, result.0, result.1)
 
   (first, last) = @mesh.divide(side, point)
+  proof mesh.is_no_link(@mesh, first)
+  proof mesh.is_no_link(@mesh, last)
   if @mesh.ditch(first) is some(ditch) {
     @courses.add(ditch, first)
     @courses.add(ditch, last)

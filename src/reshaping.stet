@@ -146,10 +146,12 @@ pub fn Mesh.erase(edit self, stretch: [Edge]) -> (Edge, Edge) {
   proof stretch_is_strand(self, stretch)
   @set_left_until(from_end, stretch[0], @right(stretch[0]))
   spec given = self
+  proof strand_stays(old self, given, stretch)
   @remove_strand(stretch)
   proof erasing_closes_up(old self, given, self, stretch, rest)
   proof stretch_has_two_exits(old self, self, stretch)
   proof erasing_is_sound(old self, self, stretch[0], stretch[stretch.size - 1])
+  proof stretch_ends_stay(old self, self, stretch[0], stretch[stretch.size - 1])
   (from_start, from_end)
 }
 

@@ -115,6 +115,11 @@ pub spec fn is_either_way(edge: Edge, other: Edge) -> Bool {
   edge == other or edge == other.reversed()
 }
 
+pub proof fn is_no_link(mesh: Mesh, edge: Edge) {
+  require mesh.is_side(edge)
+  claim not edge.is_link()
+}
+
 pub proof fn both_directions(mesh: Mesh, edge: Edge) {
   about mesh.is_side(edge)
   claim mesh.is_side(edge.reversed()) == mesh.is_side(edge)

@@ -181,7 +181,13 @@ proof fn cutting_is_sound(
         and now.side(edge).left != now.side(edge).right
     }
   } by {
-    cases was.is_side(edge)
+    if was.is_side(edge) {
+      old_side_stays_labeled(was, now, legs, run, start, end, new_field, edge)
+    } else {
+      // The path leads on to the sides that leave its two ends.
+      prove now.side(end).left == field and now.side(start).left == new_field
+      prove now.side(legs[0]).right == new_field and now.side(legs[0].reversed()).left == new_field
+    }
   }
 
   prove every a: Edge {
@@ -194,6 +200,32 @@ proof fn cutting_is_sound(
     ring_is_closed(now, a)
     cutting_connects(was, now, legs, run, start, end, new_field, now.ring(a), a, b)
   }
+}
+
+proof fn old_side_stays_labeled(
+  was: Mesh,
+  now: Mesh,
+  legs: [Edge],
+  run: [Edge],
+  start: Edge,
+  end: Edge,
+  new_field: u32,
+  edge: Edge,
+) {
+  require was.is_linked(),
+    was.is_labeled(),
+    now.is_cut_along(was, legs, run, start, end, new_field),
+    was.is_side(edge)
+  claim now.side(now.after(edge)).left == now.side(edge).left
+    and now.side(edge).left != now.side(edge).right
+
+  // The sides that led into the run and out of it now lead along the path.
+  (next, last) = (was.after(edge), legs[legs.size - 1])
+  legs_lead_on(was, now, legs, was.side(start).left, new_field)
+  prove now.side(last).right == new_field and now.side(last.reversed()).left == new_field
+  prove was.is_side(next) and was.side(next).left == was.side(edge).left
+  prove was.side(edge).left != new_field and was.side(edge.reversed()).left != new_field
+  cases next == start, next == end
 }
 
 proof fn cutting_connects(

@@ -258,7 +258,9 @@ proof fn chain_grows(
   require now.has_boundaries_of(apart), now.is_spliced(apart, legs[legs.size - 1].reversed(), leg)
   claim now.has_chain(was, legs + [leg], path + [point], left, right)
 
+  // Only the old last leg leads somewhere new.
   last = legs[legs.size - 1]
+  legs_lead_on(was, shorter, legs, left, right)
   prove every edge: Edge {
     if shorter.is_side(edge) and edge != last { now.after(edge) == shorter.after(edge) }
   }
@@ -266,6 +268,77 @@ proof fn chain_grows(
   prove now.after(last) == leg
     and now.after(leg) == leg.reversed()
     and now.after(leg.reversed()) == last.reversed()
+  prove every edge: Edge {
+    if shorter.is_side(edge) {
+      now.is_side(edge) and now.side(edge) == shorter.side(edge)
+    } else {
+      now.is_side(edge) == is_either_way(edge, leg)
+    }
+  }
+
+  legs_grow(was, shorter, now, legs, leg, left, right)
+  prove legs[0].reversed() != last and now.after(legs[0].reversed()) == legs[0]
+  prove every i in 0..legs.size { now.side(legs[i]) == shorter.side(legs[i]) } by {
+    unfold shorter.has_legs(was, legs, left, right)
+  }
+
+  path_grows(now, legs, leg, path, point)
+}
+
+proof fn path_grows(mesh: Mesh, legs: [Edge], leg: Edge, path: [Point], point: Point) {
+  require legs.size == path.size - 1,
+    mesh.side(leg).from == path[legs.size],
+    mesh.side(leg).to == point
+  require every i in 0..legs.size {
+    mesh.side(legs[i]).from == path[i] and mesh.side(legs[i]).to == path[i + 1]
+  }
+
+  claim every i, each in legs + [leg] {
+    mesh.side(each).from == (path + [point])[i] and mesh.side(each).to == (path + [point])[i + 1]
+  }
+}
+
+proof fn legs_grow(
+  was: Mesh,
+  shorter: Mesh,
+  now: Mesh,
+  legs: [Edge],
+  leg: Edge,
+  left: u32,
+  right: u32,
+) {
+  require legs.size > 0,
+    shorter.has_legs(was, legs, left, right),
+    now.is_run(legs[legs.size - 1], leg)
+  require not was.is_side(leg), not shorter.is_side(leg), now.is_side(leg)
+  require now.side(leg).left == left, now.side(leg).right == right, now.side(leg).ditch is none
+  require every edge: Edge {
+    if shorter.is_side(edge) {
+      now.is_side(edge) and now.side(edge) == shorter.side(edge)
+    } else {
+      now.is_side(edge) == is_either_way(edge, leg)
+    }
+  }
+
+  require every edge: Edge {
+    if shorter.is_side(edge) and edge != legs[legs.size - 1] {
+      now.after(edge) == shorter.after(edge)
+    }
+  }
+
+  claim now.has_legs(was, legs + [leg], left, right)
+
+  // No earlier leg is the last one, in either direction, so each still leads where it did.
+  unfold shorter.has_legs(was, legs, left, right)
+  prove every i in 1..legs.size { now.is_run(legs[i - 1], legs[i]) } by {
+    prove shorter.is_side(legs[i])
+      and shorter.is_side(legs[i - 1])
+      and shorter.is_side(legs[legs.size - 1])
+    prove legs[i - 1] != legs[legs.size - 1] and legs[i].reversed() != legs[legs.size - 1]
+  }
+
+  prove (legs + [leg]).all_distinct(each => each)
+  unfold now.has_legs(was, legs + [leg], left, right)
 }
 
 // The sides from `first` up to `stop`, which isn't included.

@@ -66,6 +66,28 @@ proof fn strand_shrinks_by(was: Mesh, longer: Mesh, now: Mesh, gone: [Edge], sid
 proof fn stretch_is_strand(mesh: Mesh, stretch: [Edge]) {
   require mesh.is_linked(), mesh.is_labeled(), mesh.is_whole_stretch(stretch)
   claim mesh.is_strand(stretch)
+
+  // Each of these has other fields on its two sides than the stretch has.
+  (left, right) = (mesh.side(stretch[0]).left, mesh.side(stretch[0]).right)
+  (from_start, from_end) =
+    (mesh.after(stretch[0].reversed()), mesh.after(stretch[stretch.size - 1]))
+  prove stretch.has(stretch[0]) and stretch.has(stretch[stretch.size - 1]) and left != right
+  prove mesh.is_side(from_end) and mesh.side(from_end).left == left
+  prove mesh.is_side(from_start) and mesh.side(from_start).left == right
+  prove every edge in stretch {
+    mesh.is_side(edge)
+      and not stretch.has(edge.reversed())
+      and not is_either_way(from_start, edge)
+      and not is_either_way(from_end, edge)
+  } by {
+    prove mesh.is_side(edge) and mesh.side(edge).left == left and mesh.side(edge).right == right
+    prove mesh.side(edge.reversed()).left == right and mesh.side(edge.reversed()).right == left
+  }
+}
+
+proof fn strand_stays(was: Mesh, now: Mesh, sides: [Edge]) {
+  require was.is_strand(sides), now.has_links_of(was)
+  claim now.is_strand(sides)
 }
 
 // The walk from the stretch's end around to its start has all of the field's other sides.
@@ -136,13 +158,7 @@ proof fn erasing_closes_up(was: Mesh, given: Mesh, now: Mesh, stretch: [Edge], r
 
 proof fn erasing_is_sound(was: Mesh, now: Mesh, first: Edge, last: Edge) {
   require was.is_sound(), now.is_linked(), now.is_closed_up(was, first, last)
-  require every edge: Edge {
-    if was.is_side(edge) and not now.is_side(edge) and edge != last and edge != first.reversed() {
-      not now.is_side(was.after(edge))
-    }
-  }
-
-  require now.is_side(was.before(first))
+  require now.has_two_exits(was, first, last)
   claim now.is_sound()
 
   prove now.is_labeled()
@@ -154,32 +170,65 @@ proof fn erasing_is_sound(was: Mesh, now: Mesh, first: Edge, last: Edge) {
     }
   } by {
     ring_is_closed(now, a)
-    group = now.ring(a)
-    (from_start, from_end) = (was.after(first.reversed()), was.after(last))
-    if now.side(a).left == was.side(first).right {
-      rest_is_connected(was, now, first, last, group, from_end, was.before(first))
-      prove group.has(from_start) == group.has(from_end)
-      rest_is_connected(
-        was,
-        now,
-        first,
-        last,
-        group,
-        if was.side(a).left == was.side(first).left { from_end } else { from_start },
-        a,
-      )
-      rest_is_connected(
-        was,
-        now,
-        first,
-        last,
-        group,
-        if was.side(b).left == was.side(first).left { from_end } else { from_start },
-        b,
-      )
-    } else {
-      rest_is_connected(was, now, first, last, group, a, b)
+    erasing_connects(was, now, first, last, now.ring(a), a, b)
+  }
+}
+
+// The stretch is only left at its two ends.
+spec fn Mesh.has_two_exits(self, was: Mesh, first: Edge, last: Edge) -> Bool {
+  @is_side(was.before(first)) and every edge: Edge {
+    if was.is_side(edge) and not @is_side(edge) and edge != last and edge != first.reversed() {
+      not @is_side(was.after(edge))
     }
+  }
+}
+
+proof fn erasing_connects(
+  was: Mesh,
+  now: Mesh,
+  first: Edge,
+  last: Edge,
+  group: [Edge],
+  a: Edge,
+  b: Edge,
+) {
+  require was.is_sound(),
+    now.is_closed_up(was, first, last),
+    now.has_two_exits(was, first, last),
+    now.is_closed(group)
+  require now.is_side(a), now.is_side(b), now.side(a).left == now.side(b).left
+  claim group.has(a) == group.has(b)
+
+  // What's left of the two fields is entered from the stretch's two ends, and one leads to the
+  // other.
+  (absorbed, kept) = (was.side(first).left, was.side(first).right)
+  (from_start, from_end) = (was.after(first.reversed()), was.after(last))
+  prove absorbed != kept and was.is_side(a) and was.is_side(b)
+  prove was.side(from_end).left == absorbed and was.side(from_start).left == kept
+  if now.side(a).left == kept {
+    prove was.after(was.before(first)) == first and now.after(was.before(first)) == from_start
+    rest_is_connected(was, now, first, last, group, from_end, was.before(first))
+    prove group.has(from_start) == group.has(from_end)
+    rest_is_connected(
+      was,
+      now,
+      first,
+      last,
+      group,
+      if was.side(a).left == absorbed { from_end } else { from_start },
+      a,
+    )
+    rest_is_connected(
+      was,
+      now,
+      first,
+      last,
+      group,
+      if was.side(b).left == absorbed { from_end } else { from_start },
+      b,
+    )
+  } else {
+    rest_is_connected(was, now, first, last, group, a, b)
   }
 }
 
@@ -195,13 +244,20 @@ proof fn rest_is_connected(
 ) {
   require was.is_sound(), now.is_closed_up(was, first, last), now.is_closed(group)
   require now.is_side(start), now.is_side(side), was.side(start).left == was.side(side).left
-  require every edge: Edge {
+  require now.has_two_exits(was, first, last)
+  require was.side(start).left != was.side(first).left or start == was.after(last)
+  require was.side(start).left != was.side(first).right or start == was.after(first.reversed())
+  claim group.has(side) == group.has(start)
+
+  // A walk that goes into the stretch comes out at `start`.
+  prove was.side(first.reversed()).left == was.side(first).right
+  prove every edge: Edge {
     if was.is_side(edge) and not now.is_side(edge) and was.side(edge).left == was.side(start).left {
       was.after(edge) == start or not now.is_side(was.after(edge))
     }
+  } by {
+    cases edge == last, edge == first.reversed()
   }
-
-  claim group.has(side) == group.has(start)
 
   prove every edge: Edge {
     if now.is_side(edge) and now.is_side(was.after(edge)) {
@@ -225,27 +281,51 @@ proof fn stretch_has_two_exits(was: Mesh, now: Mesh, stretch: [Edge]) {
     was.is_whole_stretch(stretch),
     now.is_merged(was, was.side(stretch[0]).right, was.side(stretch[0]).left)
 
-  claim every edge: Edge {
+  claim now.has_two_exits(was, stretch[0], last)
+
+  prove every edge: Edge {
     if was.is_side(edge)
         and not now.is_side(edge)
         and edge != last
         and edge != stretch[0].reversed() {
       not now.is_side(was.after(edge))
     }
+  } by {
+    // The side is one of the stretch's, in one direction or the other, and so is the next.
+    prove stretch.has(edge) or stretch.has(edge.reversed())
+    if stretch.find(edge) is some(at) {
+      prove was.is_run(stretch[at], stretch[at + 1]) and stretch.has(stretch[at + 1])
+    } else {
+      if stretch.find(edge.reversed()) is some(at) {
+        prove at > 0 and edge == stretch[at].reversed()
+        prove was.is_run(stretch[at - 1], stretch[at]) and stretch.has(stretch[at - 1])
+      }
+    }
   }
 
-  claim now.is_side(was.before(stretch[0]))
-
-  prove every i in 0..stretch.size {
-    i + 1 == stretch.size
-      or (was.after(stretch[i]) == stretch[i + 1] and stretch[i + 1] != stretch[0])
+  // No side of the stretch leads to its first.
+  prove stretch.has(stretch[0]) and was.is_side(stretch[0])
+  previous = was.before(stretch[0])
+  prove was.is_side(previous)
+    and was.after(previous) == stretch[0]
+    and was.side(previous).left == was.side(stretch[0]).left
+  prove not stretch.has(previous) by {
+    if stretch.find(previous) is some(at) {
+      prove at + 1 < stretch.size
+      prove was.is_run(stretch[at], stretch[at + 1])
+    }
   }
+}
 
-  prove every edge in stretch {
-    edge == last or (stretch.has(was.after(edge)) and was.after(edge) != stretch[0])
-  }
+proof fn stretch_ends_stay(was: Mesh, now: Mesh, first: Edge, last: Edge) {
+  spec from_start = was.after(first.reversed())
+  spec from_end = was.after(last)
 
-  prove every edge in stretch {
-    edge == stretch[0] or stretch.has(was.after(edge.reversed()).reversed())
-  }
+  require was.is_linked(), was.is_labeled(), now.is_closed_up(was, first, last)
+
+  claim from_start != from_end
+  claim now.side(from_start).left == was.side(first).right
+    and now.side(from_start).from == was.side(first).from
+  claim now.side(from_end).left == was.side(first).right
+    and now.side(from_end).from == was.side(last).to
 }
