@@ -143,13 +143,6 @@ proof fn legs_follow_path(
 ) {
   require drawn.has_chain(was, legs, path, left, right), now.has_boundaries_of(drawn)
   claim now.has_path(path, left, right)
-
-  prove every i in 1..path.size {
-    now.has_side(Side { from: path[i - 1], to: path[i], left, right, ditch: none })
-  } by {
-    prove now.is_side(legs[i - 1])
-      and now.side(legs[i - 1]) == Side { from: path[i - 1], to: path[i], left, right, ditch: none }
-  }
 }
 
 proof fn cutting_is_sound(
@@ -225,7 +218,6 @@ proof fn old_side_stays_labeled(
   prove now.side(last).right == new_field and now.side(last.reversed()).left == new_field
   prove was.is_side(next) and was.side(next).left == was.side(edge).left
   prove was.side(edge).left != new_field and was.side(edge.reversed()).left != new_field
-  cases next == start, next == end
 }
 
 proof fn cutting_connects(

@@ -66,7 +66,6 @@ proof fn follows_two_swaps(
   prove (edge.turned_right() == to_b.turned_right()) == (edge == to_b)
   prove now.link(edge.turned_right()) == halfway.link(edge.turned_right())
   prove now.link(edge) == halfway.link(swapped(edge, a, b))
-  prove now.link(edge) == was.link(swapped(edge, a, b))
 }
 
 proof fn splice_keeps_links(was: Mesh, now: Mesh, a: Edge, b: Edge) {
@@ -268,19 +267,9 @@ proof fn chain_grows(
   prove now.after(last) == leg
     and now.after(leg) == leg.reversed()
     and now.after(leg.reversed()) == last.reversed()
-  prove every edge: Edge {
-    if shorter.is_side(edge) {
-      now.is_side(edge) and now.side(edge) == shorter.side(edge)
-    } else {
-      now.is_side(edge) == is_either_way(edge, leg)
-    }
-  }
 
   legs_grow(was, shorter, now, legs, leg, left, right)
   prove legs[0].reversed() != last and now.after(legs[0].reversed()) == legs[0]
-  prove every i in 0..legs.size { now.side(legs[i]) == shorter.side(legs[i]) } by {
-    unfold shorter.has_legs(was, legs, left, right)
-  }
 
   path_grows(now, legs, leg, path, point)
 }
@@ -334,11 +323,7 @@ proof fn legs_grow(
     prove shorter.is_side(legs[i])
       and shorter.is_side(legs[i - 1])
       and shorter.is_side(legs[legs.size - 1])
-    prove legs[i - 1] != legs[legs.size - 1] and legs[i].reversed() != legs[legs.size - 1]
   }
-
-  prove (legs + [leg]).all_distinct(each => each)
-  unfold now.has_legs(was, legs + [leg], left, right)
 }
 
 // The sides from `first` up to `stop`, which isn't included.

@@ -72,7 +72,6 @@ proof fn stretch_is_strand(mesh: Mesh, stretch: [Edge]) {
   (from_start, from_end) =
     (mesh.after(stretch[0].reversed()), mesh.after(stretch[stretch.size - 1]))
   prove stretch.has(stretch[0]) and stretch.has(stretch[stretch.size - 1]) and left != right
-  prove mesh.is_side(from_end) and mesh.side(from_end).left == left
   prove mesh.is_side(from_start) and mesh.side(from_start).left == right
   prove every edge in stretch {
     mesh.is_side(edge)
@@ -206,8 +205,9 @@ proof fn erasing_connects(
   prove absorbed != kept and was.is_side(a) and was.is_side(b)
   prove was.side(from_end).left == absorbed and was.side(from_start).left == kept
   if now.side(a).left == kept {
-    prove was.after(was.before(first)) == first and now.after(was.before(first)) == from_start
     rest_is_connected(was, now, first, last, group, from_end, was.before(first))
+
+    // The absorbed field's last side now leads into the kept field's.
     prove group.has(from_start) == group.has(from_end)
     rest_is_connected(
       was,
@@ -249,14 +249,13 @@ proof fn rest_is_connected(
   require was.side(start).left != was.side(first).right or start == was.after(first.reversed())
   claim group.has(side) == group.has(start)
 
-  // A walk that goes into the stretch comes out at `start`.
   prove was.side(first.reversed()).left == was.side(first).right
+
+  // A walk that goes into the stretch comes out at `start`.
   prove every edge: Edge {
     if was.is_side(edge) and not now.is_side(edge) and was.side(edge).left == was.side(start).left {
       was.after(edge) == start or not now.is_side(was.after(edge))
     }
-  } by {
-    cases edge == last, edge == first.reversed()
   }
 
   prove every edge: Edge {

@@ -103,10 +103,6 @@ proof fn is_parallel(corner: Point, a: Point, b: Point, times_a: Int, times_b: I
   require times_a * (a.x - corner.x) == times_b * (b.x - corner.x)
   require times_a * (a.y - corner.y) == times_b * (b.y - corner.y)
   claim is_same_direction(corner, a, b)
-
-  (x, y) = (a.x - corner.x, a.y - corner.y)
-  prove times_b * cross(corner, a, b) == 0
-  prove x * x + y * y > 0
 }
 
 proof fn between_in_halves(a: Place, b: Place, middle: Place, place: Place) {

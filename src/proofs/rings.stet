@@ -47,9 +47,6 @@ proof fn ring_is_closed(mesh: Mesh, first: Edge) {
   claim mesh.is_closed(mesh.ring(first)) and mesh.ring(first).has(first)
 
   ring = mesh.ring(first)
-  prove every i in 0..ring.size {
-    mesh.after(ring[i]) == ring[if i + 1 == ring.size { 0 } else { i + 1 }]
-  }
 
   prove every i in 0..ring.size {
     mesh.before(ring[i]) == ring[if i == 0 { ring.size - 1 } else { i - 1 }]
