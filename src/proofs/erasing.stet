@@ -292,14 +292,9 @@ proof fn stretch_has_two_exits(was: Mesh, now: Mesh, stretch: [Edge]) {
   } by {
     // The side is one of the stretch's, in one direction or the other, and so is the next.
     prove stretch.has(edge) or stretch.has(edge.reversed())
-    if stretch.find(edge) is some(at) {
-      prove was.is_run(stretch[at], stretch[at + 1]) and stretch.has(stretch[at + 1])
-    } else {
-      if stretch.find(edge.reversed()) is some(at) {
-        prove at > 0 and edge == stretch[at].reversed()
-        prove was.is_run(stretch[at - 1], stretch[at]) and stretch.has(stretch[at - 1])
-      }
-    }
+    stretch_leads_on(was, stretch, edge)
+    prove was.side(was.after(edge))
+      .is_between(was.side(stretch[0]).right, was.side(stretch[0]).left)
   }
 
   // No side of the stretch leads to its first.
@@ -313,6 +308,20 @@ proof fn stretch_has_two_exits(was: Mesh, now: Mesh, stretch: [Edge]) {
       prove at + 1 < stretch.size
       prove was.is_run(stretch[at], stretch[at + 1])
     }
+  }
+}
+
+proof fn stretch_leads_on(mesh: Mesh, stretch: [Edge], edge: Edge) {
+  require stretch.size > 0, every i in 1..stretch.size { mesh.is_run(stretch[i - 1], stretch[i]) }
+  require stretch.has(edge) or stretch.has(edge.reversed())
+  require edge != stretch[stretch.size - 1], edge != stretch[0].reversed(), mesh.is_side(edge)
+  claim stretch.has(mesh.after(edge)) or stretch.has(mesh.after(edge).reversed())
+
+  // It's followed by the next of the stretch, or by the previous one turned around.
+  if stretch.find(edge) is some(at) { prove mesh.after(edge) == stretch[at + 1] }
+  if stretch.find(edge.reversed()) is some(at) {
+    prove at > 0 and edge == stretch[at].reversed()
+    prove mesh.after(edge).reversed() == stretch[at - 1]
   }
 }
 
