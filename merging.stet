@@ -2,7 +2,8 @@
 part of parcels
 
 // Gives all of one field's land to its neighbor, and removes the boundaries between them. The
-// absorbed field's handle expires. Only that field is walked, so it's quicker to keep the larger.
+// absorbed field's handle expires. It's quicker to keep the larger, since each corner of the other
+// is visited, at the cost of the boundaries that meet there or, if fewer, the kept field's sides.
 pub fn ParcelMap.merge(edit self, kept: Field, absorbed: Field) fails Refusal {
   claim if fails { identical(self, old self) } else { @field_table.has_expired(absorbed) }
   claim terminates
@@ -143,8 +144,7 @@ fn ParcelMap.stretch_between(self, field: Field, neighbor: Field) -> List<Edge> 
   prove @mesh.lists_facing(sides, field.number, neighbor.number)
     and sides.has(sides[0])
     and sides.has(sides[sides.size - 1])
-  if not @mesh.is_stretch(sides)
-      or @mesh.touches_elsewhere(sides[0], sides[sides.size - 1], neighbor.number) {
+  if not @mesh.is_stretch(sides) or @mesh.touches_elsewhere(sides[0], sides[sides.size - 1]) {
     fail :would_surround
   }
 

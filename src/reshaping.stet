@@ -193,9 +193,9 @@ pub fn Mesh.is_only_way_on(self, side: Edge, next: Edge) -> Bool {
   @next_side(side) == next and @next_side(next.reversed()) == side.reversed()
 }
 
-// Whether a neighbor comes to any junction of the field that isn't on the stretch from first to
-// last. The two would then close a ring around the land between that junction and the stretch.
-pub fn Mesh.touches_elsewhere(self, first: Edge, last: Edge, neighbor: u32) -> Bool {
+// Whether the neighbor across the stretch from first to last comes to any other junction of the
+// field. The two would then close a ring around the land between that junction and the stretch.
+pub fn Mesh.touches_elsewhere(self, first: Edge, last: Edge) -> Bool {
   proved require @is_sound()
     and @is_side(first)
     and @is_side(last)
@@ -211,7 +211,7 @@ pub fn Mesh.touches_elsewhere(self, first: Edge, last: Edge, neighbor: u32) -> B
     invariant 0 <= at <= end and side == ring[at]
     decreases end - at
 
-    if @junction_has(side, neighbor) { return true }
+    if @junction_has(side, first.reversed()) { return true }
     side = @next_side(side)
     spec at += 1
   }
@@ -219,12 +219,14 @@ pub fn Mesh.touches_elsewhere(self, first: Edge, last: Edge, neighbor: u32) -> B
   false
 }
 
-// Whether a field is among the others around the junction that a side leaves.
-fn Mesh.junction_has(self, side: Edge, field: u32) -> Bool {
+// Whether the field on the left of `border` is among the others around the junction that a side
+// leaves. A walk around the junction would tell, and so would one around that field. Either may be
+// very long, so this takes both in step, and stops with the shorter.
+fn Mesh.junction_has(self, side: Edge, border: Edge) -> Bool {
   proved require @is_linked() and @is_side(side)
   claim terminates
 
-  var spoke = @next(side)
+  var spoke = @next(side), along = border
   spec var passed: List<Edge> = [side]
   while spoke != side {
     invariant @is_fan(passed)
@@ -233,7 +235,9 @@ fn Mesh.junction_has(self, side: Edge, field: u32) -> Bool {
     decreases max(handle_count - passed.size, 0)
 
     proof fan_goes_on(self, passed)
-    if @left(spoke) == field { return true }
+    if @left(spoke) == @left(border) or @origin(along) == @origin(side) { return true }
+    along = @next_side(along)
+    if along == border { return false }
     spec passed = passed + [spoke]
     spoke = @next(spoke)
   }

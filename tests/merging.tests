@@ -43,6 +43,22 @@ test "a field can't close a ring around another, even by a corner" {
   expect map.merge(horseshoe, cells[1][2]) succeeds
 }
 
+test "nor at a junction that has more boundaries than either field has sides" {
+  var map = square(40)
+  west = map.fields()[0]
+  south = map.split(west, points([(0, 20), (40, 20)]))
+  enclosed = map.split(west, points([(20, 20), (15, 25), (20, 30), (20, 40)]))
+  east = map.split(enclosed, points([(20, 20), (25, 25), (20, 30)]))
+  for x in 0..40 { _ = map.split(south, points([(20, 20), (x, 0)])) }
+  expect map.merge(west, east) fails :would_surround
+  expect map.merge(east, west) fails :would_surround
+
+  // Without its corner at that junction, the east field can merge.
+  _ = map.split(east, points([(25, 25), (40, 25)]))
+  (kept, absorbed) = each((west, east), (east, west))
+  expect map.merge(kept, absorbed) succeeds
+}
+
 test "the handles of what was merged away don't find what takes their place" {
   var map = square(4)
   field = map.fields()[0]
