@@ -1,6 +1,7 @@
 # Notes
 
 ## Open questions
+- **May a map wear out?** SPEC.md's district "keeps splitting and merging", and 32-bit handles can't last forever. Here an edge number retires after 256 uses, so that no old handle ever works again. So even a square is `full` for good after 153 million splits and merges, or after 36,000 with an `edge_limit` of 1,000. If the limit counted only current boundaries, every map would have the longer life, but could grow to 200 MB. If generations started over, a map would last forever, but rule 7 would go.
 - **May a field surround another?** SPEC.md doesn't say. A quad-edge face has one border, so here a field is a simple polygon, and a merge that would close a ring around other land is refused.
 - **What becomes of a ditch between two fields that merge?** The merge is refused, so that nobody loses water by accident. The caller can fill in that stretch first.
 - **Does a field count itself among the "fields crossed"?** Here it doesn't, so a field beside a ditch crosses 0.

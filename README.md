@@ -65,7 +65,9 @@ Rotations 0 and 2 are a boundary's two directions, and `map.boundary(edge)` give
 | Walk around its left field | `map.next_around_left(edge)`, `map.previous_around_left(edge)` |
 | Walk around the junction that it leaves | `map.next_around_origin(edge)`, `map.previous_around_origin(edge)` |
 
-A handle expires when its boundary is removed, divided or joined to the next, and is refused from then on. Use it only with the map that it came from. A map has 4,194,304 edge numbers, and retires each after 256 uses, so it can draw about a billion boundaries in its life.
+A handle expires when its boundary is removed, divided or joined to the next, and is refused from then on. Use it only with the map that it came from. A map has 4,194,304 edge numbers, and retires each after 256 uses, so it can draw about a billion boundaries in its life. A retired number keeps its 48 bytes.
+
+`ParcelMap(outline, edge_limit)` gives a map fewer numbers, which caps its memory and **shortens its life**. Splitting a field between two new junctions and merging it again draws seven boundaries, so a limit of 1,000 lasts for about 36,000 of those. After that, splits are refused as `full`, however few boundaries the map has.
 
 ## Speed
 

@@ -25,7 +25,7 @@ pub type Ditch = mesh.Ditch
 pub type Field = field_table.Field
 pub type Refusal = refusal.Refusal
 
-// The most boundaries that a map can hold, since a handle has 22 bits for the edge's number.
+// The most edge numbers that a map can have, since a handle has 22 bits for one.
 pub const max_edges = edges.max_edges
 
 // A district that's divided into fields, each of which is a simple polygon. Nothing ties a handle
@@ -52,7 +52,10 @@ pub data Boundary { from: Point, to: Point, left: Field?, right: Field?, ditch: 
 pub data Link { from: Field?, to: Field? }
 
 // Makes a district of one field. The corners may go either way around, and the first may be
-// repeated at the end. A lower edge_limit caps the map's memory.
+// repeated at the end.
+//
+// edge_limit is how many edge numbers the map has. A lower one caps its memory, and also its life,
+// since each number retires after it has served 256 boundaries.
 pub fn ParcelMap.new(outline: [Point], edge_limit: EdgeLimit = max_edges) -> ParcelMap
     fails Refusal {
   claim terminates

@@ -32,7 +32,7 @@ pub Refusal is Shown {
       :not_neighbors => "those fields don't share a boundary"
       :would_surround => "the merged field would surround another"
       :ditch_in_the_way(ditch) => "ditch {u32(ditch)} runs along that boundary"
-      :full => "the map has reached its edge_limit"
+      :full => "the map has too few free edge numbers"
     }
   }
 }
