@@ -15,9 +15,13 @@ pub fn ParcelMap.merge(edit self, kept: Field, absorbed: Field) fails Refusal {
     not (old self).has_field(absorbed) or not (old self).has_field(kept)
   }
 
-  claim if fails :ditch_in_the_way(ditch) {
-    (old self).is_beside(absorbed, ditch) and (old self).is_beside(kept, ditch)
-  }
+  claim if fails :ditch_in_the_way(ditch) { (old self).runs_between(ditch, absorbed, kept) }
+
+  claim succeeds
+    or fails :not_neighbors
+    or fails :stale_field
+    or fails :ditch_in_the_way(_)
+    or (fails :would_surround and (old self).are_neighbors(absorbed, kept))
 
   // The field that's kept has exactly the area of both, and no other field's changes.
   claim if succeeds {
@@ -129,13 +133,20 @@ fn ParcelMap.stretch_between(self, field: Field, neighbor: Field) -> List<Edge> 
     not @field_table.has(field) or not @field_table.has(neighbor)
   }
 
-  claim never fails :ditch_in_the_way(_)
+  claim succeeds
+    or fails :not_neighbors
+    or fails :stale_field
+    or (fails :would_surround and @are_neighbors(field, neighbor))
   claim if succeeds {
     @mesh.is_whole_stretch(result) and @mesh.lists_facing(result, field.number, neighbor.number)
   }
 
   var sides = @sides_facing(field, neighbor)
   if sides.is_empty() { fail :not_neighbors }
+  prove @are_neighbors(field, neighbor) by {
+    prove sides.has(sides[0])
+    prove @is_side_of(sides[0], field) and @is_side_of(sides[0].reversed(), neighbor)
+  }
 
   // The walk may have set out partway along the stretch.
   start = sides.find_where(side => @mesh.right(@mesh.previous_side(side)) != neighbor.number)

@@ -52,6 +52,13 @@ spec fn ParcelMap.is_beside(self, field: Field, ditch: Ditch) -> Bool {
   }
 }
 
+// A ditch runs along a boundary that two fields share. It isn't enough that both are beside it.
+spec fn ParcelMap.runs_between(self, ditch: Ditch, a: Field, b: Field) -> Bool {
+  any edge: Edge {
+    @is_side_of(edge, a) and @is_side_of(edge.reversed(), b) and @mesh.side(edge).ditch == ditch
+  }
+}
+
 // The field on a boundary's left is in this set, if there's such a field.
 spec fn ParcelMap.has_noted(self, found: Set<Field>, edge: Edge) -> Bool {
   every field: Field {
