@@ -150,7 +150,7 @@ fn ParcelMap.stretch_between(self, field: Field, neighbor: Field) -> List<Edge> 
 
   // The walk may have set out partway along the stretch.
   start = sides.find_where(side => @mesh.right(@mesh.previous_side(side)) != neighbor.number)
-    else fail :would_surround
+    else panic("no field is surrounded by another")
   sides.rotate_left(start)
   prove @mesh.lists_facing(sides, field.number, neighbor.number)
     and sides.has(sides[0])
