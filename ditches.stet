@@ -6,6 +6,12 @@ pub fn ParcelMap.dig(edit self, edge: Edge, ditch: Ditch) fails Refusal {
   claim if fails { identical(self, old self) } else { @has_only_dug(old self, edge, ditch) }
   claim succeeds
     == ((old @mesh).is_side(edge) and ((old @mesh).side(edge).ditch else ditch) == ditch)
+  claim succeeds
+    or (fails :not_a_boundary and edge.is_link())
+    or (fails :stale_edge and not (old self).has_edge(edge))
+    or (fails :ditch_in_the_way(other)
+      and (old @mesh).is_side(edge)
+      and (old @mesh).side(edge).ditch == other)
 
   @check_boundary(edge)
   if @mesh.ditch(edge) is some(other) and other != ditch { fail :ditch_in_the_way(other) }
@@ -18,6 +24,9 @@ pub fn ParcelMap.fill_in(edit self, edge: Edge) fails Refusal {
   claim if fails { identical(self, old self) } else { @has_only_dug(old self, edge, none) }
   claim @mesh.has_land_of(old @mesh)
   claim succeeds == (old @mesh).is_side(edge)
+  claim if fails {
+    if edge.is_link() { fails :not_a_boundary } else { fails :stale_edge }
+  }
 
   @check_boundary(edge)
   ditch = @mesh.ditch(edge) else return

@@ -129,7 +129,7 @@ pub fn ParcelMap.sides(self, field: Field) -> List<Edge> fails Refusal {
 // The point where each of those sides starts.
 pub fn ParcelMap.corners(self, field: Field) -> List<Point> fails Refusal {
   claim terminates
-  claim succeeds == @field_table.has(field)
+  claim if @field_table.has(field) { succeeds } else { fails :stale_field }
   claim if succeeds { result == @corners_of(field) }
 
   @mesh.sides_from(@first_side(field)).map(side => @mesh.origin(side))
@@ -171,7 +171,7 @@ pub fn ParcelMap.twice_area(self, field: Field) -> i128 fails Refusal {
 // The fields that share a length of boundary with this one, each once, counterclockwise.
 pub fn ParcelMap.neighbors(self, field: Field) -> List<Field> fails Refusal {
   claim terminates
-  claim succeeds == @field_table.has(field)
+  claim if @field_table.has(field) { succeeds } else { fails :stale_field }
   claim if succeeds {
     result.all_distinct(other => other) and not result.has(field)
   }
@@ -223,6 +223,10 @@ pub fn ParcelMap.sides_facing(self, field: Field, other: Field) -> List<Edge> fa
 pub fn ParcelMap.boundary(self, edge: Edge) -> Boundary fails Refusal {
   spec side = @mesh.side(edge)
   claim succeeds == @mesh.is_side(edge)
+  claim if fails {
+    if edge.is_link() { fails :not_a_boundary } else { fails :stale_edge }
+  }
+
   claim if succeeds {
     result.from == side.from and result.to == side.to and result.ditch == side.ditch
   }
@@ -244,6 +248,10 @@ pub fn ParcelMap.boundary(self, edge: Edge) -> Boundary fails Refusal {
 pub fn ParcelMap.link(self, edge: Edge) -> Link fails Refusal {
   spec side = @mesh.side(edge.turned_left())
   claim succeeds == @mesh.is_side(edge.turned_left())
+  claim if fails {
+    if edge.is_link() { fails :stale_edge } else { fails :not_a_link }
+  }
+
   claim if succeeds {
     @stands_for(side.left, result.from) and @stands_for(side.right, result.to)
   }

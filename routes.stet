@@ -9,7 +9,7 @@ pub data Route { crossed: List<Field>, links: List<Edge>, ditch_side: Edge }
 // only looks at fields as far away as the water, however large the map is.
 pub fn ParcelMap.route_to_water(self, field: Field) -> Route? fails Refusal {
   claim terminates
-  claim succeeds == @field_table.has(field)
+  claim if @field_table.has(field) { succeeds } else { fails :stale_field }
   claim if succeeds and result is some(route) {
     @is_route(field, route) and not is_near_water(@mesh, field.number, route.crossed.size - 1)
   }

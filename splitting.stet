@@ -11,6 +11,10 @@ pub fn ParcelMap.split(edit self, field: Field, path: [Point]) -> Field fails Re
   claim terminates
   claim if fails { identical(self, old self) }
 
+  // A refusal that isn't the path's fault gives a true reason.
+  claim (fails :stale_field) == not (old self).has_field(field)
+  claim if fails :full { (old @mesh).room() < path.size - 1 + 4 }
+
   // The two parts have exactly the field's area, and no other field's changes.
   claim if succeeds {
     @twice_area_of(field) + @twice_area_of(result) == (old self).twice_area_of(field)
@@ -95,6 +99,22 @@ pub fn ParcelMap.add_junction(edit self, edge: Edge, point: Point) -> (Edge, Edg
     identical(self, old self)
   } else {
     @has_divided(old self, edge, point, result.0, result.1)
+  }
+
+  // Any point partway along a boundary is accepted while there's room, and a refusal says why not.
+  spec whole = (old @mesh).side(edge).segment()
+  claim if edge.is_link() {
+    fails :not_a_boundary
+  } else if not (old self).has_edge(edge) {
+    fails :stale_edge
+  } else if not whole.has(point) {
+    fails :not_on_border(given) and given == point
+  } else if not whole.has_inside(point) {
+    fails :repeated_point(given) and given == point
+  } else if (old @mesh).room() < 2 {
+    fails :full
+  } else {
+    succeeds
   }
 
   @check_boundary(edge)

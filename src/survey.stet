@@ -42,6 +42,7 @@ spec fn leg_keeps_clear(corners: [Point], path: [Point], i: Int) -> Bool {
 // Refuses corners that aren't a simple polygon's.
 pub fn check_outline(corners: [Point]) fails Refusal {
   claim terminates
+  claim not (fails :stale_field or fails :full)
   claim if succeeds { corners.size >= 3 and has_no_repeats(corners) }
 
   if corners.size < 3 { fail :too_few_points }
@@ -55,6 +56,7 @@ pub fn check_outline(corners: [Point]) fails Refusal {
 // another. The corners go counterclockwise. Returns the sides where the path starts and ends.
 pub fn check_cut(corners: [Point], path: [Point]) -> (Int, Int) fails Refusal {
   claim terminates
+  claim not (fails :stale_field or fails :full)
   claim if succeeds { path.size >= 2 and has_no_repeats(path) }
   claim if succeeds {
     is_on_side(corners, result.0, path[0]) and is_on_side(corners, result.1, path[path.size - 1])
