@@ -47,6 +47,11 @@ pub fn find_clash(corners: [Point]) -> (Int, Int)? {
 // By x and then by y, as if the line leaned a little, so a vertical side is no special case.
 fn sweep_order(point: Point) -> Int { Int(point.x) * (1 << 32) + (Int(point.y) + (1 << 31)) }
 
+// The line never meets two points at once, however far apart they are.
+pub proof fn sweep_has_no_ties(a: Point, b: Point) {
+  claim (sweep_order(a) < sweep_order(b)) == (a.x < b.x or (a.x == b.x and a.y < b.y))
+}
+
 // Takes the sides that end at a corner off the line, and puts on those that start there.
 fn sweep_past(edit line: SweepLine, corners: [Point], corner: Int) -> (Int, Int)? {
   point = corners[corner]
