@@ -59,16 +59,20 @@ pub data Link { from: Field?, to: Field? }
 pub fn ParcelMap.new(outline: [Point], edge_limit: EdgeLimit = max_edges) -> ParcelMap
     fails Refusal {
   claim terminates
+  claim if succeeds { result.is_bordered_by(outline) }
 
   var corners = copy outline
   if corners.first() == corners.last() { corners.pop() }
   if corners.size > edge_limit { fail :full }
   survey.check_outline(corners)
   corners.push(corners[0])
+  prove corners == closed(outline)
   if polygon.twice_area(corners) < 0 { corners.reverse() }
 
   var district = Mesh(edge_limit), table = FieldTable()
-  _ = table.add(district.add_ring(corners, table.next_number(), outside))
+  number = table.next_number()
+  _ = table.add(district.add_ring(corners, number, outside))
+  proof mesh.path_runs_both_ways(district, closed(outline), corners, number, outside)
   ParcelMap { mesh: district, field_table: table, courses: Courses() }
 }
 

@@ -34,6 +34,19 @@ spec fn ParcelMap.twice_area_of(self, field: Field) -> Int { @mesh.land(field.nu
 // `fields` claims that their areas add up to this.
 spec fn ParcelMap.twice_whole_area(self) -> Int { -@mesh.land(outside) }
 
+// Each side of an outline is a boundary between one field and the outside.
+spec fn ParcelMap.is_bordered_by(self, outline: [Point]) -> Bool {
+  any number: u32 {
+    @mesh.has_path(closed(outline), number, outside)
+      or @mesh.has_path(closed(outline), outside, number)
+  }
+}
+
+spec fn closed(outline: [Point]) -> [Point] {
+  first = outline.first() else return []
+  if outline.last() == first { outline } else { outline + [first] }
+}
+
 // Two fields are on opposite sides of a boundary that has some length.
 spec fn ParcelMap.are_neighbors(self, a: Field, b: Field) -> Bool {
   any edge: Edge {

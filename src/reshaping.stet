@@ -6,13 +6,14 @@ pub fn Mesh.add_ring(edit self, path: [Point], inside: u32, outside: u32) -> Edg
   require path.size >= 2
   proved require @is_empty() and inside != outside and path[0] == path[path.size - 1]
   proved require every i in 1..path.size { path[i - 1] != path[i] }
-  claim @is_sound() and @only_divides(inside, outside)
+  claim @is_sound() and @only_divides(inside, outside) and @has_path(path, inside, outside)
   claim @is_side(result) and @side(result).left == inside
 
   chain = @add_path(path, inside, outside)
   spec drawn = self
   proof legs_lead_on(old self, self, chain.legs, inside, outside)
   @splice(chain.last.reversed(), chain.first)
+  proof legs_follow_path(old self, drawn, self, chain.legs, path, inside, outside)
   proof first_ring_is_sound(old self, drawn, self, chain.legs, path, inside, outside)
   chain.first
 }

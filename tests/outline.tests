@@ -1,4 +1,6 @@
 import parcels { Boundary, Edge, Field, Link, ParcelMap, Point }
+import random
+import ./frames { frames }
 import ./plane { points }
 import ./samples { edge_between, square }
 
@@ -8,6 +10,34 @@ test "an outline may go either way around, and may be closed" {
   expect map.fields().size == 1 and map.boundaries().size == 3
   expect map.corners(map.fields()[0]) == triangle
   expect map.twice_area(map.fields()[0]) == 9
+}
+
+test "any simple outline makes one field with just its corners and its area" (seed: u32) {
+  frame = each(frames)
+  var rng = random.new(seed), corners = points([(3, 3), (7, 3), (5, 7)])
+  for _ in 0..100 {
+    var grown = copy corners
+    grown.insert(rng.below(grown.size), Point(i32(rng.below(11)), i32(rng.below(11))))
+    if Set.of(grown).size < grown.size { continue }
+
+    var outline = grown.map(corner => frame.place(corner))
+    twice_area = plane.twice_area(plane.ring_steps(grown))
+    counterclockwise = if twice_area > 0 { copy outline } else { outline.reversed() }
+    if rng.chance(0.5) { outline.reverse() }
+    if rng.chance(0.5) { outline.push(outline[0]) }
+    if not plane.is_simple(plane.ring_steps(grown)) {
+      expect ParcelMap(outline) fails :crossing(_, _)
+      continue
+    }
+
+    expect ParcelMap(outline, edge_limit: grown.size - 1) fails :full
+    map = ParcelMap(outline, edge_limit: grown.size)
+    [field] = map.fields() else panic("a new map has one field")
+    start = counterclockwise.find(outline[0]) else panic("both have the same corners")
+    expect map.corners(field) == counterclockwise[start..] + counterclockwise[..start]
+    expect map.twice_area(field) == twice_area.abs() * frame.cell_area()
+    corners = grown
+  }
 }
 
 test "an outline has to be a simple polygon" {

@@ -145,6 +145,25 @@ proof fn legs_follow_path(
   claim now.has_path(path, left, right)
 }
 
+pub proof fn path_runs_both_ways(mesh: Mesh, path: [Point], back: [Point], left: u32, right: u32) {
+  require mesh.has_path(back, left, right)
+  claim if back == path.reversed() { mesh.has_path(path, right, left) }
+
+  if back == path.reversed() {
+    prove every i in 1..path.size {
+      mesh.has_side(Side { from: path[i - 1], to: path[i], left: right, right: left, ditch: none })
+    } by {
+      prove back[path.size - i - 1] == path[i] and back[path.size - i] == path[i - 1]
+      side_runs_both_ways(mesh, Side { from: path[i], to: path[i - 1], left, right, ditch: none })
+    }
+  }
+}
+
+proof fn side_runs_both_ways(mesh: Mesh, side: Side) {
+  require mesh.has_side(side)
+  claim mesh.has_side(side.reversed())
+}
+
 proof fn cutting_is_sound(
   was: Mesh,
   now: Mesh,
