@@ -309,6 +309,8 @@ fn Trial.check_fields(self) {
     expect @map.sides(field).all(side => @map.boundary(side).left == field)
     expect 0 < @map.twice_area(field) == plane.twice_area(ring) * @frame.cell_area()
     expect_same(@map.neighbors(field), @plain.neighbors(field))
+    in_turn = @map.sides(field).filter_map(side => @map.boundary(side).right)
+    expect @map.neighbors(field) == Set.of(in_turn).keys()
     for other, _ in @plain.fields {
       expect_same(@steps_of(@map.sides_facing(field, other)), @plain.between(field, other))
     }
