@@ -82,22 +82,24 @@ These are from [bench/main.stet](bench/main.stet), on one core. All but the last
 | Every field's distance to water | 0.3 s |
 | Split a field of 2 million corners along 2 million points | 1.6 s |
 
+A merge visits each corner of the absorbed field, so keep the larger one. It's also slow if a great many boundaries meet at one of those corners, and the kept field has a great many sides too.
+
 ## What's proved, and what's tested
 
 The claims are at the top of each public call and below `ParcelMap`, in words that [rules.stet](rules.stet) and [src/soundness.stet](src/soundness.stet) define. They cover every call that returns or is refused.
 
 | Proved | Where the proof stops, and only tests go on |
 |-|-|
-| **Every map is sound.** Each field has one closed ring of sides, each side has a length and starts where the last one ends, and no field is on both sides of a boundary. Making a map, splitting, merging, searching and listing a field's sides all come to an end. | That a ring goes counterclockwise, and that the boundaries around a junction come in order of their angles. |
+| **Every map is sound.** Each field has one closed ring of sides, each side has a length and starts where the last one ends, and no field is on both sides of a boundary. Each side of a new map's outline is a boundary between one field and the outside. Making a map, splitting, merging, searching and listing a field's sides all come to an end. | That a new map has nothing else, that a ring goes counterclockwise, and that the boundaries around a junction come in order of their angles. |
 | **Area is kept exactly.** `twice_area` is the shoelace sum over all of a field's sides. A split's two parts add up to the field, a merged field has the sum of the two, no other field's area changes, and no call changes the total. | That each area is positive, and that a new map has its outline's. |
 | **A cut of up to 16 legs** is only accepted if it meets its field's border nowhere but at its own two ends, and meets itself only where two legs join. The check of two segments is exact: it finds every contact and makes none up. Any accepted cut becomes a boundary between the two parts. | **That no boundary crosses another is only tested.** It also rests on the sweep that checks outlines and longer cuts, on a cut lying inside its field, and on fields not overlapping. |
-| **A corner makes no neighbor.** `neighbors` lists just the fields across a field's boundaries, each once, and only neighbors merge. | That two fields never run side by side on separate boundaries, which would be a crossing. |
+| **A corner makes no neighbor.** `neighbors` lists just the fields across a field's boundaries, each once, and only neighbors merge. | That two fields never run side by side on separate boundaries, which would be a crossing, and that neighbors are listed counterclockwise. |
 | **A ditch stays where it was dug.** No split, merge or new junction changes the points that it runs through, and `dig` and `fill_in` change one boundary. `course` lists just its boundaries, and `fields_along` just the fields that have one as a side. | |
 | **Routes are the shortest.** A route leads from neighbor to neighbor to a ditch, no way crosses fewer fields, and the answer is none only if there's no way. `distances_to_water` has each field that has a way, once, at its distance, nearest first. | That every field has a way once the map has a ditch. |
 | **A handle keeps its meaning.** An edge's keeps its two ends until it expires, and no expired handle works again. A split's new field has a handle that no field has or had, and only an absorbed field's expires. A split keeps the handle of every boundary that it doesn't start or end partway along. A merge keeps that of every boundary that has no junction in common with those it removes. Turning a handle changes only its rotation, by the right amount. | Which junctions a merge removes, and so which of the boundaries that end there keep their handles. |
-| **A refusal changes nothing.** A merge's `not_neighbors`, `stale_field` and `ditch_in_the_way` are true. Looking at a field or a boundary is refused only for a bad handle, and digging only for that or another ditch. | That no sound outline, cut, junction or merge is refused while there's room, that the other reasons are true, that no field comes to surround another, and that the edge limit is kept. |
+| **A refusal changes nothing.** The reason given for a bad handle is true. Looking at a field or a boundary is refused only for that, and digging only for that or another ditch. A junction is accepted anywhere partway along a boundary if two edge numbers are free, and is otherwise refused for a true reason. A merge's `not_neighbors` is true, and its `ditch_in_the_way` runs between the two fields. Its only other reason is `would_surround`. A split isn't `full` if there's a free number for each leg, and four more. | That no sound outline, cut or merge is refused while there's room, that `would_surround` and the reasons given for an outline or a path are true, that free numbers are counted correctly, that no field comes to surround another, and that the edge limit is kept. |
 
-Most of the tests compare the map with a slow, plain one after each random split, merge, junction and dig. They do so on negative and extreme coordinates, on a nearly full map whose edge numbers are retiring, and with cuts of more than 16 legs. One script fills a map to its last edge number and merges it all back.
+Most of the tests compare the map with a slow, plain one after each random split, merge, junction and dig. They do so on negative and extreme coordinates, on a nearly full map whose edge numbers are retiring, and with cuts of more than 16 legs. One script fills a map to its last edge number and merges it all back. Another checks that work on a small field stays quick beside a huge junction, neighbor or ditch.
 
 The bit operations and the checks of segments are proved never to panic. Elsewhere, indexes and overflow are checked at run time.
 
