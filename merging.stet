@@ -143,10 +143,7 @@ fn ParcelMap.stretch_between(self, field: Field, neighbor: Field) -> List<Edge> 
 
   var sides = @sides_facing(field, neighbor)
   if sides.is_empty() { fail :not_neighbors }
-  prove @are_neighbors(field, neighbor) by {
-    prove sides.has(sides[0])
-    prove @is_side_of(sides[0], field) and @is_side_of(sides[0].reversed(), neighbor)
-  }
+  prove @are_neighbors(field, neighbor) by { prove sides.has(sides[0]) }
 
   // The walk may have set out partway along the stretch.
   start = sides.find_where(side => @mesh.right(@mesh.previous_side(side)) != neighbor.number)

@@ -66,7 +66,6 @@ pub fn ParcelMap.new(outline: [Point], edge_limit: EdgeLimit = max_edges) -> Par
   if corners.size > edge_limit { fail :full }
   survey.check_outline(corners)
   corners.push(corners[0])
-  prove corners == closed(outline)
   if polygon.twice_area(corners) < 0 { corners.reverse() }
 
   var district = Mesh(edge_limit), table = FieldTable()

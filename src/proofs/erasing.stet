@@ -293,6 +293,8 @@ proof fn stretch_has_two_exits(was: Mesh, now: Mesh, stretch: [Edge]) {
     // The side is one of the stretch's, in one direction or the other, and so is the next.
     prove stretch.has(edge) or stretch.has(edge.reversed())
     stretch_leads_on(was, stretch, edge)
+
+    // So the next is erased too. An importer has no saved proofs, so this is spelled out.
     prove was.side(was.after(edge))
       .is_between(was.side(stretch[0]).right, was.side(stretch[0]).left)
   }
@@ -305,6 +307,7 @@ proof fn stretch_has_two_exits(was: Mesh, now: Mesh, stretch: [Edge]) {
     and was.side(previous).left == was.side(stretch[0]).left
   prove not stretch.has(previous) by {
     if stretch.find(previous) is some(at) {
+      // It isn't the last, which leads on to another neighbor.
       prove at + 1 < stretch.size
       prove was.is_run(stretch[at], stretch[at + 1])
     }
@@ -321,6 +324,8 @@ proof fn stretch_leads_on(mesh: Mesh, stretch: [Edge], edge: Edge) {
   if stretch.find(edge) is some(at) { prove mesh.after(edge) == stretch[at + 1] }
   if stretch.find(edge.reversed()) is some(at) {
     prove at > 0 and edge == stretch[at].reversed()
+
+    // No third boundary comes between the two.
     prove mesh.after(edge).reversed() == stretch[at - 1]
   }
 }
