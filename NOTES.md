@@ -1,10 +1,7 @@
 # Notes
 
 ## Open questions
-- **May a map wear out?** SPEC.md's district "keeps splitting and merging", and 32-bit handles can't last forever. Here an edge number retires after 256 uses, so that no old handle ever works again. So even a square is `full` for good after 153 million splits and merges, or after 36,000 with an `edge_limit` of 1,000. If the limit counted only current boundaries, every map would have the longer life, but could grow to 200 MB. If generations started over, a map would last forever, but rule 7 would go.
-- **May a field surround another?** SPEC.md doesn't say. A quad-edge face has one border, so here a field is a simple polygon, and a merge that would close a ring around other land is refused.
-- **What becomes of a ditch between two fields that merge?** The merge is refused, so that nobody loses water by accident. The caller can fill in that stretch first.
-- **Does a field count itself among the "fields crossed"?** Here it doesn't, so a field beside a ditch crosses 0.
+None.
 
 ## Rules that must always hold
 1. Splitting or merging fields never gains or loses any land, not even half a square unit.
@@ -15,6 +12,10 @@
 6. No way to water crosses fewer fields than the route that I'm given.
 7. A handle that I kept never comes to mean some other boundary or field, and works for as long as that one is there.
 8. The reason that a refusal gives is true.
+9. No field surrounds another.
+10. A loaded map has exactly the land and ditches of its plan, and keeps every rule that other maps keep.
+11. A plan is refused only for a mistake that it really has, at the place given.
+12. Any map that I write out loads again as the same district.
 
 ## Other rules
 - A cut that only touches a boundary or itself on the way, or runs along one, is refused as a crossing.
@@ -23,3 +24,11 @@
 - A boundary has at most one ditch, and digging another there is refused. A ditch's boundaries needn't be connected, and every ditch counts as water.
 - The land outside the district is nobody's neighbor, and no route goes through it.
 - A split needs one free edge number for each leg of its path, and two for each new junction. Otherwise it's refused as `full`.
+- A map may wear out, since an edge number retires after 256 uses. A loaded map has none retired.
+- A merge over a ditch is refused. The caller can fill in that stretch first.
+- A field doesn't count itself among the fields crossed, so one beside a ditch crosses 0.
+- A loaded map's junctions are exactly the points that its plan's outlines and runs list. One that lies partway along a side divides it for the fields on both sides.
+- A run's ditch is dug along the whole of each leg. Runs of one ditch may repeat a stretch, and different ditches may meet or cross at a junction.
+- A plan is refused whole if it has no parcels, a bad outline, two parcels that share any area, a gap (even one that's closed only at a corner), parcels that no chain of neighbors joins, a bad run, different ditches on one length of boundary, or more boundaries than the edge limit. If it has several mistakes, any one is given.
+- Loading gives the fields in the plan's order, and writing gives the parcels in the order of `fields()`. Handles and the edge limit don't carry over.
+- Loading and writing take time roughly in step with the number of points, whatever the parcels' shapes and order.
