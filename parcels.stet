@@ -3,7 +3,7 @@
 
 pub module
 
-part splitting, merging, ditches, routes, rules
+part splitting, merging, ditches, routes, plans, rules
 part proofs/distances, proofs/routes, proofs/tables
 
 import ./src/courses { Courses }
@@ -11,6 +11,7 @@ import ./src/edge as edges
 import ./src/field_table { FieldTable, outside }
 import ./src/geometry
 import ./src/mesh { Mesh, Side, is_either_way }
+import ./src/plan as plans
 import ./src/polygon
 import ./src/refusal
 import ./src/survey
@@ -24,6 +25,8 @@ pub type EdgeLimit = mesh.EdgeLimit
 pub type Ditch = mesh.Ditch
 pub type Field = field_table.Field
 pub type Refusal = refusal.Refusal
+pub type Plan = plans.Plan
+pub type Run = plans.Run
 
 // The most edge numbers that a map can have, since a handle has 22 bits for one.
 pub const max_edges = edges.max_edges

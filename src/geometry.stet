@@ -6,9 +6,14 @@ must not panic
 
 part proofs/geometry
 
+import bytes { Bytes }
+import json { Json }
+
 pub data Point { x: i32, y: i32 }
 
 pub fn Point.new(x: i32, y: i32) -> Point { Point { x, y } }
+
+pub Point is Json, Bytes
 
 pub Point is Shown {
   fn text(self) -> Text { "({@x}, {@y})" }
