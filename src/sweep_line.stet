@@ -43,8 +43,11 @@ pub fn SweepLine.remove_above(edit self, gap: Gap) {
 pub fn SweepLine.fill(edit self, gap: Gap, sides: [Int]) {
   for offset, side in sides { @blocks[gap.block].insert(gap.at + offset, side) }
 
-  if @blocks[gap.block].size > block_size {
-    upper_half = @blocks[gap.block].split_off(block_size / 2)
-    @blocks.insert(gap.block + 1, upper_half)
+  // Any number of sides can start at one junction, so one new block may not be enough.
+  while @blocks[gap.block].size > block_size {
+    decreases @blocks[gap.block].size
+
+    top = @blocks[gap.block].split_off(@blocks[gap.block].size - block_size / 2)
+    @blocks.insert(gap.block + 1, top)
   }
 }

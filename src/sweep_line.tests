@@ -23,3 +23,12 @@ test "it agrees with a sorted list as it grows to many blocks and empties again"
     expect (line.blocks.size > 1) == is_adding
   }
 }
+
+test "its blocks stay short however many sides come at once" {
+  count = each(block_size - 2, block_size - 1, block_size * 10 + 1)
+  var line = SweepLine()
+  line.fill(line.find_gap(_ => false), [0, count + 1])
+  line.fill(line.find_gap(side => side == 0), List.filled_by(count, i => i + 1))
+  expect line.blocks.all(sides => 0 < sides.size <= block_size)
+  expect line.blocks.flat_map(sides => copy sides) == List.filled_by(count + 2, i => i)
+}
