@@ -64,8 +64,7 @@ pub fn ParcelMap.new(outline: [Point], edge_limit: EdgeLimit = max_edges) -> Par
   claim terminates
   claim if succeeds { result.is_bordered_by(outline) }
 
-  var corners = copy outline
-  if corners.first() == corners.last() { corners.pop() }
+  var corners = polygon.corners_of(outline)
   if corners.size > edge_limit { fail :full }
   survey.check_outline(corners)
   corners.push(corners[0])

@@ -3,6 +3,13 @@
 import ./geometry { Point, Segment, cross, is_same_direction }
 import ./sweep_line { SweepLine }
 
+// An outline's corners, without the first if that's repeated at the end.
+pub fn corners_of(outline: [Point]) -> List<Point> {
+  var corners = copy outline
+  if corners.first() == corners.last() { corners.pop() }
+  corners
+}
+
 // Positive if the corners go counterclockwise.
 pub fn twice_area(corners: [Point]) -> i128 {
   var total: i128 = 0
@@ -45,7 +52,7 @@ pub fn find_clash(corners: [Point]) -> (Int, Int)? {
 }
 
 // By x and then by y, as if the line leaned a little, so a vertical side is no special case.
-fn sweep_order(point: Point) -> Int { Int(point.x) * (1 << 32) + (Int(point.y) + (1 << 31)) }
+pub fn sweep_order(point: Point) -> Int { Int(point.x) * (1 << 32) + (Int(point.y) + (1 << 31)) }
 
 // The line never meets two points at once, however far apart they are.
 pub proof fn sweep_has_no_ties(a: Point, b: Point) {
