@@ -50,6 +50,11 @@ pub inline fn Segment.meets(self, other: Segment) -> Bool {
   @box_meets(other) and not @is_to_one_side_of(other) and not other.is_to_one_side_of(self)
 }
 
+// Whether two segments pass through each other, at a point that's partway along both.
+internal fn Segment.crosses(self, other: Segment) -> Bool {
+  @straddles(other) and other.straddles(self)
+}
+
 // Whether the leg from tip to tail has its tip on this segment, and doesn't run along it.
 internal fn Segment.is_only_touched_by(self, tip: Point, tail: Point) -> Bool {
   @has(tip) and not is_same_direction(tip, tail, @from) and not is_same_direction(tip, tail, @to)
@@ -66,6 +71,12 @@ fn Segment.is_to_one_side_of(self, line: Segment) -> Bool {
   start = cross(line.from, line.to, @from)
   end = cross(line.from, line.to, @to)
   (start > 0 and end > 0) or (start < 0 and end < 0)
+}
+
+fn Segment.straddles(self, line: Segment) -> Bool {
+  start = cross(line.from, line.to, @from)
+  end = cross(line.from, line.to, @to)
+  (start > 0 and end < 0) or (start < 0 and end > 0)
 }
 
 // Whether a point is on a segment, and isn't one of its ends.

@@ -1,7 +1,7 @@
 // A district as plain data, which a caller can build, read and store.
 import bytes { Bytes }
 import json { Json }
-import ./geometry { Point }
+import ./geometry { Point, Segment }
 import ./mesh { Ditch }
 import ./refusal { Refusal }
 
@@ -17,16 +17,24 @@ pub Plan is Json, Bytes { is_saved = true }
 pub type Mistake =
   | no_parcels
   | bad_outline(parcel: Int, reason: Refusal)
+  | overlap(Int, Int)
   | short_run(run: Int)
   | repeated_point(run: Int, point: Point)
+  | off_boundaries(run: Int, leg: Segment)
+  | ditches_overlap(Ditch, Ditch, Point)
+  | full
 
 pub Mistake is Shown {
   fn text(self) -> Text {
     match self {
       :no_parcels => "the plan has no parcels"
       :bad_outline(parcel, reason) => "parcel {parcel} has a bad outline: {reason}"
+      :overlap(a, b) => "parcels {a} and {b} overlap"
       :short_run(run) => "run {run} has fewer than two points"
       :repeated_point(run, point) => "run {run} has the point {point} twice in a row"
+      :off_boundaries(run, leg) => "run {run} isn't on boundaries all the way from {leg}"
+      :ditches_overlap(a, b, point) => "ditches {u32(a)} and {u32(b)} share a boundary at {point}"
+      :full => "the plan has more boundaries than the edge limit"
     }
   }
 }
