@@ -10,6 +10,7 @@ import ./src/courses { Courses }
 import ./src/edge as edges
 import ./src/field_table { FieldTable, outside }
 import ./src/geometry
+import ./src/layout
 import ./src/mesh { Mesh, Side, is_either_way }
 import ./src/plan as plans
 import ./src/polygon
@@ -27,6 +28,7 @@ pub type Field = field_table.Field
 pub type Refusal = refusal.Refusal
 pub type Plan = plans.Plan
 pub type Run = plans.Run
+pub type Mistake = plans.Mistake
 
 // The most edge numbers that a map can have, since a handle has 22 bits for one.
 pub const max_edges = edges.max_edges

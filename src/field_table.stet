@@ -24,6 +24,13 @@ pub fn FieldTable.new() -> FieldTable {
   FieldTable {}
 }
 
+// A field for each of these sides, numbered by its position.
+pub fn FieldTable.of(sides: [Edge]) -> FieldTable {
+  require sides.size <= outside
+
+  FieldTable { slots: sides.map(side => Slot { generation: 0, side }) }
+}
+
 // Returns none if the handle doesn't refer to a field.
 pub fn FieldTable.side(self, field: Field) -> Edge? {
   claim result == if @has(field) { @anchor(field.number) } else { none }

@@ -3,6 +3,7 @@
 // The sides and legs that leave a junction in one direction are bundled into a strand, which lasts
 // until the next junction on it. So a long side is divided as the sweep goes, and a stretch that's
 // listed many times is only followed once.
+import graph { UnionFind }
 import ./edge { Edge, pack }
 import ./field_table { outside }
 import ./geometry { Point, Segment, cross }
@@ -24,7 +25,7 @@ data Strand { segment: Segment, above: Stroke? = none, below: Stroke? = none, le
 // The line holds positions in `strands`.
 type Sweep { line: SweepLine, strands: List<Strand> = [], spokes: List<Edge> = [] }
 
-// Finds every mistake but a gap, or a district in pieces.
+// Finds every mistake but a gap.
 pub fn of(plan: Plan, edge_limit: EdgeLimit) -> Layout fails Mistake {
   all = strokes.of(plan)
   var sweep = Sweep { line: SweepLine() }, leaving = List<Stroke>(), next = 0
@@ -39,6 +40,7 @@ pub fn of(plan: Plan, edge_limit: EdgeLimit) -> Layout fails Mistake {
   }
 
   boundaries = sweep.strands.map(strand => strand.boundary(plan.runs))
+  check_joined(boundaries, plan.parcels.size)
   Layout { boundaries, spokes: take sweep.spokes }
 }
 
@@ -50,6 +52,17 @@ fn junctions(plan: Plan) -> List<Point> {
   points.sort_by_int(point => sweep_order(point))
   points.dedup()
   points
+}
+
+fn check_joined(boundaries: [Side], parcel_count: Int) fails Mistake {
+  var pieces = UnionFind()
+  for side in boundaries {
+    if side.left != outside and side.right != outside { _ = pieces.union(side.left, side.right) }
+  }
+
+  for parcel in 1..parcel_count {
+    if pieces.find(parcel) != pieces.find(0) { fail :in_pieces(0, parcel) }
+  }
 }
 
 // Ends the strands that reach a junction, and starts new ones. `leaving` has the strokes that start

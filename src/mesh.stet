@@ -3,7 +3,7 @@
 // Only `has` looks at a handle's generation. Every other method needs a handle that passes it, as
 // all those that a walk leads to do.
 
-part land, reshaping, soundness, water
+part assembling, land, reshaping, soundness, water
 part proofs/cutting, proofs/edits, proofs/erasing, proofs/redrawing, proofs/rings, proofs/sums
 
 import ./edge { Edge, max_edges, pack }

@@ -18,6 +18,8 @@ pub type Mistake =
   | no_parcels
   | bad_outline(parcel: Int, reason: Refusal)
   | overlap(Int, Int)
+  | gap(Point)
+  | in_pieces(Int, Int)
   | short_run(run: Int)
   | repeated_point(run: Int, point: Point)
   | off_boundaries(run: Int, leg: Segment)
@@ -30,6 +32,8 @@ pub Mistake is Shown {
       :no_parcels => "the plan has no parcels"
       :bad_outline(parcel, reason) => "parcel {parcel} has a bad outline: {reason}"
       :overlap(a, b) => "parcels {a} and {b} overlap"
+      :gap(corner) => "the parcels enclose unlisted land, which has a corner at {corner}"
+      :in_pieces(a, b) => "no chain of neighbors joins parcels {a} and {b}"
       :short_run(run) => "run {run} has fewer than two points"
       :repeated_point(run, point) => "run {run} has the point {point} twice in a row"
       :off_boundaries(run, leg) => "run {run} isn't on boundaries all the way from {leg}"
