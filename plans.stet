@@ -43,7 +43,7 @@ fn check_no_gap(district: Mesh, firsts: [Edge]) fails Mistake {
     district.find_side(side => district.left(side) == outside) else panic("a district has a border")
   stray = district.find_stray(firsts + [border]) else return
   if district.left(stray) != outside { panic("a parcel has one ring of sides") }
-  fail :gap(district.origin(stray.unturned()))
+  fail :gap(district.origin(stray))
 }
 
 fn courses_of(district: Mesh) -> Courses {

@@ -2,12 +2,15 @@
 // is a small grid, so that cuts often hit corners and run along boundaries. Every point here is one
 // of that grid's, except on its way to or from the map.
 import parcels {
-  Ditch, Edge, EdgeLimit, Field, Link, ParcelMap, Point, Refusal, Segment, max_edges, room_of,
+  Ditch, Edge, EdgeLimit, Field, Link, Mistake, ParcelMap, Plan, Point, Refusal, Run, Segment,
+  max_edges, room_of,
 }
 import random { Rng }
 import ./frames { Frame, frames }
 import ./plain_map { PlainMap }
+import ./plain_plan
 import ./plane { points }
+import ./random_plans { pick }
 import ./reasons
 
 const ditches = [Ditch(0), Ditch(1)]
@@ -69,6 +72,47 @@ test "so does a cut of so many legs that it's checked by a sweep" (seed: u64) {
   }
 }
 
+test "so does a map that's written out and loaded again between changes" (seed: u64) {
+  edge_limit = each(26, max_edges)
+  var trial = Trial(seed, edge_limit)
+  for _ in 0..12 {
+    for _ in 0..15 {
+      trial.check((edit changed) => changed.change(split_chance: 0.6))
+    }
+
+    written = trial.map.plan()
+    before = copy trial.plain
+    expect trial.load(moved(written, point => trial.frame.find(point)), edge_limit)
+    expect trial.map.plan().parcels == written.parcels
+    expect trial.plain.junctions == before.junctions and trial.plain.ditches == before.ditches
+  }
+}
+
+test "a plan loads as the plain version does, or is refused for a mistake that it has" (seed: u64) {
+  var trial = Trial(seed, max_edges)
+  for _ in 0..trial.rng.below(120) { _ = trial.change(split_chance: 0.85) }
+  var sound = moved(trial.map.plan(), point => trial.frame.find(point))
+  for _ in 0..60 {
+    plan = random_plans.changed(edit trial.rng, sound)
+    edge_limit =
+      max(plain_plan.boundary_count(plan) + pick(edit trial.rng, [-1, 0, 0, 9, 99, 99]), 0)
+    if not trial.load(plan, edge_limit) { continue }
+    for _ in 0..3 {
+      trial.check((edit changed) => changed.change(split_chance: 0.3))
+    }
+
+    sound = plan
+  }
+}
+
+test "so does a plan of a few polygons that are put anywhere" (seed: u64) {
+  var trial = Trial(seed, max_edges), sound = Plan { parcels: [], runs: [] }
+  for _ in 0..300 {
+    plan = random_plans.grown(edit trial.rng, sound)
+    if trial.load(plan, max_edges) { sound = plan }
+  }
+}
+
 fn Trial.new(seed: u64, edge_limit: EdgeLimit, scale: i32 = 1) -> Trial {
   corners = each(
     points([(0, 0), (6, 0), (6, 6), (0, 6)]),
@@ -107,6 +151,40 @@ fn Trial.wear_out(edit self) {
   }
 }
 
+// Starts again from a plan and compares everything, or returns false if the plan is refused.
+fn Trial.load(edit self, plan: Plan, edge_limit: EdgeLimit) -> Bool {
+  placed = moved(plan, point => @frame.place(point))
+  (map, fields) = ParcelMap.load(placed, edge_limit) catch mistake {
+    expect plain_plan.has_mistake(plan, edge_limit, @mistake_on_grid(mistake))
+    expect not plain_plan.is_sound(plan, edge_limit)
+    return false
+  }
+
+  expect plain_plan.is_sound(plan, edge_limit) and fields == map.fields()
+  expect room_of(map) == edge_limit - map.boundaries().size
+  expect map.boundaries().all(edge => edge.generation() == 0)
+  self = Trial {
+    rng: @rng,
+    frame: @frame,
+    width: @width,
+    map,
+    plain: plain_plan.map_of(plan, fields),
+  }
+
+  @check_fields()
+  @check_boundaries()
+  @check_water()
+  @check_old_handles(copy @map)
+  true
+}
+
+fn moved(plan: Plan, move: fn(Point) -> Point) -> Plan {
+  Plan {
+    parcels: plan.parcels.map(outline => outline.map(move)),
+    runs: plan.runs.map(run => Run { ditch: run.ditch, path: run.path.map(move) }),
+  }
+}
+
 // Tries a change, and then compares everything.
 fn Trial.check(edit self, change: fn(edit Trial) -> Bool) {
   before = copy @map
@@ -138,8 +216,6 @@ fn Trial.change(edit self, split_chance: F64) -> Bool {
   }
 }
 
-fn pick<T: Copy>(edit rng: Rng, items: [T]) -> T { items[rng.below(items.size)] }
-
 fn Trial.any_point(edit self) -> Point {
   Point(i32(@rng.below(@width + 1)), i32(@rng.below(@width + 1)))
 }
@@ -154,6 +230,17 @@ fn Trial.reason_on_grid(self, reason: Refusal) -> Refusal {
     :not_on_border(point) => :not_on_border(@frame.find(point))
     :crossing(first, second) => :crossing(@on_grid(first), @on_grid(second))
     else => reason
+  }
+}
+
+fn Trial.mistake_on_grid(self, mistake: Mistake) -> Mistake {
+  match mistake {
+    :bad_outline(parcel, reason) => :bad_outline(parcel, @reason_on_grid(reason))
+    :gap(corner) => :gap(@frame.find(corner))
+    :repeated_point(run, point) => :repeated_point(run, @frame.find(point))
+    :off_boundaries(run, leg) => :off_boundaries(run, @on_grid(leg))
+    :ditches_overlap(a, b, point) => :ditches_overlap(a, b, @frame.find(point))
+    else => mistake
   }
 }
 

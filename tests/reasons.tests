@@ -14,6 +14,24 @@ pub fn is_true_of_cut(reason: Refusal, ring: [Step], path: [Point]) -> Bool {
   }
 }
 
+pub fn is_true_of_outline(reason: Refusal, corners: [Point]) -> Bool {
+  match reason {
+    :too_few_points => corners.size < 3
+    :repeated_point(point) => corners.count(other => other == point) > 1
+    :crossing(a, b) => {
+      closed = corners + [corners[0]]
+      positions(closed, a).any(i => positions(closed, b).any(k => {
+        (low, high) = (min(i, k), max(i, k))
+        var bends = List<Point>()
+        if high - low == 1 { bends.push(corners[high]) }
+        if high - low == corners.size - 1 { bends.push(corners[0]) }
+        i != k and meet_apart_from(a, b, bends)
+      }))
+    }
+    else => false
+  }
+}
+
 fn is_end(path: [Point], point: Point) -> Bool { path.first() == point or path.last() == point }
 
 // Whether `leg` is one of the path's, and `other` is another of them or a part of the border that
