@@ -168,3 +168,16 @@ spec fn ParcelMap.is_route(self, field: Field, route: Route) -> Bool {
     and @is_side_of(route.ditch_side, stops[route.crossed.size])
     and @mesh.side(route.ditch_side).ditch is not none
 }
+
+// Each of these is a side of the field whose number is its position.
+spec fn are_first_sides(district: Mesh, firsts: [Edge]) -> Bool {
+  every i, first in firsts {
+    district.is_side(first) and district.side(first).left == i and i != outside
+  }
+}
+
+// A run goes along just this boundary, and has its ditch.
+spec fn ParcelMap.is_course_of(self, edge: Edge, run: Run) -> Bool {
+  side = @mesh.side(edge)
+  @mesh.is_side(edge) and side.ditch == run.ditch and run.path == [side.from, side.to]
+}

@@ -27,6 +27,7 @@ pub fn FieldTable.new() -> FieldTable {
 // A field for each of these sides, numbered by its position.
 pub fn FieldTable.of(sides: [Edge]) -> FieldTable {
   require sides.size <= outside
+  claim every number: u32 { result.anchor(number) == sides.get(number) }
 
   FieldTable { slots: sides.map(side => Slot { generation: 0, side }) }
 }

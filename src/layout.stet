@@ -8,7 +8,7 @@ import ./edge { Edge, pack }
 import ./field_table { outside }
 import ./geometry { Point, Segment, cross }
 import ./mesh { EdgeLimit, Side }
-import ./plan { Mistake, Plan, Run }
+import ./plan { Mistake, Plan, Run, is_path }
 import ./polygon { sweep_order }
 import ./strokes { Stroke }
 import ./sweep_line { SweepLine }
@@ -27,6 +27,15 @@ type Sweep { line: SweepLine, strands: List<Strand> = [], spokes: List<Edge> = [
 
 // Finds every mistake but a gap.
 pub fn of(plan: Plan, edge_limit: EdgeLimit) -> Layout fails Mistake {
+  claim terminates
+  claim (fails :no_parcels) == plan.parcels.is_empty()
+  claim if succeeds {
+    every run in plan.runs { is_path(run.path) }
+  }
+
+  claim if fails :short_run(run) { plan.has_short_run(run) }
+  claim if fails :repeated_point(run, point) { plan.repeats(run, point) }
+
   all = strokes.of(plan)
   var sweep = Sweep { line: SweepLine() }, leaving = List<Stroke>(), next = 0
   for junction in junctions(plan) {
@@ -74,6 +83,8 @@ fn Sweep.pass(
   runs: [Run],
   edge_limit: EdgeLimit,
 ) fails Mistake {
+  claim not (fails :no_parcels or fails :short_run(_) or fails :repeated_point(_, _))
+
   first_spoke = @spokes.size
   gap = @line.find_gap(i => @strands[i].height_of(junction) > 0)
   while @line.above(gap) is some(i) and @strands[i].height_of(junction) == 0 {

@@ -4,7 +4,8 @@
 // all those that a walk leads to do.
 
 part assembling, land, reshaping, soundness, water
-part proofs/cutting, proofs/edits, proofs/erasing, proofs/redrawing, proofs/rings, proofs/sums
+part proofs/assembling, proofs/cutting, proofs/edits, proofs/erasing, proofs/redrawing
+part proofs/rings, proofs/sums
 
 import ./edge { Edge, max_edges, pack }
 import ./geometry { Point, Segment, Spot, halves_make_whole, passes }

@@ -42,3 +42,17 @@ pub Mistake is Shown {
     }
   }
 }
+
+// At least two points, each of which differs from the one before it.
+pub spec fn is_path(path: [Point]) -> Bool {
+  path.size >= 2 and every i in 1..path.size { path[i - 1] != path[i] }
+}
+
+pub spec fn Plan.has_short_run(self, position: Int) -> Bool {
+  @runs.get(position) is some(run) and run.path.size < 2
+}
+
+pub spec fn Plan.repeats(self, position: Int, point: Point) -> Bool {
+  @runs.get(position) is some(run)
+    and any i in 1..run.path.size { run.path[i - 1] == point and run.path[i] == point }
+}

@@ -1,6 +1,7 @@
 // Polygons, as lists of their corners. Side i runs from corner i to the next one, and the last side
 // returns to corner 0.
 import ./geometry { Point, Segment, cross, is_same_direction }
+import ./mesh { shoelace }
 import ./sweep_line { SweepLine }
 
 // An outline's corners, without the first if that's repeated at the end.
@@ -12,9 +13,29 @@ pub fn corners_of(outline: [Point]) -> List<Point> {
 
 // Positive if the corners go counterclockwise.
 pub fn twice_area(corners: [Point]) -> i128 {
+  claim result.abs() == twice_area_inside(corners)
+
   var total: i128 = 0
-  for i in 2..corners.size { total += cross(corners[0], corners[i - 1], corners[i]) }
+  for i in 2..corners.size {
+    invariant corners.size < 2
+      or total == swept(corners[..i]) + shoelace(corners[i - 1], corners[0])
+
+    prove corners[..i + 1][..i] == corners[..i]
+    total += cross(corners[0], corners[i - 1], corners[i])
+  }
+
   total
+}
+
+// The shoelace sum over an outline's sides, whichever way it goes and whether or not it's closed.
+pub spec fn twice_area_inside(outline: [Point]) -> Int {
+  last = outline.last() else return 0
+  (swept(outline) + shoelace(last, outline[0])).abs()
+}
+
+spec fn swept(path: [Point]) -> Int {
+  last = path.size - 1
+  if last < 1 { 0 } else { swept(path[..last]) + shoelace(path[last - 1], path[last]) }
 }
 
 pub inline fn side(corners: [Point], i: Int) -> Segment {

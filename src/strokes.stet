@@ -1,6 +1,6 @@
 // Checks each of a plan's outlines and runs by itself, and takes them apart into straight lines.
 import ./geometry { Point, Segment }
-import ./plan { Mistake, Plan }
+import ./plan { Mistake, Plan, is_path }
 import ./polygon { sweep_order }
 import ./survey
 
@@ -21,6 +21,15 @@ pub fn Stroke.line(self) -> Segment {
 
 // Every side and every leg, in the order in which a sweep meets them.
 pub fn of(plan: Plan) -> List<Stroke> fails Mistake {
+  claim terminates
+  claim (fails :no_parcels) == plan.parcels.is_empty()
+  claim if succeeds {
+    every run in plan.runs { is_path(run.path) }
+  }
+
+  claim if fails :short_run(run) { plan.has_short_run(run) }
+  claim if fails :repeated_point(run, point) { plan.repeats(run, point) }
+
   if plan.parcels.is_empty() { fail :no_parcels }
 
   var strokes = List<Stroke>()
