@@ -60,12 +60,6 @@ fn first_sides(district: Mesh, outlines: [List<Point>]) -> List<Edge> {
     }
 
     for side in [edge, edge.reversed()] {
-      invariant firsts.size == outlines.size and every i, first in firsts {
-        if first is some(found) {
-          district.is_side(found) and district.side(found).left == i and i != outside
-        }
-      }
-
       number = district.left(side)
       if number != outside and district.origin(side) == outlines[number][0] {
         firsts[number] = side
@@ -118,7 +112,6 @@ fn courses_of(district: Mesh) -> Courses {
     }
 
     prove edges[..i + 1] == edges[..i] + [edge] and district.is_side(edge)
-    proof mesh.is_no_link(district, edge)
     if district.ditch(edge) is some(ditch) { index.add(ditch, edge) }
   }
 

@@ -58,24 +58,18 @@ pub fn Mesh.find_stray(self, firsts: [Edge]) -> Edge? {
 
   var visited = List.filled(@quads.size * 2, false)
   for first in firsts {
-    invariant visited.size == @quads.size * 2
     invariant every edge: Edge {
       if @is_side(edge) and visited[direction_number(edge)] { @is_reached_from(firsts, edge) }
     }
 
-    spec ring = @ring(first)
-    spec var done = 0
     for side in @sides_from(first) {
-      invariant 0 <= done <= ring.size and _rest.remaining() == ring[done..]
-      invariant visited.size == @quads.size * 2
       invariant every edge: Edge {
         if @is_side(edge) and visited[direction_number(edge)] { @is_reached_from(firsts, edge) }
       }
 
-      prove side == ring[done] and @is_side(side) and @is_reached_from(firsts, side)
+      prove @is_side(side) and @is_reached_from(firsts, side)
       proof directions_differ(self, side)
       visited[direction_number(side)] = true
-      spec done += 1
     }
   }
 

@@ -20,7 +20,6 @@ pub fn twice_area(corners: [Point]) -> i128 {
     invariant corners.size < 2
       or total == swept(corners[..i]) + shoelace(corners[i - 1], corners[0])
 
-    prove corners[..i + 1][..i] == corners[..i]
     total += cross(corners[0], corners[i - 1], corners[i])
   }
 

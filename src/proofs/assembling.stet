@@ -42,9 +42,7 @@ pub proof fn covered_is_sound(mesh: Mesh, firsts: [Edge]) {
   } by {
     prove mesh.is_reached_from(firsts, a) and mesh.is_reached_from(firsts, b)
     unfold mesh.is_reached_from(firsts, a)
-    unfold mesh.is_reached_from(firsts, b)
     if firsts.first_where(first => mesh.ring(first).has(a)) is some(first) {
-      prove mesh.ring(first).has(b)
       rings_meet(mesh, first, a, b)
     }
   }
@@ -53,9 +51,6 @@ pub proof fn covered_is_sound(mesh: Mesh, firsts: [Edge]) {
 proof fn ring_has_one_field(mesh: Mesh, first: Edge) {
   require mesh.is_linked(), mesh.is_labeled(), mesh.is_side(first)
   claim every edge in mesh.ring(first) { mesh.side(edge).left == mesh.side(first).left }
-
-  ring = mesh.ring(first)
-  prove every i in 0..ring.size { mesh.side(ring[i]).left == mesh.side(first).left }
 }
 
 proof fn rings_meet(mesh: Mesh, first: Edge, a: Edge, b: Edge) {
