@@ -70,6 +70,10 @@ fn time_grid() {
   var crossed = 0
   for _ in 0..100_000 { crossed += fields_crossed(map, cells[rng.below(cells.size)]) }
   report("route from random fields, over {crossed} in all", 100_000, edit start)
+
+  plan = map.plan()
+  report("write a plan of {plan.parcels.size} parcels", 1, edit start)
+  report("load it as {ParcelMap.load(plan).1.size} fields", 1, edit start)
 }
 
 fn fields_crossed(map: ParcelMap, field: Field) -> Int {
