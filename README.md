@@ -34,11 +34,50 @@ fn main() {
 
 [demo/main.stet](demo/main.stet) goes further. Build and run it with `stet build demo/main.stet -o tmp/demo && tmp/demo`.
 
+## Loading and saving
+
+A `Plan` is a district as plain data: an outline for each parcel, and runs that say where the ditches go. It can be stored with `json` or `bytes`. To let your program use this example's file, run `stet needs src/main.stet --fix`.
+
+```stet
+import io
+import json
+import local/parcels { Ditch, ParcelMap, Plan, Point, Run }
+
+fn main() {
+  survey = Plan {
+    parcels: [
+      [Point(0, 0), Point(60, 0), Point(60, 20), Point(0, 20)],
+      [Point(0, 20), Point(30, 20), Point(30, 50), Point(0, 50)],
+      [Point(30, 20), Point(60, 20), Point(60, 50), Point(30, 50)],
+    ],
+    runs: [Run { ditch: Ditch(7), path: [Point(10, 20), Point(45, 20)] }],
+  }
+
+  // The fields are in the plan's order.
+  var (map, fields) = ParcelMap.load(survey)
+  map.merge(fields[1], fields[2])
+  io.save("district.json", json.encode(map.plan()))
+
+  // The next day. These fields are in the order of map.fields(), and have handles of their own.
+  (again, new_fields) = ParcelMap.load(json.decode<Plan>(io.read("district.json")))
+  Console.print("twice the merged area is {again.twice_area(new_fields[1])}")  // 3600
+  Console.print("{again.fields_along(Ditch(7)).size} fields are on the ditch")  // 2
+}
+```
+
+- Parcels come in any order, and each outline is as for `ParcelMap(outline)`. They have to fill one connected district, with no overlap and no gap.
+- **An enclave must be listed as a parcel,** even if it isn't the district's land, or it's refused as a gap. No field surrounds another, so the land around it has to be two parcels or more.
+- The junctions are exactly the points that the plan lists. One that lies exactly on a side divides it, so a long side may face many short ones. Nothing is rounded.
+- Each leg of a run has to be on boundaries all the way. A ditch's runs may repeat a stretch, and different ditches may meet or cross, but not share a length.
+- A bad plan is refused whole, with a [`Mistake`](src/plan.stet) that says where. Positions count from 0.
+- A plan has no handles and no edge limit. To keep a limit, pass it each time: `ParcelMap.load(plan, edge_limit)`.
+
 ## Calls
 
 | To | Call |
 |-|-|
 | Start with a district of one field | `ParcelMap(outline)` |
+| Load a district, and write it out | `ParcelMap.load(plan)`, `plan()` |
 | Divide and join | `split(field, path)`, `merge(kept, absorbed)`, `add_junction(edge, point)` |
 | List what's there | `fields()`, `boundaries()`, `has_field(field)`, `has_edge(edge)` |
 | Look at a field | `twice_area(field)`, `corners(field)`, `sides(field)`, `first_side(field)` |
@@ -46,7 +85,7 @@ fn main() {
 | Keep ditches, under numbers that you choose | `dig(edge, ditch)`, `fill_in(edge)`, `course(ditch)`, `fields_along(ditch)` |
 | Reach water | `route_to_water(field)`, or `distances_to_water()` for all fields at once |
 
-A call that can't be done fails with a [`Refusal`](src/refusal.stet), and changes nothing. In particular:
+A call that can't be done fails with a [`Refusal`](src/refusal.stet), or for `load` a `Mistake`, and changes nothing. In particular:
 
 - A cut stays inside one field, and both of its ends lie exactly on that field's border. Nothing is rounded, so a slanted side can only be cut where it passes through a whole point.
 - A merge needs a shared boundary with no ditch on it, and can't leave one field surrounding another.
@@ -69,6 +108,8 @@ A handle expires when its boundary is removed, divided or joined to the next, an
 
 `ParcelMap(outline, edge_limit)` gives a map fewer numbers, which caps its memory and **shortens its life**. Splitting a field between two new junctions and merging it again draws seven boundaries, so a limit of 1,000 lasts for about 36,000 of those. After that, splits are refused as `full`, however few boundaries the map has.
 
+**Writing a map out and loading it again renews it.** `ParcelMap.load(map.plan(), edge_limit)` is the same district with no edge number retired. Old handles don't carry over, so drop them.
+
 ## Speed
 
 These are from [bench/main.stet](bench/main.stet), on one core. All but the last are on a map of 2 million fields and 3.9 million boundaries.
@@ -80,7 +121,10 @@ These are from [bench/main.stet](bench/main.stet), on one core. All but the last
 | An area, or a list of neighbors | 0.1 µs |
 | A route over about 5 fields, and one over the whole map | 16 µs, 0.6 s |
 | Every field's distance to water | 0.3 s |
+| Write the plan, and load it | 0.2 s, 1.8 s |
 | Split a field of 2 million corners along 2 million points | 1.6 s |
+
+Loading takes n log n steps for a plan of n points, whatever their shapes and order. It needs about 200 bytes a boundary while it works.
 
 A merge visits each corner of the absorbed field, so keep the larger one. It's also slow if a great many boundaries meet at one of those corners, and the kept field has a great many sides too.
 
@@ -90,17 +134,19 @@ The claims are at the top of each public call and below `ParcelMap`, in words th
 
 | Proved | Where the proof stops, and only tests go on |
 |-|-|
-| **Every map is sound.** Each field has one closed ring of sides, each side has a length and starts where the last one ends, and no field is on both sides of a boundary. Each side of a new map's outline is a boundary between one field and the outside. Making a map, splitting, merging, searching and listing a field's sides all come to an end. | That a new map has nothing else, that a ring goes counterclockwise, and that the boundaries around a junction come in order of their angles. |
+| **Every map is sound.** Each field has one closed ring of sides, each side has a length and starts where the last one ends, and no field is on both sides of a boundary. Each side of a new map's outline is a boundary between one field and the outside. Making, loading or writing a map, splitting, merging, searching and listing a field's sides all come to an end. | That a new map has nothing else, that a ring goes counterclockwise, and that the boundaries around a junction come in order of their angles. |
 | **Area is kept exactly.** `twice_area` is the shoelace sum over all of a field's sides. A split's two parts add up to the field, a merged field has the sum of the two, no other field's area changes, and no call changes the total. | That each area is positive, and that a new map has its outline's. |
 | **A cut of up to 16 legs** is only accepted if it meets its field's border nowhere but at its own two ends, and meets itself only where two legs join. The check of two segments is exact: it finds every contact and makes none up. Any accepted cut becomes a boundary between the two parts. | **That no boundary crosses another is only tested.** It also rests on the sweep that checks outlines and longer cuts, on a cut lying inside its field, and on fields not overlapping. |
 | **A corner makes no neighbor.** `neighbors` lists just the fields across a field's boundaries, each once, and only neighbors merge. | That two fields never run side by side on separate boundaries, which would be a crossing, and that neighbors are listed counterclockwise. |
 | **A ditch stays where it was dug.** No split, merge or new junction changes the points that it runs through, and `dig` and `fill_in` change one boundary. `course` lists just its boundaries, and `fields_along` just the fields that have one as a side. | |
 | **Routes are the shortest.** A route leads from neighbor to neighbor to a ditch, no way crosses fewer fields, and the answer is none only if there's no way. `distances_to_water` has each field that has a way, once, at its distance, nearest first. | That every field has a way once the map has a ditch. |
 | **A handle keeps its meaning.** An edge's keeps its two ends until it expires, and no expired handle works again. A split's new field has a handle that no field has or had, and only an absorbed field's expires. A split keeps the handle of every boundary that it doesn't start or end partway along. A merge keeps that of every boundary that has no junction in common with those it removes. Turning a handle changes only its rotation, by the right amount. | Which junctions a merge removes, and so which of the boundaries that end there keep their handles. |
+| **A loaded map has no edge number retired.** It's checked on every load, which would panic otherwise, that the map is sound, keeps to its edge limit, and has just one field for each parcel, with that parcel's area. A plan is never accepted if it has no parcels, or a run that's too short or has a point twice in a row, and those three reasons are true when they're given. | **That a loaded map has just its plan's borders, junctions and ditches is only tested.** So are that every sound plan is accepted, that every other mistake is refused, and that the other reasons are true. |
+| **A written plan** has each field's corners, in the order of `fields`, and a run for each boundary that has a ditch. It has nothing else. | That it loads again as the same district, and reads back from JSON or bytes. |
 | **A refusal changes nothing.** The reason given for a bad handle is true. Looking at a field or a boundary is refused only for that, and digging only for that or another ditch. A junction is accepted anywhere partway along a boundary if two edge numbers are free, and is otherwise refused for a true reason. A merge's `not_neighbors` is true, and its `ditch_in_the_way` runs between the two fields. Its only other reason is `would_surround`. A split isn't `full` if there's a free number for each leg, and four more. | That no sound outline, cut or merge is refused while there's room, that `would_surround` and the reasons given for an outline or a path are true, that free numbers are counted correctly, that no field comes to surround another, and that the edge limit is kept. |
 
-Most of the tests compare the map with a slow, plain one after each random split, merge, junction and dig. They do so on negative and extreme coordinates, on a nearly full map whose edge numbers are retiring, and with cuts of more than 16 legs. One script fills a map to its last edge number and merges it all back. Another checks that work on a small field stays quick beside a huge junction, neighbor or ditch.
+Most of the tests compare the map with a slow, plain one after each random split, merge, junction and dig. They do so on negative and extreme coordinates, on a nearly full map whose edge numbers are retiring, with cuts of more than 16 legs, and on loaded maps. A plain judge says whether each random plan is sound, and whether it has the mistake that's given. One script fills a map to its last edge number and merges it all back. Another checks that work on a small field stays quick beside a huge junction, neighbor or ditch. A third loads a million parcels, and other large plans of awkward shapes.
 
 The bit operations and the checks of segments are proved never to panic. Elsewhere, indexes and overflow are checked at run time.
 
-A project that adds this package proves some of these claims again, which adds about a minute to its first `stet prove`. After changing a proof, run [slow/importer.sh](slow/importer.sh) to see that it still passes there.
+A project that adds this package proves some of these claims again, which adds about a minute to its first `stet prove`. After changing a proof, run [slow/importer.sh](slow/importer.sh) to see that it still passes there. That also runs the examples above.
