@@ -124,7 +124,7 @@ These are from [bench/main.stet](bench/main.stet), on one core. All but the last
 | Write the plan, and load it | 0.2 s, 1.8 s |
 | Split a field of 2 million corners along 2 million points | 1.6 s |
 
-Loading takes n log n steps for a plan of n points, whatever their shapes and order. It needs about 200 bytes a boundary while it works.
+Loading takes n log n steps for a plan of n points, whatever their shapes and order. A shuffled plan of that size takes 4 s. While it loads, the plan, the map and the work take about 200 bytes a boundary.
 
 A merge visits each corner of the absorbed field, so keep the larger one. It's also slow if a great many boundaries meet at one of those corners, and the kept field has a great many sides too.
 
