@@ -1,14 +1,14 @@
 # Notes
 
 ## Open questions
-None.
+- Should a bend take a ditch along with its boundary? The ticket on bending doesn't mention ditches, and rule 5 says that a ditch stays where it was dug, so such a bend is refused. The caller can fill in the ditch, bend, and dig the two new boundaries.
 
 ## Rules that must always hold
 1. Splitting or merging fields never gains or loses any land, not even half a square unit.
 2. No boundary crosses another.
 3. A change that's refused leaves the map exactly as it was.
 4. Fields are neighbors only if they share a length of boundary. A corner isn't enough, for a neighbor or for a ditch.
-5. A ditch stays where it was dug, and lists exactly the fields beside it, however they're split and merged.
+5. A ditch stays where it was dug, and lists exactly the fields beside it, however they're split, merged and bent.
 6. No way to water crosses fewer fields than the route that I'm given.
 7. A handle that I kept never comes to mean some other boundary or field, and works for as long as that one is there.
 8. The reason that a refusal gives is true.
@@ -16,6 +16,7 @@ None.
 10. A loaded map has exactly the land and ditches of its plan, and keeps every rule that other maps keep.
 11. A plan is refused only for a mistake that it really has, at the place given.
 12. Any map that I write out loads again as the same district.
+13. What one field loses by a bend the other gains, exactly, and no third field's area changes.
 
 ## Other rules
 - A cut that only touches a boundary or itself on the way, or runs along one, is refused as a crossing.
@@ -24,6 +25,10 @@ None.
 - A boundary has at most one ditch, and digging another there is refused. A ditch's boundaries needn't be connected, and every ditch counts as water.
 - The land outside the district is nobody's neighbor, and no route goes through it.
 - A split needs one free edge number for each leg of its path, and two for each new junction. Otherwise it's refused as `full`.
+- A bend replaces a boundary with two that meet at the given point, and the triangle between them passes from the field on the point's side to the other. Both fields keep their handles, and the junctions at both ends stay.
+- A bend through a point that's exactly on the boundary is the same as adding a junction, refusals included.
+- A bend through any other point is refused for the first of these that's true: the boundary is on the outer border, it has a ditch, the new lines don't stay inside the field on the point's side, or fewer than two edge numbers are free.
+- New lines that only touch that field's border on the way are refused as a crossing. So is a point that's in line with the boundary but past its end, since the two lines would overlap. Lines that go around the whole field are refused as `would_swallow`.
 - A map may wear out, since an edge number retires after 256 uses. A loaded map has none retired.
 - A merge over a ditch is refused. The caller can fill in that stretch first.
 - A field doesn't count itself among the fields crossed, so one beside a ditch crosses 0.
