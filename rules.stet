@@ -128,6 +128,8 @@ spec fn ParcelMap.has_divided(
     and @mesh.is_divided(earlier.mesh, edge, point, first, last)
 }
 
+spec fn is_outer(side: Side) -> Bool { side.left == outside or side.right == outside }
+
 // Whether a point is a junction on a boundary between two fields.
 spec fn ParcelMap.is_on_line_between(self, point: Point, a: Field, b: Field) -> Bool {
   any edge: Edge {

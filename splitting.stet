@@ -184,9 +184,12 @@ fn ParcelMap.junctions_at(
   if is_a_nearer { (from_near, from_far) } else { (from_far, from_near) }
 }
 
+// Replaces a boundary with the two that meet at a point. One that's off the line moves land.
 fn ParcelMap.divide(edit self, side: Edge, point: Point) -> (Edge, Edge) {
-  proved require @mesh.is_side(side) and @mesh.side(side).segment().has_inside(point)
-  claim @has_divided(old self, side, point, result.0, result.1)
+  spec whole = (old @mesh).side(side)
+  proved require @mesh.is_side(side) and not whole.ends_at(point)
+  proved require whole.segment().has(point) or (whole.ditch is none and not is_outer(whole))
+  claim if whole.segment().has(point) { @has_divided(old self, side, point, result.0, result.1) }
 
   (first, last) = @mesh.divide(side, point)
   proof mesh.is_no_link(@mesh, first)

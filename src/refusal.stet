@@ -16,6 +16,8 @@ pub type Refusal =
   | would_surround
   | ditch_in_the_way(Ditch)
   | full
+  | on_outer_border
+  | would_swallow
 
 pub Refusal is Shown {
   fn text(self) -> Text {
@@ -33,6 +35,8 @@ pub Refusal is Shown {
       :would_surround => "the merged field would surround another"
       :ditch_in_the_way(ditch) => "ditch {u32(ditch)} runs along that boundary"
       :full => "the map has too few free edge numbers"
+      :on_outer_border => "that boundary is on the district's outer border"
+      :would_swallow => "the bend would go around the whole of a field"
     }
   }
 }

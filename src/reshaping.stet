@@ -30,7 +30,7 @@ pub fn Mesh.change_ditch(edit self, side: Edge, ditch: Ditch?) {
   proof digging_keeps_land(old self, self, side)
 }
 
-// Replaces a boundary with the two that meet at a point partway along it.
+// Replaces a boundary with the two that meet at a point, which needn't be on it.
 pub fn Mesh.divide(edit self, side: Edge, point: Point) -> (Edge, Edge) {
   spec whole = (old self).side(side)
   proved require @is_sound() and @is_side(side) and point != whole.from and point != whole.to

@@ -80,6 +80,22 @@ pub fn check_cut(corners: [Point], path: [Point]) -> (Int, Int) fails Refusal {
   (start, end)
 }
 
+// Refuses to bend a field's first side through a point, unless both new lines stay inside the
+// field. The corners go counterclockwise, and the point isn't on that side or to its right.
+pub fn check_bend(corners: [Point], point: Point) fails Refusal {
+  path = [corners[0], point, corners[1]]
+
+  // The lines would also run along the old side, but that's no reason, since it would be gone.
+  if cross(corners[0], corners[1], point) == 0 {
+    fail :crossing(polygon.side(path, 0), polygon.side(path, 1))
+  }
+
+  check_each_leg(corners, path)
+
+  // The lines don't meet the border on the way, so they're inside the field or all around it.
+  if not heads_inward(corners, 0, corners[0], point) { fail :would_swallow }
+}
+
 fn check_no_repeats(ring: [Point]) fails Refusal {
   claim succeeds == has_no_repeats(ring)
 

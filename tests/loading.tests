@@ -3,13 +3,9 @@ import parcels {
   Ditch, EdgeLimit, Mistake, ParcelMap, Plan, Point, Run, Segment, max_edges, room_of,
 }
 import ./plane { points }
-import ./samples { outline }
+import ./samples { outline, plan_of }
 
 const canal = Ditch(7)
-
-fn plan_of(outlines: [List<(Int, Int)>]) -> Plan {
-  Plan { parcels: outlines.map(corners => points(corners)), runs: [] }
-}
 
 fn run(ditch: u32, path: [(Int, Int)]) -> Run { Run { ditch: Ditch(ditch), path: points(path) } }
 

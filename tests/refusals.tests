@@ -58,6 +58,9 @@ test "every other refusal's words fit the call that gets it" {
     == "that edge is a link between fields, and not a boundary"
   expect words_of(() => { _ = map.link(shared) })
     == "that edge is a boundary, and not a link between fields"
+  expect words_of(() => { _ = map.bend(edge_between(map, (0, 0), (4, 0)), Point(2, 1)) })
+    == "that boundary is on the district's outer border"
+  expect words_of(() => { _ = map.bend(shared, Point(3, 4)) }) == "ditch 7 runs along that boundary"
 
   map.merge(east, middle)
   expect words_of(() => map.merge(east, middle)) == "that field isn't on the map any more"

@@ -1,9 +1,13 @@
 // Maps and shorthand that several tests share.
-import parcels { Edge, Field, ParcelMap }
+import parcels { Edge, Field, ParcelMap, Plan }
 import ./plane { points }
 
 pub fn square(size: Int) -> ParcelMap {
   ParcelMap(points([(0, 0), (size, 0), (size, size), (0, size)]))
+}
+
+pub fn plan_of(outlines: [List<(Int, Int)>]) -> Plan {
+  Plan { parcels: outlines.map(corners => points(corners)), runs: [] }
 }
 
 // The boundary that runs from one point to another.
