@@ -25,10 +25,10 @@ type Trial {
   absorbed: List<Field> = [],
 }
 
-test "a map agrees with the plain version through splits, merges and digging" (seed: u64) {
+test "a map agrees with the plain version through splits, merges, bends and digging" (seed: u64) {
   var trial = Trial(seed, max_edges)
-  for round in 0..400 {
-    split_chance = if round < 280 { 0.8 } else { 0.1 }
+  for round in 0..500 {
+    split_chance = if round < 350 { 0.8 } else { 0.1 }
     trial.check((edit changed) => changed.change(split_chance))
   }
 }
@@ -36,16 +36,19 @@ test "a map agrees with the plain version through splits, merges and digging" (s
 test "so does a map that's nearly full, while its edge numbers retire" (seed: u64) {
   var trial = Trial(seed, edge_limit: 26)
   trial.wear_out()
-  for _ in 0..400 {
+
+  // It's a matter of chance how soon a number retires, so a run goes on if none has yet.
+  for round in 0..2000 {
+    if round >= 500 and numbers_in_service(trial.map) < 26 { break }
     trial.check((edit changed) => changed.change(split_chance: 0.6))
   }
 
-  expect room_of(trial.map) + trial.map.boundaries().size < 26
+  expect numbers_in_service(trial.map) < 26
 }
 
 test "so does a cut of so many legs that it's checked by a sweep" (seed: u64) {
   var trial = Trial(seed, max_edges, scale: 2), accepted = 0
-  for _ in 0..3 {
+  for _ in 0..4 {
     trial.check((edit changed) => changed.change(split_chance: 0.7))
   }
 
@@ -72,11 +75,29 @@ test "so does a cut of so many legs that it's checked by a sweep" (seed: u64) {
   }
 }
 
+test "so does a boundary that's bent through each point of the grid" (seed: u64) {
+  var trial = Trial(seed, max_edges)
+  for _ in 0..8 {
+    for _ in 0..10 { _ = trial.change(split_chance: 0.6) }
+
+    // Each bend is tried on a copy, and the trial goes on from one of those.
+    edge = trial.any_boundary()
+    forks = List.filled_by((trial.width + 1).pow(2), i => {
+      point = Point(i32(i % (trial.width + 1)), i32(i / (trial.width + 1)))
+      var fork = copy trial
+      fork.check((edit changed) => changed.bend(edge, point))
+      fork
+    })
+
+    trial = pick(edit trial.rng, forks)
+  }
+}
+
 test "so does a map that's written out and loaded again between changes" (seed: u64) {
   edge_limit = each(26, max_edges)
   var trial = Trial(seed, edge_limit)
   for _ in 0..12 {
-    for _ in 0..15 {
+    for _ in 0..19 {
       trial.check((edit changed) => changed.change(split_chance: 0.6))
     }
 
@@ -90,14 +111,14 @@ test "so does a map that's written out and loaded again between changes" (seed: 
 
 test "a plan loads as the plain version does, or is refused for a mistake that it has" (seed: u64) {
   var trial = Trial(seed, max_edges)
-  for _ in 0..trial.rng.below(120) { _ = trial.change(split_chance: 0.85) }
+  for _ in 0..trial.rng.below(150) { _ = trial.change(split_chance: 0.85) }
   var sound = moved(trial.map.plan(), point => trial.frame.find(point))
   for _ in 0..60 {
     plan = random_plans.changed(edit trial.rng, sound)
     edge_limit =
       max(plain_plan.boundary_count(plan) + pick(edit trial.rng, [-1, 0, 0, 9, 99, 99]), 0)
     if not trial.load(plan, edge_limit) { continue }
-    for _ in 0..3 {
+    for _ in 0..4 {
       trial.check((edit changed) => changed.change(split_chance: 0.3))
     }
 
@@ -204,10 +225,13 @@ fn Trial.check(edit self, change: fn(edit Trial) -> Bool) {
 // How many edge numbers are freed by removing these boundaries.
 fn reusable(edges: [Edge]) -> Int { edges.count(edge => edge.generation() < 255) }
 
+fn numbers_in_service(map: ParcelMap) -> Int { room_of(map) + map.boundaries().size }
+
 fn total_area(map: ParcelMap) -> i128 { map.fields().sum(field => map.twice_area(field)) }
 
 // This and the changes below return whether the map accepted.
 fn Trial.change(edit self, split_chance: F64) -> Bool {
+  if @rng.chance(0.2) { return @bend(@any_boundary(), @any_point()) }
   if @rng.chance(split_chance) { return @split() }
   match @rng.below(10) {
     0 => @add_junction()
@@ -349,6 +373,51 @@ fn Trial.add_junction(edit self) -> Bool {
   expect @ends(@map, first) == Segment { from: boundary.from, to: point }
   expect @ends(@map, second) == Segment { from: point, to: boundary.to }
   expect has_room and along.has(point) and not @plain.junctions.has(point)
+  @plain.junctions.add(point)
+  true
+}
+
+fn Trial.bend(edit self, edge: Edge, point: Point) -> Bool {
+  line = @ends(@map, edge)
+  if plane.points_along(line.from, line.to).has(point) { return @bend_in_line(edge, point) }
+
+  rings = @plain.beside(line).map(field => copy @plain.fields[field])
+  ditch = @plain.ditches.get(plane.steps([line.from, line.to])[0])
+  may_move = rings.size == 2 and ditch is none
+  expected = if may_move { @plain.bent(line, point) } else { none }
+  has_room = room_of(@map) >= 2
+  (first, second) = @map.bend(edge, @frame.place(point)) catch refusal {
+    reason = @reason_on_grid(refusal)
+    expect match reason {
+      :on_outer_border => rings.size == 1
+      :ditch_in_the_way(given) => rings.size == 2 and ditch == given
+      :full => expected is not none and not has_room
+      else => may_move
+        and expected is none
+        and rings.any(ring => reasons.is_true_of_bend(reason, ring, line, point))
+    }
+
+    return false
+  }
+
+  expect @ends(@map, first) == Segment { from: line.from, to: point }
+  expect @ends(@map, second) == Segment { from: point, to: line.to }
+  expect has_room and not @plain.junctions.has(point)
+  @plain.fields = expected else panic("that bend should have been refused")
+  @plain.junctions.add(point)
+  true
+}
+
+// Through a point on the boundary, a bend has to end just as adding a junction does.
+fn Trial.bend_in_line(edit self, edge: Edge, point: Point) -> Bool {
+  var divided = copy @map
+  halves = divided.add_junction(edge, @frame.place(point)) catch reason {
+    expect @map.bend(edge, @frame.place(point)) fails given and given == reason
+    return false
+  }
+
+  expect @map.bend(edge, @frame.place(point)) == halves
+  expect @map == divided
   @plain.junctions.add(point)
   true
 }

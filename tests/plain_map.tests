@@ -62,6 +62,29 @@ pub fn PlainMap.joint_border(self, a: Field, b: Field) -> List<Step>? {
   if follow(ring, ring[0].from, ring[0].from).size == ring.size { ring } else { none }
 }
 
+// The fields that have this boundary, in either direction.
+pub fn PlainMap.beside(self, line: Segment) -> List<Field> {
+  steps = plane.steps([line.from, line.to, line.from])
+  @fields.keys().filter(field => @fields[field].any(step => steps.has(step)))
+}
+
+// Every border after a boundary is led through a point, if each is still a simple ring with its
+// land on its left. This doesn't ask which side the point is on, or what's inside either field.
+pub fn PlainMap.bent(self, line: Segment, point: Point) -> Map<Field, List<Step>>? {
+  var fields = copy @fields
+  for (start, end) in [(line.from, line.to), (line.to, line.from)] {
+    lost = plane.steps([start, end])
+    for field, ring in @fields {
+      if not ring.has(lost[0]) { continue }
+      border = ring.filter(step => not lost.has(step)) + plane.steps([start, point, end])
+      if not plane.is_simple(border) or plane.twice_area(border) <= 0 { return none }
+      fields[field] = border
+    }
+  }
+
+  fields
+}
+
 pub fn PlainMap.neighbors(self, field: Field) -> List<Field> {
   @fields.keys().filter(other => not @between(field, other).is_empty())
 }

@@ -14,6 +14,21 @@ pub fn is_true_of_cut(reason: Refusal, ring: [Step], path: [Point]) -> Bool {
   }
 }
 
+// The ring is that of a field beside the line. The line itself would be gone, so it's no obstacle.
+pub fn is_true_of_bend(reason: Refusal, ring: [Step], line: Segment, point: Point) -> Bool {
+  path = [line.from, point, line.to]
+  lost = plane.steps([line.from, line.to, line.from])
+  rest = ring.filter(step => not lost.has(step))
+  match reason {
+    :crossing(leg, other) => leg_clashes(rest, path, leg, other)
+    :would_swallow => {
+      triangle = plane.ring_steps(path)
+      rest.all(step => plane.is_inside(triangle, step)) and not plane.any_cross(rest, triangle)
+    }
+    else => false
+  }
+}
+
 pub fn is_true_of_outline(reason: Refusal, corners: [Point]) -> Bool {
   match reason {
     :too_few_points => corners.size < 3
