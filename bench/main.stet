@@ -74,6 +74,16 @@ fn time_grid() {
   plan = map.plan()
   report("write a plan of {plan.parcels.size} parcels", 1, edit start)
   report("load it as {ParcelMap.load(plan).1.size} fields", 1, edit start)
+
+  // Each bend keeps an edge number, and there aren't enough for every field.
+  var staked = List.filled_by(cells.size / 10, i => i * 10 + 5)
+  rng.shuffle(edit staked)
+  for i in staked {
+    (x, y) = (i / columns * 100, i % columns * 100)
+    _ = map.bend(map.sides_facing(cells[i], cells[i + 1])[0], at(x + 50, y + 99))
+  }
+
+  report("find a side of a random field and bend it", staked.size, edit start)
 }
 
 fn fields_crossed(map: ParcelMap, field: Field) -> Int {
@@ -91,6 +101,8 @@ fn time_comb() {
   comb = map.fields()[0]
   strip = map.split(comb, cut)
   report("split it along {cut.size} points", 1, edit start)
+  _ = map.bend(map.first_side(comb), at(-1, 0))
+  report("bend the first of those legs", 1, edit start)
   map.merge(comb, strip)
   report("merge it again", 1, edit start)
 }

@@ -16,6 +16,7 @@ fn main() -> u8 {
   fans = [fan(plots_timed), fan(large)]
   saws = [saw(plots_timed), saw(large)]
   var slow = Int(is_slow("saw: absorbing", saws, (edit map, plot, rest) => map.merge(rest, plot)))
+  slow += Int(is_slow("saw: bending", saws, (edit map, plot, rest) => dent(edit map, plot, rest)))
   slow += count_slow("fan", fans) + count_slow("saw", saws)
   if slow == 0 { 0 } else { 1 }
 }
@@ -48,6 +49,14 @@ fn dig(edit map: ParcelMap, plot: Field) {
     map.fill_in(first)
     map.fill_in(last)
   }
+}
+
+// Gives half of a plot to its large neighbor.
+fn dent(edit map: ParcelMap, plot: Field, rest: Field) {
+  fence = map.sides_facing(plot, rest)[0]
+  line = map.boundary(fence)
+  tip = map.boundary(map.next_around_left(fence)).to
+  _ = map.bend(fence.reversed(), middle(tip, middle(line.from, line.to)))
 }
 
 fn cut_and_merge(edit map: ParcelMap, plot: Field, corner: Int, keeps_corner: Bool) {
