@@ -200,7 +200,7 @@ fn ParcelMap.drop_needless_junction(edit self, side: Edge) -> Edge {
   }
 
   proof mesh.dividing_keeps_water(@mesh, old @mesh, joined, junction, previous, side)
-  proof mesh.dividing_keeps_land(@mesh, old @mesh, joined, junction, previous, side)
+  proof mesh.dividing_moves_triangle(@mesh, old @mesh, joined, junction, previous, side)
   proof redrawing_keeps_ditches(
     old @mesh,
     @mesh,

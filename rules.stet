@@ -128,6 +128,27 @@ spec fn ParcelMap.has_divided(
     and @mesh.is_divided(earlier.mesh, edge, point, first, last)
 }
 
+// A boundary has given way to the two that meet at a point, the triangle between them has changed
+// hands, and nothing else has changed.
+spec fn ParcelMap.has_bent(
+  self,
+  earlier: ParcelMap,
+  edge: Edge,
+  point: Point,
+  first: Edge,
+  last: Edge,
+) -> Bool {
+  @field_table.has_fields_of(earlier.field_table)
+    and @mesh.has_moved_triangle(earlier.mesh, earlier.mesh.side(edge), point)
+    and @mesh.is_divided(earlier.mesh, edge, point, first, last)
+}
+
+// The way through a point from one end of a side to the other keeps clear of its field's border.
+spec fn ParcelMap.bend_keeps_clear(self, side: Edge, point: Point) -> Bool {
+  corners = @mesh.ring(side).map(edge => @mesh.side(edge).from)
+  survey.keeps_clear(corners, [@mesh.side(side).from, point, @mesh.side(side).to])
+}
+
 spec fn is_outer(side: Side) -> Bool { side.left == outside or side.right == outside }
 
 // Whether a point is a junction on a boundary between two fields.

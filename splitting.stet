@@ -189,6 +189,7 @@ fn ParcelMap.divide(edit self, side: Edge, point: Point) -> (Edge, Edge) {
   spec whole = (old @mesh).side(side)
   proved require @mesh.is_side(side) and not whole.ends_at(point)
   proved require whole.segment().has(point) or (whole.ditch is none and not is_outer(whole))
+  claim @has_bent(old self, side, point, result.0, result.1)
   claim if whole.segment().has(point) { @has_divided(old self, side, point, result.0, result.1) }
 
   (first, last) = @mesh.divide(side, point)
@@ -201,7 +202,7 @@ fn ParcelMap.divide(edit self, side: Edge, point: Point) -> (Edge, Edge) {
   }
 
   proof mesh.dividing_keeps_water(old @mesh, @mesh, side, point, first, last)
-  proof mesh.dividing_keeps_land(old @mesh, @mesh, side, point, first, last)
+  proof mesh.dividing_moves_triangle(old @mesh, @mesh, side, point, first, last)
   proof redrawing_keeps_ditches(old @mesh, @mesh, old @courses, @courses, side, side, first, last)
   anchor_fields(edit @field_table, @mesh, first)
   (first, last)

@@ -28,6 +28,21 @@ pub spec fn Mesh.only_trades_land(self, was: Mesh, a: u32, b: u32) -> Bool {
     and every field: u32 { field == a or field == b or @land(field) == was.land(field) }
 }
 
+// Twice the area of the triangle between a side and a point, which is positive on the side's left.
+pub spec fn Side.twice_triangle(self, point: Point) -> Int {
+  shoelace(@from, @to) - shoelace(@from, point) - shoelace(point, @to)
+}
+
+// The field on the point's side has lost that triangle, the one across has gained it, and each of
+// the others has just what it had.
+pub spec fn Mesh.has_moved_triangle(self, was: Mesh, side: Side, point: Point) -> Bool {
+  every field: u32 {
+    lost = if field == side.left { side.twice_triangle(point) } else { 0 }
+    gained = if field == side.right { side.twice_triangle(point) } else { 0 }
+    @land(field) == was.land(field) - lost + gained
+  }
+}
+
 // A walk around a field measures all of its land.
 pub proof fn ring_has_land(mesh: Mesh, first: Edge) {
   spec field = mesh.side(first).left
@@ -55,7 +70,7 @@ pub proof fn digging_keeps_land(was: Mesh, now: Mesh, dug: Edge) {
   prove every field: u32 { now.land(field) == was.land(field) } by { same_shares(was, now, field) }
 }
 
-pub proof fn dividing_keeps_land(
+pub proof fn dividing_moves_triangle(
   was: Mesh,
   now: Mesh,
   whole: Edge,
@@ -63,20 +78,24 @@ pub proof fn dividing_keeps_land(
   first: Edge,
   last: Edge,
 ) {
-  require now.is_divided(was, whole, point, first, last),
-    was.side(whole).segment().has_inside(point)
-  claim now.has_land_of(was)
+  require now.is_divided(was, whole, point, first, last), was.side(whole).from != was.side(whole).to
+  claim now.has_moved_triangle(was, was.side(whole), point)
+  claim if was.side(whole).segment().has(point) { now.has_land_of(was) }
 
-  // The point is on the line, so the halves sweep the same area as the whole.
-  prove shoelace(was.side(whole).from, was.side(whole).to)
-    == shoelace(was.side(whole).from, point) + shoelace(point, was.side(whole).to)
+  // If the point is on the line, the halves sweep the same area as the whole.
+  prove if was.side(whole).segment().has(point) { was.side(whole).twice_triangle(point) == 0 }
 
   changed = [whole, whole.reversed(), first, first.reversed(), last, last.reversed()]
   prove was.is_side(whole)
     and now.is_side(first)
     and now.is_side(last)
     and not is_either_way(first, last)
-  prove every field: u32 { now.land(field) == was.land(field) } by {
+  side = was.side(whole)
+  prove every field: u32 {
+    lost = if field == side.left { side.twice_triangle(point) } else { 0 }
+    gained = if field == side.right { side.twice_triangle(point) } else { 0 }
+    now.land(field) == was.land(field) - lost + gained
+  } by {
     land_changes_by(was, now, field, changed)
     sum_of_six(changed, edge => now.share(edge, field) - was.share(edge, field))
   }

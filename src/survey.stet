@@ -83,6 +83,10 @@ pub fn check_cut(corners: [Point], path: [Point]) -> (Int, Int) fails Refusal {
 // Refuses to bend a field's first side through a point, unless both new lines stay inside the
 // field. The corners go counterclockwise, and the point isn't on that side or to its right.
 pub fn check_bend(corners: [Point], point: Point) fails Refusal {
+  proved require corners.size >= 2 and has_no_repeats([corners[0], point, corners[1]])
+  claim succeeds or fails :crossing(_, _) or fails :would_swallow
+  claim if succeeds { keeps_clear(corners, [corners[0], point, corners[1]]) }
+
   path = [corners[0], point, corners[1]]
 
   // The lines would also run along the old side, but that's no reason, since it would be gone.

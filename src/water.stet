@@ -43,7 +43,8 @@ pub proof fn dividing_keeps_water(
   first: Edge,
   last: Edge,
 ) {
-  require now.is_divided(was, whole, point, first, last), was.side(whole).segment().has(point)
+  require now.is_divided(was, whole, point, first, last)
+  require was.side(whole).segment().has(point) or was.side(whole).ditch is none
   claim now.has_water_of(was)
 
   prove every ditch: Ditch {
@@ -51,7 +52,10 @@ pub proof fn dividing_keeps_water(
       now.has_water_at(ditch, spot) == was.has_water_at(ditch, spot)
     }
   } by {
-    halves_make_whole(was.side(whole).segment(), point, spot)
+    if was.side(whole).segment().has(point) {
+      halves_make_whole(was.side(whole).segment(), point, spot)
+    }
+
     prove was.carries(whole, ditch, spot)
       == (now.carries(first, ditch, spot) or now.carries(last, ditch, spot))
     carries_either_way(now, last, ditch, spot)
