@@ -72,6 +72,41 @@ fn main() {
 - A bad plan is refused whole, with a [`Mistake`](src/plan.stet) that says where. Positions count from 0.
 - A plan has no handles and no edge limit. To keep a limit, pass it each time: `ParcelMap.load(plan, edge_limit)`.
 
+## Cutting at a stake
+
+A slanted side seldom passes through a whole point, so a stake on it is a little off the line, and no cut can end there. `bend` leads the boundary through the stake, which becomes a junction. The same call moves a fence to a stake at any distance.
+
+```stet
+import local/parcels { ParcelMap, Plan, Point }
+
+fn main() {
+  var (map, fields) = ParcelMap.load(Plan {
+    parcels: [
+      [Point(0, 0), Point(10, 0), Point(13, 10), Point(0, 10)],
+      [Point(10, 0), Point(20, 0), Point(20, 10), Point(13, 10)],
+    ],
+    runs: [],
+  })
+
+  // The fence between these passes through (11.5, 5).
+  (west, east) = (fields[0], fields[1])
+  stake = Point(12, 5)
+  Console.print("twice west's area is {map.twice_area(west)}")  // 230
+
+  _ = map.bend(map.sides_facing(west, east)[0], stake)
+  Console.print("after the bend it's {map.twice_area(west)}")  // 235
+
+  south = map.split(west, [Point(0, 5), stake])
+  Console.print("and the cut takes off {map.twice_area(south)}")  // 110
+}
+```
+
+- **A bend moves land.** The triangle between the old line and the new ones passes from the field on the stake's side to the other. Both fields keep their handles, and the junctions at both ends stay.
+- It returns the two new boundaries in order, and the old handle expires. It needs two free edge numbers.
+- The new lines have to stay inside the field on the stake's side, without touching its border on the way.
+- The outer border doesn't move, and **nor does a ditch.** To move a ditch's boundary, `fill_in` it, bend it, and `dig` the two new ones.
+- With a stake that's exactly on the boundary, it's just `add_junction`, even on the outer border or a ditch.
+
 ## Calls
 
 | To | Call |
@@ -79,6 +114,7 @@ fn main() {
 | Start with a district of one field | `ParcelMap(outline)` |
 | Load a district, and write it out | `ParcelMap.load(plan)`, `plan()` |
 | Divide and join | `split(field, path)`, `merge(kept, absorbed)`, `add_junction(edge, point)` |
+| Lead a boundary through a stake | `bend(edge, point)` |
 | List what's there | `fields()`, `boundaries()`, `has_field(field)`, `has_edge(edge)` |
 | Look at a field | `twice_area(field)`, `corners(field)`, `sides(field)`, `first_side(field)` |
 | Look at its neighbors | `neighbors(field)`, `sides_facing(field, other)` |
@@ -87,7 +123,7 @@ fn main() {
 
 A call that can't be done fails with a [`Refusal`](src/refusal.stet), or for `load` a `Mistake`, and changes nothing. In particular:
 
-- A cut stays inside one field, and both of its ends lie exactly on that field's border. Nothing is rounded, so a slanted side can only be cut where it passes through a whole point.
+- A cut stays inside one field, and both of its ends lie exactly on that field's border. Nothing is rounded, so a slanted side can only be cut where it passes through a whole point, or has been bent through one.
 - A merge needs a shared boundary with no ditch on it, and can't leave one field surrounding another.
 
 ## Edge handles
@@ -104,7 +140,7 @@ Rotations 0 and 2 are a boundary's two directions, and `map.boundary(edge)` give
 | Walk around its left field | `map.next_around_left(edge)`, `map.previous_around_left(edge)` |
 | Walk around the junction that it leaves | `map.next_around_origin(edge)`, `map.previous_around_origin(edge)` |
 
-A handle expires when its boundary is removed, divided or joined to the next, and is refused from then on. Use it only with the map that it came from. A map has 4,194,304 edge numbers, and retires each after 256 uses, so it can draw about a billion boundaries in its life. A retired number keeps its 48 bytes.
+A handle expires when its boundary is removed, divided, bent or joined to the next, and is refused from then on. Use it only with the map that it came from. A map has 4,194,304 edge numbers, and retires each after 256 uses, so it can draw about a billion boundaries in its life. A retired number keeps its 48 bytes.
 
 `ParcelMap(outline, edge_limit)` gives a map fewer numbers, which caps its memory and **shortens its life**. Splitting a field between two new junctions and merging it again draws seven boundaries, so a limit of 1,000 lasts for about 36,000 of those. After that, splits are refused as `full`, however few boundaries the map has.
 
@@ -118,6 +154,7 @@ These are from [bench/main.stet](bench/main.stet), on one core. All but the last
 |-|-|
 | Split a four-sided field and merge it again | 2 µs |
 | Split a field of 700 sides. A split visits every side of its field | 11 µs |
+| Find a side of a four-sided field and bend it. A bend visits every side of the field that gives land | 2 µs |
 | An area, or a list of neighbors | 0.1 µs |
 | A route over about 5 fields, and one over the whole map | 16 µs, 0.6 s |
 | Every field's distance to water | 0.3 s |
@@ -134,18 +171,18 @@ The claims are at the top of each public call and below `ParcelMap`, in words th
 
 | Proved | Where the proof stops, and only tests go on |
 |-|-|
-| **Every map is sound.** Each field has one closed ring of sides, each side has a length and starts where the last one ends, and no field is on both sides of a boundary. Each side of a new map's outline is a boundary between one field and the outside. Making, loading or writing a map, splitting, merging, searching and listing a field's sides all come to an end. | That a new map has nothing else, that a ring goes counterclockwise, and that the boundaries around a junction come in order of their angles. |
-| **Area is kept exactly.** `twice_area` is the shoelace sum over all of a field's sides. A split's two parts add up to the field, a merged field has the sum of the two, no other field's area changes, and no call changes the total. | That each area is positive, and that a new map has its outline's. |
-| **A cut of up to 16 legs** is only accepted if it meets its field's border nowhere but at its own two ends, and meets itself only where two legs join. The check of two segments is exact: it finds every contact and makes none up. Any accepted cut becomes a boundary between the two parts. | **That no boundary crosses another is only tested.** It also rests on the sweep that checks outlines and longer cuts, on a cut lying inside its field, and on fields not overlapping. |
+| **Every map is sound.** Each field has one closed ring of sides, each side has a length and starts where the last one ends, and no field is on both sides of a boundary. Each side of a new map's outline is a boundary between one field and the outside. Making, loading or writing a map, splitting, bending, merging, searching and listing a field's sides all come to an end. | That a new map has nothing else, that a ring goes counterclockwise, and that the boundaries around a junction come in order of their angles. |
+| **Area is kept exactly.** `twice_area` is the shoelace sum over all of a field's sides. A split's two parts add up to the field, a merged field has the sum of the two, a bend passes just its triangle from the field on the point's side to the other, no other field's area changes, and no call changes the total. | That each area is positive, and that a new map has its outline's. |
+| **A cut of up to 16 legs** is only accepted if it meets its field's border nowhere but at its own two ends, and meets itself only where two legs join. The check of two segments is exact: it finds every contact and makes none up. Any accepted cut becomes a boundary between the two parts. **A bend** off the line is only accepted if its new lines meet the border of the field that gives land nowhere but at the old line's two ends, and meet each other only at the point. They replace the old boundary, and no other changes. | **That no boundary crosses another is only tested.** It also rests on the sweep that checks outlines and longer cuts, on a cut or a bend lying inside its field, and on fields not overlapping. |
 | **A corner makes no neighbor.** `neighbors` lists just the fields across a field's boundaries, each once, and only neighbors merge. | That two fields never run side by side on separate boundaries, which would be a crossing, and that neighbors are listed counterclockwise. |
-| **A ditch stays where it was dug.** No split, merge or new junction changes the points that it runs through, and `dig` and `fill_in` change one boundary. `course` lists just its boundaries, and `fields_along` just the fields that have one as a side. | |
+| **A ditch stays where it was dug.** No split, merge, bend or new junction changes the points that it runs through, and `dig` and `fill_in` change one boundary. `course` lists just its boundaries, and `fields_along` just the fields that have one as a side. | |
 | **Routes are the shortest.** A route leads from neighbor to neighbor to a ditch, no way crosses fewer fields, and the answer is none only if there's no way. `distances_to_water` has each field that has a way, once, at its distance, nearest first. | That every field has a way once the map has a ditch. |
-| **A handle keeps its meaning.** An edge's keeps its two ends until it expires, and no expired handle works again. A split's new field has a handle that no field has or had, and only an absorbed field's expires. A split keeps the handle of every boundary that it doesn't start or end partway along. A merge keeps that of every boundary that has no junction in common with those it removes. Turning a handle changes only its rotation, by the right amount. | Which junctions a merge removes, and so which of the boundaries that end there keep their handles. |
+| **A handle keeps its meaning.** An edge's keeps its two ends until it expires, and no expired handle works again. A split's new field has a handle that no field has or had, and only an absorbed field's expires. A split keeps the handle of every boundary that it doesn't start or end partway along. A bend keeps that of every boundary but its own. A merge keeps that of every boundary that has no junction in common with those it removes. Turning a handle changes only its rotation, by the right amount. | Which junctions a merge removes, and so which of the boundaries that end there keep their handles. |
 | **A loaded map has no edge number retired.** It's checked on every load, which would panic otherwise, that the map is sound, keeps to its edge limit, and has just one field for each parcel, with that parcel's area. A plan is never accepted if it has no parcels, or a run that's too short or has a point twice in a row, and those three reasons are true when they're given. | **That a loaded map has just its plan's borders, junctions and ditches is only tested.** So are that every sound plan is accepted, that every other mistake is refused, and that the other reasons are true. |
 | **A written plan** has each field's corners, in the order of `fields`, and a run for each boundary that has a ditch. It has nothing else. | That it loads again as the same district, and reads back from JSON or bytes. |
-| **A refusal changes nothing.** The reason given for a bad handle is true. Looking at a field or a boundary is refused only for that, and digging only for that or another ditch. A junction is accepted anywhere partway along a boundary if two edge numbers are free, and is otherwise refused for a true reason. A merge's `not_neighbors` is true, and its `ditch_in_the_way` runs between the two fields. Its only other reason is `would_surround`. A split isn't `full` if there's a free number for each leg, and four more. | That no sound outline, cut or merge is refused while there's room, that `would_surround` and the reasons given for an outline or a path are true, that free numbers are counted correctly, that no field comes to surround another, and that the edge limit is kept. |
+| **A refusal changes nothing.** The reason given for a bad handle is true. Looking at a field or a boundary is refused only for that, and digging only for that or another ditch. A junction is accepted anywhere partway along a boundary if two edge numbers are free, and is otherwise refused for a true reason. So is a bend through a point on its boundary. Any other bend is refused for a true reason on the outer border or a ditch. Elsewhere it's `full` only with fewer than two free numbers, and its only other reasons are `crossing` and `would_swallow`. A merge's `not_neighbors` is true, and its `ditch_in_the_way` runs between the two fields. Its only other reason is `would_surround`. A split isn't `full` if there's a free number for each leg, and four more. | That no sound outline, cut, bend or merge is refused while there's room, that `would_surround` and the reasons given for an outline, a path or a bend's new lines are true, that free numbers are counted correctly, that no field comes to surround another, and that the edge limit is kept. |
 
-Most of the tests compare the map with a slow, plain one after each random split, merge, junction and dig. They do so on negative and extreme coordinates, on a nearly full map whose edge numbers are retiring, with cuts of more than 16 legs, and on loaded maps. A plain judge says whether each random plan is sound, and whether it has the mistake that's given. One script fills a map to its last edge number and merges it all back. Another checks that work on a small field stays quick beside a huge junction, neighbor or ditch. A third loads a million parcels, and other large plans of awkward shapes.
+Most of the tests compare the map with a slow, plain one after each random split, merge, bend, junction and dig. They do so on negative and extreme coordinates, on a nearly full map whose edge numbers are retiring, with cuts of more than 16 legs, on loaded maps, and with a boundary bent through each point of a small grid. A plain judge says whether each random plan is sound, and whether it has the mistake that's given. One script fills a map to its last edge number and merges it all back. Another checks that work on a small field stays quick beside a huge junction, neighbor or ditch. A third loads a million parcels, and other large plans of awkward shapes. A fourth bends a boundary into a field of 4 million sides.
 
 The bit operations and the checks of segments are proved never to panic. Elsewhere, indexes and overflow are checked at run time.
 
