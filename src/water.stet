@@ -72,7 +72,6 @@ pub proof fn dividing_keeps_water(
     }
 
     unfold now.has_water_at(ditch, spot)
-    unfold was.has_water_at(ditch, spot)
   }
 }
 
