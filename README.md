@@ -167,23 +167,68 @@ A merge visits each corner of the absorbed field, so keep the larger one. It's a
 
 ## What's proved, and what's tested
 
-The claims are at the top of each public call and below `ParcelMap`, in words that [rules.stet](rules.stet) and [src/soundness.stet](src/soundness.stet) define. They cover every call that returns or is refused.
+The claims are at the top of each public call and below `ParcelMap`, in words that [rules.stet](rules.stet) and [src/soundness.stet](src/soundness.stet) define. Two gaps apply throughout:
 
-| Proved | Where the proof stops, and only tests go on |
-|-|-|
-| **Every map is sound.** Each field has one closed ring of sides, each side has a length and starts where the last one ends, and no field is on both sides of a boundary. Each side of a new map's outline is a boundary between one field and the outside. Making, loading or writing a map, splitting, bending, merging, searching and listing a field's sides all come to an end. | That a new map has nothing else, that a ring goes counterclockwise, and that the boundaries around a junction come in order of their angles. |
-| **Area is kept exactly.** `twice_area` is the shoelace sum over all of a field's sides. A split's two parts add up to the field, a merged field has the sum of the two, a bend passes just its triangle from the field on the point's side to the other, no other field's area changes, and no call changes the total. | That each area is positive, and that a new map has its outline's. |
-| **A cut of up to 16 legs** is only accepted if it meets its field's border nowhere but at its own two ends, and meets itself only where two legs join. The check of two segments is exact: it finds every contact and makes none up. Any accepted cut becomes a boundary between the two parts. **A bend** off the line is only accepted if its new lines meet the border of the field that gives land nowhere but at the old line's two ends, and meet each other only at the point. They replace the old boundary, and no other changes. | **That no boundary crosses another is only tested.** It also rests on the sweep that checks outlines and longer cuts, on a cut or a bend lying inside its field, and on fields not overlapping. |
-| **A corner makes no neighbor.** `neighbors` lists just the fields across a field's boundaries, each once, and only neighbors merge. | That two fields never run side by side on separate boundaries, which would be a crossing, and that neighbors are listed counterclockwise. |
-| **A ditch stays where it was dug.** No split, merge, bend or new junction changes the points that it runs through, and `dig` and `fill_in` change one boundary. `course` lists just its boundaries, and `fields_along` just the fields that have one as a side. | |
-| **Routes are the shortest.** A route leads from neighbor to neighbor to a ditch, no way crosses fewer fields, and the answer is none only if there's no way. `distances_to_water` has each field that has a way, once, at its distance, nearest first. | That every field has a way once the map has a ditch. |
-| **A handle keeps its meaning.** An edge's keeps its two ends until it expires, and no expired handle works again. A split's new field has a handle that no field has or had, and only an absorbed field's expires. A split keeps the handle of every boundary that it doesn't start or end partway along. A bend keeps that of every boundary but its own. A merge keeps that of every boundary that has no junction in common with those it removes. Turning a handle changes only its rotation, by the right amount. | Which junctions a merge removes, and so which of the boundaries that end there keep their handles. |
-| **A loaded map has no edge number retired.** It's checked on every load, which would panic otherwise, that the map is sound, keeps to its edge limit, and has just one field for each parcel, with that parcel's area. A plan is never accepted if it has no parcels, or a run that's too short or has a point twice in a row, and those three reasons are true when they're given. | **That a loaded map has just its plan's borders, junctions and ditches is only tested.** So are that every sound plan is accepted, that every other mistake is refused, and that the other reasons are true. |
-| **A written plan** has each field's corners, in the order of `fields`, and a run for each boundary that has a ditch. It has nothing else. | That it loads again as the same district, and reads back from JSON or bytes. |
-| **A refusal changes nothing.** The reason given for a bad handle is true. Looking at a field or a boundary is refused only for that, and digging only for that or another ditch. A junction is accepted anywhere partway along a boundary if two edge numbers are free, and is otherwise refused for a true reason. So is a bend through a point on its boundary. Any other bend is refused for a true reason on the outer border or a ditch. Elsewhere it's `full` only with fewer than two free numbers, and its only other reasons are `crossing` and `would_swallow`. A merge's `not_neighbors` is true, and its `ditch_in_the_way` runs between the two fields. Its only other reason is `would_surround`. A split isn't `full` if there's a free number for each leg, and four more. | That no sound outline, cut, bend or merge is refused while there's room, that `would_surround` and the reasons given for an outline, a path or a bend's new lines are true, that free numbers are counted correctly, that no field comes to surround another, and that the edge limit is kept. |
+- **That the whole map is drawn correctly is only tested.** That means that no boundary crosses or runs along another, no field overlaps or surrounds another, and each field's sides go counterclockwise around a positive area. The proofs about areas, neighbors, ditches and routes go by the boundaries that the map has recorded, so they rely on this to be true on the ground.
+- **A call isn't proved never to panic,** and the claims say nothing about one that does. Only the bit operations on handles and the arithmetic on points and segments have that proof. Elsewhere, indexes and overflow are checked at run time.
 
-Most of the tests compare the map with a slow, plain one after each random split, merge, bend, junction and dig. They do so on negative and extreme coordinates, on a nearly full map whose edge numbers are retiring, with cuts of more than 16 legs, on loaded maps, and with a boundary bent through each point of a small grid. A plain judge says whether each random plan is sound, and whether it has the mistake that's given. One script fills a map to its last edge number and merges it all back. Another checks that work on a small field stays quick beside a huge junction, neighbor or ditch. A third loads a million parcels, and other large plans of awkward shapes. A fourth bends a boundary into a field of 4 million sides.
+**Each field has one closed border.**
+- Proved: A field's sides make one ring. Each side has a length, starts where the last one ends, and has another field or the outside across it. `ParcelMap(outline)` makes each side of the outline a boundary between one field and the outside.
+- Only tested: That a new map has nothing else, and that the boundaries around a junction come in order of their angles.
 
-The bit operations and the checks of segments are proved never to panic. Elsewhere, indexes and overflow are checked at run time.
+**Area is kept exactly.**
+- Proved: `twice_area` is the shoelace formula over all of a field's sides. A split's two parts add up to the field, and a merged field has the sum of the two. A bend passes just its triangle from the field on the stake's side to the other. No other field's area changes, and no call changes the total.
+- Only tested: That `ParcelMap(outline)` has the outline's area.
+
+**A new boundary that would cross another is refused.**
+- Proved for a cut: It becomes a boundary between the two parts. If it has up to 16 straight legs, it meets its field's border only at its own two ends, and meets itself only where two legs join.
+- Proved for a bend off the line: Its two lines replace the old boundary, and no other changes. They meet the border of the field that gives land only at the old boundary's ends, and meet each other only at the stake.
+- Only tested: That longer cuts and outlines don't cross, and that a cut or a bend lies inside its field, and so keeps clear of other fields.
+
+**A corner makes no neighbor.**
+- Proved: `neighbors` lists just the fields across a field's boundaries, each once. Only neighbors merge.
+- Only tested: That they're listed counterclockwise.
+
+**A ditch stays where it was dug.**
+- Proved: No split, merge, bend or new junction changes where a ditch runs, and `dig` and `fill_in` change just one boundary. `course` lists just the ditch's boundaries, and `fields_along` just the fields that have one as a side.
+
+**Routes are the shortest.**
+- Proved: A route leads from neighbor to neighbor to a ditch, and no way crosses fewer fields. The answer is none only if there's no way. `distances_to_water` lists each field that has a way, once, at its distance, nearest first.
+- Only tested: That every field has a way once the map has a ditch.
+
+**A handle keeps its meaning, on the map that it came from.** On any other map, even one loaded from this one's plan, it may be accepted and mean something else.
+- Proved: A boundary's handle keeps its two ends until it expires, and no expired handle works again. Turning a handle changes only its rotation, by the right amount.
+- Proved for fields: A split's new field gets a handle that no field has had. Only an absorbed field's handle expires.
+- Proved for boundaries: A split expires only those that it starts or ends partway along. A bend or a new junction expires only its own. A merge expires only those that it removes, and perhaps some that share a junction with them.
+- Only tested: Which junctions a merge removes, and so which of those last handles expire.
+
+**A loaded map matches its plan.**
+- Proved: It has no edge number retired. A plan is refused if it has no parcels, or a run that's too short or has a point twice in a row, and those three reasons are true when given.
+- Checked on every load, which would panic otherwise: The map keeps to its edge limit, and has just one field for each parcel, with one closed border and that parcel's area.
+- Only tested: **That the map has just its plan's borders, junctions and ditches,** that every good plan is accepted, and that every other mistake is refused for a true reason.
+
+**A written plan holds the whole district.**
+- Proved: It has each field's corners, in the order of `fields`, and a run for each boundary that has a ditch. It has no other land or ditch.
+- Only tested: That it loads again as the same district, and reads back from JSON or bytes.
+
+**A refusal changes nothing, and gives a true reason.** That it changes nothing is proved for every call. The reasons are proved in part:
+
+| Call | Proved | Only tested |
+|-|-|-|
+| Looking at a field or an edge, `route_to_water`, `fill_in` | It's refused only for a bad handle, and the reason is true. | |
+| `dig` | It's refused only for a bad handle or another ditch, and the reason is true. | |
+| `add_junction`, or `bend` through a point on the boundary | It's accepted anywhere partway along a boundary if two edge numbers are free. Every reason is true. | |
+| Any other `bend` | It's refused on the outer border or a ditch. Those reasons are true, and so are a bad handle and `full`. | That `crossing` and `would_swallow` are true, and so that a good bend is accepted. |
+| `merge` | `stale_field`, `not_neighbors` and `ditch_in_the_way` are true. | That `would_surround` is true, and so that a good merge is accepted. |
+| `split` | `stale_field` is true. It isn't `full` if there's a free edge number for each leg, and four more. | That its other reasons are true, and that a good cut is accepted. |
+| `ParcelMap(outline)` | | That its reasons are true, and that a good outline is accepted. |
+
+The proofs about `full` trust the map's own count of free edge numbers. That the count is right, and that no change goes over the edge limit, are only tested.
+
+**No call runs forever.**
+- Proved: Making, loading or writing a map, splitting, bending, merging, searching for water and listing a field's sides all come to an end.
+- Only tested: How long they take.
+
+The main tests compare the map with a slow, plain one after each random split, merge, bend, junction and dig. They do so on negative and extreme coordinates, on a nearly full map whose edge numbers are retiring, with cuts of more than 16 legs, on loaded maps, and with a boundary bent through each point of a small grid. A plain judge says whether each random plan is good, and whether it has the mistake that's given. One script fills a map to its last edge number and merges it all back. Another checks that work on a small field stays quick beside a huge junction, neighbor or ditch. A third loads a million parcels, and other large plans of awkward shapes. A fourth bends a boundary into a field of 4 million sides.
 
 A project that adds this package proves some of these claims again, which adds about a minute to its first `stet prove`. After changing a proof, run [slow/importer.sh](slow/importer.sh) to see that it still passes there. That also runs the examples above.
