@@ -48,16 +48,29 @@ test "so does a map that's nearly full, while its edge numbers retire" (seed: u6
 }
 
 test "so does a cut of so many legs that it's checked by a sweep" (seed: u64) {
+  try_long_cuts(seed)
+}
+
+test "so does one where the first splits leave only narrow fields" { try_long_cuts(2_147_483_649) }
+
+fn try_long_cuts(seed: u64) {
   var trial = Trial(seed, max_edges, scale: 2), accepted = 0
   for _ in 0..4 {
     trial.check((edit changed) => changed.change(split_chance: 0.7))
   }
 
   // Each sound cut grows by one more bend, and is tried on a copy once it's long enough.
-  field = trial.map.fields().max_by(field => trial.map.twice_area(field)) else panic("no fields")
-  ring = copy trial.plain.fields[field]
-  var path = List<Point>()
+  var field = largest_field(trial.map), path = List<Point>(), tries = 0
   while accepted < 2 {
+    // Even the largest field may be too narrow for such a cut, so fields merge until one isn't.
+    tries += 1
+    if tries % 20_000 == 0 {
+      trial.check((edit changed) => changed.merge())
+      field = largest_field(trial.map)
+      path = []
+    }
+
+    ring = trial.plain.fields[field]
     if path.is_empty() or trial.rng.chance(0.001) {
       path = [pick(edit trial.rng, ring).from, pick(edit trial.rng, ring).from]
     }
@@ -290,6 +303,10 @@ fn Trial.check(edit self, change: fn(edit Trial) -> Bool) {
 fn reusable(edges: [Edge]) -> Int { edges.count(edge => edge.generation() < 255) }
 
 fn numbers_in_service(map: ParcelMap) -> Int { room_of(map) + map.boundaries().size }
+
+fn largest_field(map: ParcelMap) -> Field {
+  map.fields().max_by(field => map.twice_area(field)) else panic("no fields")
+}
 
 fn total_area(map: ParcelMap) -> i128 { map.fields().sum(field => map.twice_area(field)) }
 
