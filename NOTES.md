@@ -10,13 +10,14 @@
 4. Fields are neighbors only if they share a length of boundary. A corner isn't enough, for a neighbor or for a ditch.
 5. A ditch stays where it was dug, and lists exactly the fields beside it, however they're split, merged and bent.
 6. No way to water crosses fewer fields than the route that I'm given.
-7. A handle that I kept never comes to mean some other boundary or field, and works for as long as that one is there.
+7. On its own map and later copies of that, a handle that I kept never comes to mean some other boundary or field. It works for as long as that one is there, and never again after that.
 8. The reason that a refusal gives is true.
 9. No field surrounds another.
 10. A loaded map has exactly the land and ditches of its plan, and keeps every rule that other maps keep.
 11. A plan is refused only for a mistake that it really has, at the place given.
 12. Any map that I write out loads again as the same district.
 13. What one field loses by a bend the other gains, exactly, and no third field's area changes.
+14. A field's handle never names a field that began as other land, whichever map I give it to. A wrong match by chance has to be rarer than one in a billion.
 
 ## Other rules
 - A cut that only touches a boundary or itself on the way, or runs along one, is refused as a crossing.
@@ -35,5 +36,6 @@
 - A loaded map's junctions are exactly the points that its plan's outlines and runs list. One that lies partway along a side divides it for the fields on both sides.
 - A run's ditch is dug along the whole of each leg. Runs of one ditch may repeat a stretch, and different ditches may meet or cross at a junction.
 - A plan is refused whole if it has no parcels, a bad outline, two parcels that share any area, a gap (even one that's closed only at a corner), parcels that no chain of neighbors joins, a bad run, different ditches on one length of boundary, or more boundaries than the edge limit. If it has several mistakes, any one is given.
-- Loading gives the fields in the plan's order, and writing gives the parcels in the order of `fields()`. Handles and the edge limit don't carry over.
+- Loading gives the fields in the plan's order, and writing gives the parcels in the order of `fields()`. The edge limit doesn't carry over.
+- Rule 14 isn't asked of an edge handle. After a load or an undo, an old one may name another boundary.
 - Loading and writing take time roughly in step with the number of points, whatever the parcels' shapes and order.

@@ -1,6 +1,6 @@
 # parcels
 
-A Stet package for a map of fields that keep being split and merged. It knows which fields border each other and each ditch, measures them exactly, and finds the fewest fields to cross to reach water. It's a quad-edge structure that takes 48 bytes a boundary and 9 a field, and any `i32` is a coordinate.
+A Stet package for a map of fields that keep being split and merged. It knows which fields border each other and each ditch, measures them exactly, and finds the fewest fields to cross to reach water. It's a quad-edge structure that takes 48 bytes a boundary and 17 a field, and any `i32` is a coordinate.
 
 ## Getting started
 
@@ -126,6 +126,14 @@ A call that can't be done fails with a [`Refusal`](src/refusal.stet), or for `lo
 - A cut stays inside one field, and both of its ends lie exactly on that field's border. Nothing is rounded, so a slanted side can only be cut where it passes through a whole point, or has been bent through one.
 - A merge needs a shared boundary with no ditch on it, and can't leave one field surrounding another.
 
+## Field handles
+
+On its own map and later copies of that, a field's handle works however the field changes, until it's absorbed by a merge. Its `number` can index a table of your own, and is used again after that.
+
+A field *begins* as the land that it has when it's made from an outline, loaded, or split off as the new field. **A map accepts a handle only for a field that began as just the same land** as the one that the handle was given for. Otherwise every call refuses it as `stale_field`. So after a load, or after you undo by putting back a copy of the map, a forgotten handle can't name the wrong land. If its field did begin as the same land, it may be accepted or refused, so use the new handles.
+
+A handle tells land apart by a 64-bit fingerprint. The chance of a wrong match is about 1 in 2^64 for each handle and map, which is **far rarer than one in a billion.** It guards against mistakes, and not against someone who forges a handle or designs outlines to match.
+
 ## Edge handles
 
     31            10 9          2 1        0
@@ -140,11 +148,13 @@ Rotations 0 and 2 are a boundary's two directions, and `map.boundary(edge)` give
 | Walk around its left field | `map.next_around_left(edge)`, `map.previous_around_left(edge)` |
 | Walk around the junction that it leaves | `map.next_around_origin(edge)`, `map.previous_around_origin(edge)` |
 
-A handle expires when its boundary is removed, divided, bent or joined to the next, and is refused from then on. Use it only with the map that it came from. A map has 4,194,304 edge numbers, and retires each after 256 uses, so it can draw about a billion boundaries in its life. A retired number keeps its 48 bytes.
+A handle expires when its boundary is removed, divided, bent or joined to the next, and is refused from then on. Use it only with the map that it came from, or a later copy of that. It has no room for a fingerprint, so **after a load or an undo, an old edge handle may name another boundary.**
+
+A map has 4,194,304 edge numbers, and retires each after 256 uses, so it can draw about a billion boundaries in its life. A retired number keeps its 48 bytes.
 
 `ParcelMap(outline, edge_limit)` gives a map fewer numbers, which caps its memory and **shortens its life**. Splitting a field between two new junctions and merging it again draws seven boundaries, so a limit of 1,000 lasts for about 36,000 of those. After that, splits are refused as `full`, however few boundaries the map has.
 
-**Writing a map out and loading it again renews it.** `ParcelMap.load(map.plan(), edge_limit)` is the same district with no edge number retired. Old handles don't carry over, so drop them.
+**Writing a map out and loading it again renews it.** `ParcelMap.load(map.plan(), edge_limit)` is the same district with no edge number retired. Use the field handles that it returns, and drop the old edge handles.
 
 ## Speed
 
@@ -196,7 +206,7 @@ The claims are at the top of each public call and below `ParcelMap`, in words th
 - Proved: A route leads from neighbor to neighbor to a ditch, and no way crosses fewer fields. The answer is none only if there's no way. `distances_to_water` lists each field that has a way, once, at its distance, nearest first.
 - Only tested: That every field has a way once the map has a ditch.
 
-**A handle keeps its meaning, on the map that it came from.** On any other map, even one loaded from this one's plan, it may be accepted and mean something else.
+**A handle keeps its meaning, on the map that it came from.**
 - Proved: A boundary's handle keeps its two ends until it expires, and no expired handle works again. Turning a handle changes only its rotation, by the right amount.
 - Proved for fields: A split's new field gets a handle that no field has had. Only an absorbed field's handle expires.
 - Proved for boundaries: A split expires only those that it starts or ends partway along. A bend or a new junction expires only its own. A merge expires only those that it removes, and perhaps some that share a junction with them.

@@ -33,8 +33,9 @@ pub type Mistake = plans.Mistake
 // The most edge numbers that a map can have, since a handle has 22 bits for one.
 pub const max_edges = edges.max_edges
 
-// A district that's divided into fields, each of which is a simple polygon. Nothing ties a handle
-// to one map, so use it only with the map that it came from, or with a later copy of that.
+// A district that's divided into fields, each of which is a simple polygon. Any map refuses a
+// field's handle unless its own field began as the same land. An edge's handle has no room for that
+// check, so use it only with the map that it came from, or with a later copy of that.
 pub type ParcelMap { mesh: Mesh, field_table: FieldTable, courses: Courses }
   // Each field has one closed ring of sides, and the two tables agree with the mesh.
   claim @mesh.is_sound() and lists_fields(@field_table, @mesh) and lists_ditches(@courses, @mesh)
@@ -74,7 +75,7 @@ pub fn ParcelMap.new(outline: [Point], edge_limit: EdgeLimit = max_edges) -> Par
 
   var district = Mesh(edge_limit), table = FieldTable()
   number = table.next_number()
-  _ = table.add(district.add_ring(corners, number, outside))
+  _ = table.add(district.add_ring(corners, number, outside), polygon.fingerprint(outline))
   proof mesh.path_runs_both_ways(district, closed(outline), corners, number, outside)
   ParcelMap { mesh: district, field_table: table, courses: Courses() }
 }

@@ -35,7 +35,7 @@ pub fn ParcelMap.load(plan: Plan, edge_limit: EdgeLimit = max_edges) -> (ParcelM
   check_no_gap(district, firsts)
 
   map = ParcelMap {
-    field_table: FieldTable.of(firsts),
+    field_table: FieldTable.of(firsts, plan.parcels.map(outline => polygon.fingerprint(outline))),
     courses: courses_of(district),
     mesh: district,
   }

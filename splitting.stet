@@ -62,10 +62,12 @@ pub fn ParcelMap.split(edit self, field: Field, path: [Point]) -> Field fails Re
 
   prove every i in 0..sides.size { survey.side_at(corners, i) == @mesh.side(sides[i]).segment() }
   (from_start, from_end) = @junctions_at(sides[start_at], start, sides[end_at], end)
-  @cut(from_start, from_end, path)
+
+  // The corners and the path settle what land the new field has, with no need to walk around it.
+  @cut(from_start, from_end, path, polygon.fingerprint(path, seed: polygon.fingerprint(corners)))
 }
 
-fn ParcelMap.cut(edit self, start: Edge, end: Edge, path: [Point]) -> Field {
+fn ParcelMap.cut(edit self, start: Edge, end: Edge, path: [Point], fingerprint: u64) -> Field {
   spec field = (old @mesh).side(start).left
   proved require path.size >= 2 and survey.has_no_repeats(path)
   proved require @mesh.is_side(start) and @mesh.side(start).from == path[0] and field != outside
@@ -88,7 +90,7 @@ fn ParcelMap.cut(edit self, start: Edge, end: Edge, path: [Point]) -> Field {
   proof mesh.splitting_keeps_water(old @mesh, @mesh, field, number)
   proof mesh.splitting_keeps_land(old @mesh, @mesh, field, number)
   @field_table.set_side(@mesh.left(first), first)
-  @field_table.add(first.reversed())
+  @field_table.add(first.reversed(), fingerprint)
 }
 
 // Replaces a boundary with the two that meet at a point partway along it, and returns them in

@@ -5,11 +5,16 @@ import ./edge { Edge }
 pub const outside: u32 = 0xffff_ffff
 
 // Refers to a field until that's merged into another. The number can index a caller's own table,
-// and is used again with a later generation.
-pub data Field { number: u32, generation: u32 }
+// and is used again with a later generation. Other maps and undone work use the same numbers and
+// generations, so a handle also has the fingerprint of the land that its field began as.
+pub data Field { number: u32, generation: u32, fingerprint: u64 }
 
 // The field is on the left of its side. A vacant slot has none.
-type Slot { generation: u32, side: Edge? }
+type Slot { generation: u32, fingerprint: u64, side: Edge? }
+
+fn Slot.handle(self, number: u32) -> Field {
+  Field { number, generation: @generation, fingerprint: @fingerprint }
+}
 
 pub type FieldTable { slots: List<Slot> = [], vacant: List<u32> = [] }
   claim @slots.size <= outside
@@ -25,11 +30,17 @@ pub fn FieldTable.new() -> FieldTable {
 }
 
 // A field for each of these sides, numbered by its position.
-pub fn FieldTable.of(sides: [Edge]) -> FieldTable {
-  require sides.size <= outside
+pub fn FieldTable.of(sides: [Edge], fingerprints: [u64]) -> FieldTable {
+  require sides.size == fingerprints.size <= outside
   claim every number: u32 { result.anchor(number) == sides.get(number) }
 
-  FieldTable { slots: sides.map(side => Slot { generation: 0, side }) }
+  slots = List.filled_by(sides.size, i => Slot {
+    generation: 0,
+    fingerprint: fingerprints[i],
+    side: sides[i],
+  })
+
+  FieldTable { slots }
 }
 
 // Returns none if the handle doesn't refer to a field.
@@ -38,7 +49,7 @@ pub fn FieldTable.side(self, field: Field) -> Edge? {
   claim if @has_expired(field) { result is none }
 
   slot = try @slots.get(field.number)
-  if slot.generation == field.generation { slot.side } else { none }
+  if slot.handle(field.number) == field { slot.side } else { none }
 }
 
 // The side that's remembered for the field with this number, if there's such a field.
@@ -47,6 +58,7 @@ pub spec fn FieldTable.anchor(self, number: u32) -> Edge? { (try @slots.get(numb
 pub spec fn FieldTable.has(self, field: Field) -> Bool {
   @slots.get(field.number) is some(slot)
     and slot.generation == field.generation
+    and slot.fingerprint == field.fingerprint
     and slot.side is not none
 }
 
@@ -75,7 +87,7 @@ pub fn FieldTable.handle(self, number: u32) -> Field? {
     field.number == number and @has(field) == (@anchor(number) is not none)
   }
 
-  if number == outside { none } else { Field { number, generation: @slots[number].generation } }
+  if number == outside { none } else { @slots[number].handle(number) }
 }
 
 // Every field's number is less than this.
@@ -87,9 +99,7 @@ pub fn FieldTable.handles(self) -> List<Field> {
 
   var fields = List<Field>()
   for number, slot in @slots {
-    if slot.side is not none {
-      fields.push(Field { number: u32(number), generation: slot.generation })
-    }
+    if slot.side is not none { fields.push(slot.handle(u32(number))) }
   }
 
   fields
@@ -105,7 +115,7 @@ pub fn FieldTable.next_number(self) -> u32 {
 }
 
 // Adds a field, under a handle that no other has or had.
-pub fn FieldTable.add(edit self, side: Edge) -> Field {
+pub fn FieldTable.add(edit self, side: Edge, fingerprint: u64) -> Field {
   claim result.number == (old self).next_number()
   claim not (old self).has(result) and not (old self).has_expired(result)
   claim every field: Field { @has(field) == ((old self).has(field) or field == result) }
@@ -115,12 +125,12 @@ pub fn FieldTable.add(edit self, side: Edge) -> Field {
 
   number = @next_number()
   if @vacant.pop() is none {
-    @slots.push(Slot { generation: 0, side })
+    @slots.push(Slot { generation: 0, fingerprint, side })
   } else {
-    @slots[number].side = side
+    @slots[number] = Slot { ..@slots[number], fingerprint, side }
   }
 
-  Field { number, generation: @slots[number].generation }
+  @slots[number].handle(number)
 }
 
 pub fn FieldTable.set_side(edit self, number: u32, side: Edge) {
@@ -143,6 +153,11 @@ pub fn FieldTable.remove(edit self, field: Field) {
     @anchor(number) == if number == field.number { none } else { (old self).anchor(number) }
   }
 
-  @slots[field.number] = Slot { generation: field.generation + 1, side: none }
+  @slots[field.number] = Slot {
+    ..@slots[field.number],
+    generation: field.generation + 1,
+    side: none,
+  }
+
   @vacant.push(field.number)
 }

@@ -1,5 +1,6 @@
 // Polygons, as lists of their corners. Side i runs from corner i to the next one, and the last side
 // returns to corner 0.
+import splitmix
 import ./geometry { Point, Segment, cross, is_same_direction }
 import ./mesh { shoelace }
 import ./sweep_line { SweepLine }
@@ -35,6 +36,19 @@ pub spec fn twice_area_inside(outline: [Point]) -> Int {
 spec fn swept(path: [Point]) -> Int {
   last = path.size - 1
   if last < 1 { 0 } else { swept(path[..last]) + shoelace(path[last - 1], path[last]) }
+}
+
+// A hash of points in their order, and of whatever the seed is a hash of. Each position has its own
+// key, so that no point has to wait for the hash of the one before.
+pub fn fingerprint(points: [Point], seed: u64 = 0) -> u64 {
+  var key = seed, total: u64 = 0
+  for point in points {
+    bits = (u64(u32.wrap(point.x)) << 32) | u32.wrap(point.y)
+    key = key +% splitmix.increment
+    total = total +% splitmix.mix(bits ^ key)
+  }
+
+  total
 }
 
 pub inline fn side(corners: [Point], i: Int) -> Segment {
