@@ -1,0 +1,48 @@
+// The owner's cases for routes on a large map that has no ditch yet, or has none any more.
+import parcels { Ditch, Field, ParcelMap, Plan, Point }
+
+fn main() {
+  (large, large_fields) = squares(1000)
+  insist_on_no_routes(large, large_fields, time_limit: 5s)
+
+  var (map, fields) = squares(200)
+  bank = map.first_side(fields[0])
+  insist(map.boundary(bank).from == at(0, 0) and map.boundary(bank).to == at(1, 0), "wrong bank")
+  map.dig(bank, Ditch(7))
+  insist(map.route_to_water(fields[fields.size - 1])?.crossed.size == 398, "the route is wrong")
+  map.fill_in(bank)
+  insist_on_no_routes(map, fields, time_limit: 1s)
+
+  map.merge(fields[0], fields[1])
+  _ = map.route_to_water(fields[1]) catch :stale_field { return }
+  panic("an absorbed field's route should have been refused")
+}
+
+fn insist_on_no_routes(map: ParcelMap, fields: [Field], time_limit: Duration) {
+  start = Clock.monotonic()
+  for done, field in fields {
+    insist(map.route_to_water(field) is none, "a map with no ditch has a route")
+    if Clock.monotonic() - start > time_limit {
+      Console.print("only {done + 1} of {fields.size} fields were answered in {time_limit}")
+      panic("the routes took too long")
+    }
+  }
+
+  Console.print("{fields.size} fields had no route in {Clock.monotonic() - start}")
+}
+
+// Unit squares, a row at a time from the southwest.
+fn squares(size: Int) -> (ParcelMap, List<Field>) {
+  outlines: List<List<Point>> = List.filled_by(size * size, i => {
+    (x, y) = (i % size, i / size)
+    [at(x, y), at(x + 1, y), at(x + 1, y + 1), at(x, y + 1)]
+  })
+
+  ParcelMap.load(Plan { parcels: outlines, runs: [] })
+}
+
+fn at(x: Int, y: Int) -> Point { Point(i32(x), i32(y)) }
+
+fn insist(is_true: Bool, problem: Str) {
+  if not is_true { panic("{problem}") }
+}
