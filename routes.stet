@@ -18,6 +18,9 @@ pub fn ParcelMap.route_to_water(self, field: Field) -> Route? fails Refusal {
     every steps: Int { not is_near_water(@mesh, field.number, steps) }
   }
 
+  // With no ditch, the answer is none and takes no search, however large the map is.
+  claim if @has_no_ditch() { cost.steps() <= 1 and (fails or result is none) }
+
   // For each field that has been reached, its side where the search came in. A Map keeps its order,
   // so this is the queue too.
   var entrances = Map<u32, Edge>(), visited = 0
@@ -182,6 +185,9 @@ pub fn ParcelMap.distances_to_water(self) -> List<(Field, Int)> {
       }
     }
   }
+
+  // With no ditch, there's no search here either.
+  claim if @has_no_ditch() { cost.steps() <= 1 and result.is_empty() }
 
   var found = List<(Field, Int)>(), is_found = List.filled(@field_table.slot_count(), false)
 

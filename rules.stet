@@ -160,6 +160,10 @@ spec fn ParcelMap.is_on_line_between(self, point: Point, a: Field, b: Field) -> 
   }
 }
 
+spec fn ParcelMap.has_no_ditch(self) -> Bool {
+  every edge: Edge { not @mesh.is_side(edge) or @mesh.side(edge).ditch is none }
+}
+
 // Whether water can be reached from a field by crossing at most this many others. Each step is over
 // a boundary, and stays in the district.
 spec fn is_near_water(district: Mesh, number: u32, steps: Int) -> Bool {

@@ -1,5 +1,6 @@
 // Work on a small field takes about as long on a large map as on a small one, whether what's large
-// is one of its junctions, one of its neighbors, its ditch or the number of ditches.
+// is one of its junctions, one of its neighbors, its ditch or the number of ditches, and
+// whether or not the map has any ditch.
 import parcels { Ditch, Field, ParcelMap, Point, Refusal }
 
 const plots_timed = 250
@@ -18,6 +19,7 @@ fn main() -> u8 {
   var slow = Int(is_slow("saw: absorbing", saws, (edit map, plot, rest) => map.merge(rest, plot)))
   slow += Int(is_slow("saw: bending", saws, (edit map, plot, rest) => dent(edit map, plot, rest)))
   slow += count_slow("fan", fans) + count_slow("saw", saws)
+  slow += count_slow("dry fan", fans.map(drained)) + count_slow("dry saw", saws.map(drained))
   if slow == 0 { 0 } else { 1 }
 }
 
@@ -112,6 +114,12 @@ fn saw(size: Int) -> District {
   }
 
   District { map, plots, rest }
+}
+
+fn drained(district: District) -> District {
+  var map = copy district.map
+  for edge in map.boundaries() { map.fill_in(edge) }
+  District { ..district, map }
 }
 
 fn at(x: Int, y: Int) -> Point { Point(i32(x), i32(y)) }
