@@ -18,6 +18,7 @@
 12. Any map that I write out loads again as the same district.
 13. What one field loses by a bend the other gains, exactly, and no third field's area changes.
 14. A field's handle never names a field that began as other land, whichever map I give it to. A wrong match by chance has to be rarer than one in a billion.
+15. A route is none exactly when the map has no ditch, and that answer takes no longer on a large map than on a small one.
 
 ## Other rules
 - A cut that only touches a boundary or itself on the way, or runs along one, is refused as a crossing.

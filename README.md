@@ -173,6 +173,8 @@ These are from [bench/main.stet](bench/main.stet), on one core. All but the last
 
 Loading takes n log n steps for a plan of n points, whatever their shapes and order. A shuffled plan of that size takes 4 s. While it loads, the plan, the map and the work take about 200 bytes a boundary.
 
+A route may visit every side of each field that's no further away than the water, so even a short one is slow across a field with a great many sides. On a map with no ditch, the answer is none at once, whatever the map's size.
+
 A merge visits each corner of the absorbed field, so keep the larger one. It's also slow if a great many boundaries meet at one of those corners, and the kept field has a great many sides too.
 
 ## What's proved, and what's tested
@@ -204,6 +206,7 @@ The claims are at the top of each public call and below `ParcelMap`, in words th
 
 **Routes are the shortest.**
 - Proved: A route leads from neighbor to neighbor to a ditch, and no way crosses fewer fields. The answer is none only if there's no way. `distances_to_water` lists each field that has a way, once, at its distance, nearest first.
+- Proved for a map with no ditch: Every route is none and there are no distances, in a number of steps that doesn't depend on the map.
 - Only tested: That every field has a way once the map has a ditch.
 
 **A handle keeps its meaning, on the map that it came from.**
@@ -237,8 +240,8 @@ The proofs about `full` trust the map's own count of free edge numbers. That the
 
 **No call runs forever.**
 - Proved: Making, loading or writing a map, splitting, bending, merging, searching for water and listing a field's sides all come to an end.
-- Only tested: How long they take.
+- Only tested: How long they take, apart from a search on a map with no ditch.
 
-The main tests compare the map with a slow, plain one after each random split, merge, bend, junction and dig. They do so on negative and extreme coordinates, on a nearly full map whose edge numbers are retiring, with cuts of more than 16 legs, on loaded maps, and with a boundary bent through each point of a small grid. A plain judge says whether each random plan is good, and whether it has the mistake that's given. One script fills a map to its last edge number and merges it all back. Another checks that work on a small field stays quick beside a huge junction, neighbor or ditch. A third loads a million parcels, and other large plans of awkward shapes. A fourth bends a boundary into a field of 4 million sides.
+The main tests compare the map with a slow, plain one after each random split, merge, bend, junction and dig. They do so on negative and extreme coordinates, on a nearly full map whose edge numbers are retiring, with cuts of more than 16 legs, on loaded maps, and with a boundary bent through each point of a small grid. A plain judge says whether each random plan is good, and whether it has the mistake that's given. One script fills a map to its last edge number and merges it all back. Another checks that work on a small field stays quick beside a huge junction, neighbor or ditch, and with no ditch. A third loads a million parcels, and other large plans of awkward shapes. A fourth bends a boundary into a field of 4 million sides, and a fifth asks for a million routes on a map with no ditch.
 
 A project that adds this package proves some of these claims again, which adds about a minute to its first `stet prove`. After changing a proof, run [slow/importer.sh](slow/importer.sh) to see that it still passes there. That also runs the examples above.

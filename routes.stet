@@ -6,7 +6,7 @@ part of parcels
 pub data Route { crossed: List<Field>, links: List<Edge>, ditch_side: Edge }
 
 // Finds a way to a ditch that crosses the fewest other fields, or none if the map has no ditch. It
-// only looks at fields as far away as the water, however large the map is.
+// only looks at fields as far away as the water, but may visit every side of each of those.
 pub fn ParcelMap.route_to_water(self, field: Field) -> Route? fails Refusal {
   claim terminates
   claim if @field_table.has(field) { succeeds } else { fails :stale_field }
@@ -21,11 +21,17 @@ pub fn ParcelMap.route_to_water(self, field: Field) -> Route? fails Refusal {
   // With no ditch, the answer is none and takes no search, however large the map is.
   claim if @has_no_ditch() { cost.steps() <= 1 and (fails or result is none) }
 
+  first = @first_side(field)
+  if @courses.is_empty() {
+    proof no_ditch_no_way(self)
+    return none
+  }
+
   // For each field that has been reached, its side where the search came in. A Map keeps its order,
   // so this is the queue too.
   var entrances = Map<u32, Edge>(), visited = 0
   var depths: ProofOnly<Depths> = proof_only(SpecMap())
-  entrances[field.number] = @first_side(field)
+  entrances[field.number] = first
   while visited < entrances.size {
     invariant 0 <= visited <= entrances.size and is_tree(@mesh, entrances, depths, field.number)
     invariant visited == entrances.size
@@ -188,6 +194,11 @@ pub fn ParcelMap.distances_to_water(self) -> List<(Field, Int)> {
 
   // With no ditch, there's no search here either.
   claim if @has_no_ditch() { cost.steps() <= 1 and result.is_empty() }
+
+  if @courses.is_empty() {
+    proof no_ditch_no_way(self)
+    return []
+  }
 
   var found = List<(Field, Int)>(), is_found = List.filled(@field_table.slot_count(), false)
 

@@ -73,6 +73,34 @@ spec fn only_grows(
     }
 }
 
+proof fn no_ditch_no_way(map: ParcelMap) {
+  require map.courses.is_empty()
+  claim every number: u32 {
+    every steps: Int { not is_near_water(map.mesh, number, steps) }
+  }
+
+  prove every edge: Edge {
+    if map.mesh.side(edge).ditch is some(ditch) {
+      map.courses.has(ditch, edge) == map.mesh.is_side(edge)
+    }
+  }
+
+  prove map.has_no_ditch()
+  prove every steps: Int {
+    every number: u32 { not is_near_water(map.mesh, number, steps) }
+  } by {
+    no_ditch_is_near(map, steps)
+  }
+}
+
+proof fn no_ditch_is_near(map: ParcelMap, steps: Int) {
+  require map.has_no_ditch()
+  decreases max(steps + 1, 0)
+  claim every number: u32 { not is_near_water(map.mesh, number, steps) }
+
+  if steps >= 0 { no_ditch_is_near(map, steps - 1) }
+}
+
 proof fn no_water_is_nearer(
   district: Mesh,
   entrances: Map<u32, Edge>,

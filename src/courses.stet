@@ -2,10 +2,10 @@
 import ./edge { Edge }
 import ./mesh { Ditch, is_either_way }
 
-// Each boundary is kept by its rotation 0.
+// Each boundary is kept by its rotation 0, and a ditch is only listed while it has one.
 pub type Courses { edges: Map<Ditch, Set<Edge>> = Map() }
   claim every _, course in @edges {
-    every edge in course { edge.rotation() == 0 }
+    not course.is_empty() and every edge in course { edge.rotation() == 0 }
   }
 
 // Whether a ditch runs along a boundary, in either direction.
@@ -20,6 +20,16 @@ pub fn Courses.new() -> Courses {
   }
 
   Courses {}
+}
+
+pub fn Courses.is_empty(self) -> Bool {
+  claim result == every ditch: Ditch {
+    every edge: Edge { not @has(ditch, edge) }
+  }
+
+  proof by_rotation_0()
+  prove @edges.is_empty() or @has(@edges.key_at(0), @edges.value_at(0).keys()[0])
+  @edges.is_empty()
 }
 
 // Each boundary of a ditch, once.

@@ -1,10 +1,25 @@
-import parcels { Ditch, Link, Route }
+import parcels { Ditch, Link, Point, Route }
 import ./samples { edge_between, grid }
 
 test "a map with no ditch has no routes" {
   (map, cells) = grid(2)
   expect map.route_to_water(cells[0][0]) is none
   expect map.distances_to_water() == []
+}
+
+test "nor has one whose last ditch is filled in, though that was divided and joined" {
+  var (map, cells) = grid(2)
+  map.dig(edge_between(map, (0, 0), (2, 0)), Ditch(1))
+  map.dig(edge_between(map, (4, 0), (4, 2)), Ditch(2))
+  half = map.split(cells[0][0], [Point(1, 0), Point(1, 2)])
+  map.merge(cells[0][0], half)
+
+  map.fill_in(edge_between(map, (0, 0), (2, 0)))
+  expect map.route_to_water(cells[0][0])?.crossed == [cells[1][0]]
+
+  map.fill_in(edge_between(map, (4, 0), (4, 2)))
+  expect map.route_to_water(cells[0][0]) is none and map.distances_to_water() == []
+  expect map.route_to_water(half) fails :stale_field
 }
 
 test "a route lists the other fields that it crosses, and doesn't go around by the outside" {
