@@ -215,6 +215,10 @@ The claims are at the top of each public call and below `ParcelMap`, in words th
 - Proved for boundaries: A split expires only those that it starts or ends partway along. A bend or a new junction expires only its own. A merge expires only those that it removes, and perhaps some that share a junction with them.
 - Only tested: Which junctions a merge removes, and so which of those last handles expire.
 
+**A field's handle never names a field that began as other land, on any map.**
+- Proved: A map accepts a handle only if it has the fingerprint of what its field was made from. That's the outline, the plan's parcel with the field's number, or a split's path and the corners of the field that it divided. No later call makes a map accept another handle for that field.
+- Only tested: That different land has different fingerprints. The limit on a chance match assumes that the hash behaves like a random one.
+
 **A loaded map matches its plan.**
 - Proved: It has no edge number retired. A plan is refused if it has no parcels, or a run that's too short or has a point twice in a row, and those three reasons are true when given.
 - Checked on every load, which would panic otherwise: The map keeps to its edge limit, and has just one field for each parcel, with one closed border and that parcel's area.
@@ -242,6 +246,6 @@ The proofs about `full` trust the map's own count of free edge numbers. That the
 - Proved: Making, loading or writing a map, splitting, bending, merging, searching for water and listing a field's sides all come to an end.
 - Only tested: How long they take, apart from a search on a map with no ditch.
 
-The main tests compare the map with a slow, plain one after each random split, merge, bend, junction and dig. They do so on negative and extreme coordinates, on a nearly full map whose edge numbers are retiring, with cuts of more than 16 legs, on loaded maps, and with a boundary bent through each point of a small grid. A plain judge says whether each random plan is good, and whether it has the mistake that's given. One script fills a map to its last edge number and merges it all back. Another checks that work on a small field stays quick beside a huge junction, neighbor or ditch, and with no ditch. A third loads a million parcels, and other large plans of awkward shapes. A fourth bends a boundary into a field of 4 million sides, and a fifth asks for a million routes on a map with no ditch.
+The main tests compare the map with a slow, plain one after each random split, merge, bend, junction and dig. They do so on negative and extreme coordinates, on a nearly full map whose edge numbers are retiring, with cuts of more than 16 legs, on loaded maps, and with a boundary bent through each point of a small grid. Another gives each field's handle to every map in a family made by changes, undos and loads. A plain judge says whether each random plan is good, and whether it has the mistake that's given. One script fills a map to its last edge number and merges it all back. Another checks that work on a small field stays quick beside a huge junction, neighbor or ditch, and with no ditch. A third loads a million parcels, and other large plans of awkward shapes. A fourth bends a boundary into a field of 4 million sides, and a fifth asks for a million routes on a map with no ditch.
 
 A project that adds this package proves some of these claims again, which adds about a minute to its first `stet prove`. After changing a proof, run [slow/importer.sh](slow/importer.sh) to see that it still passes there. That also runs the examples above.

@@ -68,6 +68,13 @@ pub fn ParcelMap.new(outline: [Point], edge_limit: EdgeLimit = max_edges) -> Par
   claim terminates
   claim if succeeds { result.is_bordered_by(outline) }
 
+  // It accepts no handle that was given for another outline.
+  claim if succeeds {
+    every field: Field {
+      if result.has_field(field) { field.fingerprint == polygon.fingerprint(outline) }
+    }
+  }
+
   var corners = polygon.corners_of(outline)
   if corners.size > edge_limit { fail :full }
   survey.check_outline(corners)

@@ -18,6 +18,16 @@ pub fn ParcelMap.load(plan: Plan, edge_limit: EdgeLimit = max_edges) -> (ParcelM
       }
   }
 
+  // It accepts no handle that was given for another parcel.
+  claim if succeeds {
+    every field: Field {
+      if result.0.has_field(field) {
+        plan.parcels.get(field.number) is some(outline)
+          and field.fingerprint == polygon.fingerprint(outline)
+      }
+    }
+  }
+
   claim if succeeds { result.0.mesh.is_unworn(edge_limit) }
 
   // The mistakes that need no geometry are never missed or made up.

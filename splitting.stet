@@ -36,6 +36,12 @@ pub fn ParcelMap.split(edit self, field: Field, path: [Point]) -> Field fails Re
     }
   }
 
+  // The new handle is told apart from one for another cut, or for the same cut of other land.
+  claim if succeeds {
+    result.fingerprint
+      == polygon.fingerprint(path, seed: polygon.fingerprint((old self).corners_of(field)))
+  }
+
   // The path becomes the boundary between the two.
   claim if succeeds { @mesh.has_path(path, field.number, result.number) }
 
@@ -79,7 +85,7 @@ fn ParcelMap.cut(edit self, start: Edge, end: Edge, path: [Point], fingerprint: 
     @field_table.has(other) == ((old @field_table).has(other) or other == result)
   }
 
-  claim (old @field_table).anchor(result.number) is none
+  claim (old @field_table).anchor(result.number) is none and result.fingerprint == fingerprint
   claim @mesh.only_trades_land(old @mesh, field, result.number)
     and (old self).twice_area_of(result) == 0
   claim @mesh.has_path(path, field, result.number)

@@ -33,6 +33,9 @@ pub fn FieldTable.new() -> FieldTable {
 pub fn FieldTable.of(sides: [Edge], fingerprints: [u64]) -> FieldTable {
   require sides.size == fingerprints.size <= outside
   claim every number: u32 { result.anchor(number) == sides.get(number) }
+  claim every field: Field {
+    if result.has(field) { fingerprints.get(field.number) == field.fingerprint }
+  }
 
   slots = List.filled_by(sides.size, i => Slot {
     generation: 0,
@@ -116,7 +119,7 @@ pub fn FieldTable.next_number(self) -> u32 {
 
 // Adds a field, under a handle that no other has or had.
 pub fn FieldTable.add(edit self, side: Edge, fingerprint: u64) -> Field {
-  claim result.number == (old self).next_number()
+  claim result.number == (old self).next_number() and result.fingerprint == fingerprint
   claim not (old self).has(result) and not (old self).has_expired(result)
   claim every field: Field { @has(field) == ((old self).has(field) or field == result) }
   claim every number: u32 {
