@@ -1,7 +1,7 @@
 # Notes
 
 ## Open questions
-- Should a bend take a ditch along with its boundary? The ticket on bending doesn't mention ditches, and rule 5 says that a ditch stays where it was dug, so such a bend is refused. The caller can fill in the ditch, bend, and dig the two new boundaries.
+None.
 
 ## Rules that must always hold
 1. Splitting or merging fields never gains or loses any land, not even half a square unit.
@@ -30,6 +30,7 @@
 - A bend replaces a boundary with two that meet at the given point, and the triangle between them passes from the field on the point's side to the other. Both fields keep their handles, and the junctions at both ends stay.
 - A bend through a point that's exactly on the boundary is the same as adding a junction, refusals included.
 - A bend through any other point is refused for the first of these that's true: the boundary is on the outer border, it has a ditch, the new lines don't stay inside the field on the point's side, or fewer than two edge numbers are free.
+- A bend doesn't take a ditch along. The caller can fill it in, bend, and dig the two new boundaries, or the old one again if the bend is refused.
 - New lines that only touch that field's border on the way are refused as a crossing. So is a point that's in line with the boundary but past its end, since the two lines would overlap. Lines that go around the whole field are refused as `would_swallow`.
 - A map may wear out, since an edge number retires after 256 uses. A loaded map has none retired.
 - A merge over a ditch is refused. The caller can fill in that stretch first.

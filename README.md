@@ -104,7 +104,7 @@ fn main() {
 - **A bend moves land.** The triangle between the old line and the new ones passes from the field on the stake's side to the other. Both fields keep their handles, and the junctions at both ends stay.
 - It returns the two new boundaries in order, and the old handle expires. It needs two free edge numbers.
 - The new lines have to stay inside the field on the stake's side, without touching its border on the way.
-- The outer border doesn't move, and **nor does a ditch.** To move a ditch's boundary, `fill_in` it, bend it, and `dig` the two new ones.
+- The outer border doesn't move, and **nor does a ditch.** To move a ditch's boundary, `fill_in` it, bend it, and `dig` the two new ones. **If the bend is refused, `dig` the old boundary again,** or both fields are left without their ditch. Its handle still works.
 - With a stake that's exactly on the boundary, it's just `add_junction`, even on the outer border or a ditch.
 
 ## Calls

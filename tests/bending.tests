@@ -123,6 +123,21 @@ test "a ditch takes a junction, but has to be filled in before its boundary move
   expect map.course(Ditch(7)) == [last.unturned()]
 }
 
+test "a ditch that's filled in for a refused bend is dug again with the same handle" {
+  var (map, west, east, fence) = two_fields()
+  map.dig(fence, Ditch(7))
+  before = copy map
+  expect map.bend(fence, Point(12, 5)) fails :ditch_in_the_way(ditch) and ditch == Ditch(7)
+
+  map.fill_in(fence)
+  expect map.bend(fence, Point(20, 5)) fails :crossing(_, _)
+  expect map.fields_along(Ditch(7)) == []
+
+  map.dig(fence, Ditch(7))
+  expect Set.of(map.fields_along(Ditch(7))) == Set.of([west, east])
+  expect twice_areas(map, [west, east]) == [230, 170] and map == before
+}
+
 test "half a square unit changes hands in the largest district" {
   (low, high) = (Int(i32.min_value()), Int(i32.max_value()))
   start = (low, low)
