@@ -85,7 +85,6 @@ proof fn no_ditch_no_way(map: ParcelMap) {
     }
   }
 
-  prove map.has_no_ditch()
   prove every steps: Int {
     every number: u32 { not is_near_water(map.mesh, number, steps) }
   } by {

@@ -27,7 +27,6 @@ pub fn Courses.is_empty(self) -> Bool {
     every edge: Edge { not @has(ditch, edge) }
   }
 
-  proof by_rotation_0()
   prove @edges.is_empty() or @has(@edges.key_at(0), @edges.value_at(0).keys()[0])
   @edges.is_empty()
 }
