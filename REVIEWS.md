@@ -1,5 +1,7 @@
 # Reviews
 
+The owner has decided items 1 to 10. Items 1, 3, 4 and 7 were fixed, apart from old edge handles, and the others stay as they are.
+
 ## 2027-01-08, at 60c5654
 
 **No bug found.**
