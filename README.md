@@ -130,7 +130,7 @@ A call that can't be done fails with a [`Refusal`](src/refusal.stet), or for `lo
 
 On its own map and later copies of that, a field's handle works however the field changes, until it's absorbed by a merge. Its `number` can index a table of your own, and is used again after that.
 
-A field *begins* as the land that it has when it's made from an outline, loaded, or split off as the new field. **A map accepts a handle only for a field that began as just the same land** as the one that the handle was given for. Otherwise every call refuses it as `stale_field`. So after a load, or after you undo by putting back a copy of the map, a forgotten handle can't name the wrong land. If its field did begin as the same land, it may be accepted or refused, so use the new handles.
+A field *begins* as the land that it has when it's made from an outline, loaded, or split off as the new field. **A map accepts a handle only for a field that began as just the same land** as the one that the handle was given for. Otherwise every call refuses it as `stale_field`. So after a load, or after you undo by putting back a copy of the map, a forgotten handle can't name a field that began as other land. If its field did begin as the same land, it may be accepted or refused, so use the new handles.
 
 A handle tells land apart by a 64-bit fingerprint. The chance of a wrong match is about 1 in 2^64 for each handle and map, which is **far rarer than one in a billion.** It guards against mistakes, and not against someone who forges a handle or designs outlines to match.
 
@@ -206,7 +206,7 @@ The claims are at the top of each public call and below `ParcelMap`, in words th
 
 **Routes are the shortest.**
 - Proved: A route leads from neighbor to neighbor to a ditch, and no way crosses fewer fields. The answer is none only if there's no way. `distances_to_water` lists each field that has a way, once, at its distance, nearest first.
-- Proved for a map with no ditch: Every route is none and there are no distances, in a number of steps that doesn't depend on the map.
+- Proved for a map with no ditch: Every route is none, and there are no distances.
 - Only tested: That every field has a way once the map has a ditch.
 
 **A handle keeps its meaning, on the map that it came from.**
@@ -244,8 +244,8 @@ The proofs about `full` trust the map's own count of free edge numbers. That the
 
 **No call runs forever.**
 - Proved: Making, loading or writing a map, splitting, bending, merging, searching for water and listing a field's sides all come to an end.
-- Only tested: How long they take, apart from a search on a map with no ditch.
+- Only tested: How long they take, and so that a map with no ditch answers at once.
 
-The main tests compare the map with a slow, plain one after each random split, merge, bend, junction and dig. They do so on negative and extreme coordinates, on a nearly full map whose edge numbers are retiring, with cuts of more than 16 legs, on loaded maps, and with a boundary bent through each point of a small grid. Another gives each field's handle to every map in a family made by changes, undos and loads. A plain judge says whether each random plan is good, and whether it has the mistake that's given. One script fills a map to its last edge number and merges it all back. Another checks that work on a small field stays quick beside a huge junction, neighbor or ditch, and with no ditch. A third loads a million parcels, and other large plans of awkward shapes. A fourth bends a boundary into a field of 4 million sides, and a fifth asks for a million routes on a map with no ditch.
+The main tests compare the map with a slow, plain one after each random split, merge, bend, junction and dig. They do so on negative and extreme coordinates, on a nearly full map whose edge numbers are retiring, with cuts of more than 16 legs, on loaded maps, and with a boundary bent through each point of a small grid. One more gives each field's handle to every map in a family made by changes, undos and loads. A plain judge says whether each random plan is good, and whether it has the mistake that's given. One script fills a map to its last edge number and merges it all back. Another checks that work on a small field stays quick beside a huge junction, neighbor or ditch, and with no ditch. A third loads a million parcels, and other large plans of awkward shapes. A fourth bends a boundary into a field of 4 million sides, and a fifth asks for a million routes on a map with no ditch.
 
 A project that adds this package proves some of these claims again, which adds about a minute to its first `stet prove`. After changing a proof, run [slow/importer.sh](slow/importer.sh) to see that it still passes there. That also runs the examples above.

@@ -6,7 +6,6 @@ pub module
 part splitting, bending, merging, ditches, routes, plans, rules
 part proofs/distances, proofs/routes, proofs/tables
 
-import cost
 import ./src/courses { Courses }
 import ./src/edge as edges
 import ./src/field_table { FieldTable, outside }

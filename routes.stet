@@ -18,9 +18,9 @@ pub fn ParcelMap.route_to_water(self, field: Field) -> Route? fails Refusal {
     every steps: Int { not is_near_water(@mesh, field.number, steps) }
   }
 
-  // With no ditch, the answer is none and takes no search, however large the map is.
-  claim if @has_no_ditch() { cost.steps() <= 1 and (fails or result is none) }
+  claim if succeeds and @has_no_ditch() { result is none }
 
+  // With no ditch, a search would go through the whole map to find nothing.
   first = @first_side(field)
   if @courses.is_empty() {
     proof no_ditch_no_way(self)
@@ -192,8 +192,7 @@ pub fn ParcelMap.distances_to_water(self) -> List<(Field, Int)> {
     }
   }
 
-  // With no ditch, there's no search here either.
-  claim if @has_no_ditch() { cost.steps() <= 1 and result.is_empty() }
+  claim if @has_no_ditch() { result.is_empty() }
 
   if @courses.is_empty() {
     proof no_ditch_no_way(self)

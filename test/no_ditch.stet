@@ -22,6 +22,7 @@ fn insist_on_no_routes(map: ParcelMap, fields: [Field], time_limit: Duration) {
   start = Clock.monotonic()
   for done, field in fields {
     insist(map.route_to_water(field) is none, "a map with no ditch has a route")
+    insist(map.distances_to_water().is_empty(), "a map with no ditch has distances")
     if Clock.monotonic() - start > time_limit {
       Console.print("only {done + 1} of {fields.size} fields were answered in {time_limit}")
       panic("the routes took too long")
