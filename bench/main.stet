@@ -1,6 +1,7 @@
 // Times each kind of call on maps that are nearly as large as a handle allows.
 import parcels { Ditch, Field, ParcelMap, Point }
 import random
+import ../test/helpers { at }
 
 const columns = 1400  // A square grid of this many has 3.9 million boundaries.
 const teeth = 1_000_000
@@ -16,8 +17,6 @@ fn report(what: Str, calls: Int, edit start: MonotonicTime) {
   Console.print("{what.pad_end(54)} {each_call.pad_start(24)}")
   start = Clock.monotonic()
 }
-
-fn at(x: Int, y: Int) -> Point { Point(i32(x), i32(y)) }
 
 // Fields that are 100 units square, listed a column at a time from the southwest.
 fn grid() -> (ParcelMap, List<Field>) {

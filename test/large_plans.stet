@@ -2,6 +2,7 @@
 import json
 import parcels { Ditch, Field, ParcelMap, Plan, Point, Run }
 import random
+import ./helpers { at, block, insist, unit_squares }
 
 const many = 200_000
 
@@ -9,8 +10,7 @@ const many = 200_000
 const time_limit = 60s
 
 fn main() {
-  squares = List.filled_by(1_000_000, i => block(i % 1000, i / 1000, 1))
-  _ = round_trip("grid", Plan { parcels: squares, runs: [] }, 2_002_000)
+  _ = round_trip("grid", unit_squares(1000), 2_002_000)
 
   teeth = List.filled_by(many, i => block(i, 1, 1))
   comb = Plan { parcels: teeth + [block(0, 0, many)], runs: [] }
@@ -52,14 +52,4 @@ fn round_trip(name: Str, take plan: Plan, boundaries: Int) -> (ParcelMap, List<F
   (again, fields)
 }
 
-fn block(x: Int, y: Int, width: Int) -> List<Point> {
-  [at(x, y), at(x + width, y), at(x + width, y + 1), at(x, y + 1)]
-}
-
 fn wedge(x: Int, y: Int) -> List<Point> { [at(0, 0), at(x, y), at(x, y + 1)] }
-
-fn at(x: Int, y: Int) -> Point { Point(i32(x), i32(y)) }
-
-fn insist(is_true: Bool, problem: Str) {
-  if not is_true { panic("{problem}") }
-}

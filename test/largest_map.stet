@@ -1,6 +1,7 @@
 // Halves the whole coordinate plane again and again until the edge numbers run out, checks that
 // map, and merges it all back.
 import parcels { Ditch, Field, ParcelMap, Point, max_edges }
+import ./helpers { insist }
 
 data Plot { field: Field, west: i32, south: i32, east: i32, north: i32 }
 
@@ -43,8 +44,4 @@ fn halve(edit map: ParcelMap, plot: Plot) -> (Plot, Plot) {
     field = map.split(plot.field, [Point(plot.east, y), Point(plot.west, y)])
     (Plot { ..plot, north: y }, Plot { ..plot, field, south: y })
   }
-}
-
-fn insist(is_true: Bool, problem: Str) {
-  if not is_true { panic("{problem}") }
 }

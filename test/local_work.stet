@@ -2,6 +2,7 @@
 // is one of its junctions, one of its neighbors, its ditch or the number of ditches, and
 // whether or not the map has any ditch.
 import parcels { Ditch, Field, ParcelMap, Point, Refusal }
+import ./helpers { at }
 
 const plots_timed = 250
 const batch_size = 50
@@ -121,7 +122,5 @@ fn drained(district: District) -> District {
   for edge in map.boundaries() { map.fill_in(edge) }
   District { ..district, map }
 }
-
-fn at(x: Int, y: Int) -> Point { Point(i32(x), i32(y)) }
 
 fn middle(a: Point, b: Point) -> Point { Point((a.x + b.x) / 2, (a.y + b.y) / 2) }

@@ -1,11 +1,12 @@
-// The owner's cases for routes on a large map that has no ditch yet, or has none any more.
-import parcels { Ditch, Field, ParcelMap, Plan, Point }
+// A large map that has no ditch yet, or has none any more, answers at once that it has no routes.
+import parcels { Ditch, Field, ParcelMap }
+import ./helpers { at, insist, unit_squares }
 
 fn main() {
-  (large, large_fields) = squares(1000)
+  (large, large_fields) = ParcelMap.load(unit_squares(1000))
   insist_on_no_routes(large, large_fields, time_limit: 5s)
 
-  var (map, fields) = squares(200)
+  var (map, fields) = ParcelMap.load(unit_squares(200))
   bank = map.first_side(fields[0])
   insist(map.boundary(bank).from == at(0, 0) and map.boundary(bank).to == at(1, 0), "wrong bank")
   map.dig(bank, Ditch(7))
@@ -30,20 +31,4 @@ fn insist_on_no_routes(map: ParcelMap, fields: [Field], time_limit: Duration) {
   }
 
   Console.print("{fields.size} fields had no route in {Clock.monotonic() - start}")
-}
-
-// Unit squares, a row at a time from the southwest.
-fn squares(size: Int) -> (ParcelMap, List<Field>) {
-  outlines: List<List<Point>> = List.filled_by(size * size, i => {
-    (x, y) = (i % size, i / size)
-    [at(x, y), at(x + 1, y), at(x + 1, y + 1), at(x, y + 1)]
-  })
-
-  ParcelMap.load(Plan { parcels: outlines, runs: [] })
-}
-
-fn at(x: Int, y: Int) -> Point { Point(i32(x), i32(y)) }
-
-fn insist(is_true: Bool, problem: Str) {
-  if not is_true { panic("{problem}") }
 }
