@@ -1,11 +1,10 @@
 import ../tests/plane { points }
+import ../tests/samples { run }
 import ./mesh { Ditch }
 
 // A wide parcel, with a narrow one on the middle of its north side.
 const wide = points([(0, 0), (6, 0), (6, 2), (0, 2)])
 const narrow = points([(2, 2), (4, 2), (3, 4)])
-
-fn run(ditch: u32, path: [(Int, Int)]) -> Run { Run { ditch: Ditch(ditch), path: points(path) } }
 
 fn with_runs(runs: [Run]) -> Layout { of(Plan { parcels: [wide, narrow], runs }, 100) }
 

@@ -6,8 +6,8 @@ import parcels {
   max_edges, room_of,
 }
 import random { Rng }
+import ./expectations { expect_expired }
 import ./frames { Frame, frames }
-import ./handles { expect_expired }
 import ./plain_map { PlainMap }
 import ./plain_plan
 import ./plane { points }

@@ -1,19 +1,8 @@
-// The cases that the owner gave for bending, and the bends that other rules forbid.
-import parcels { Boundary, Ditch, Edge, EdgeLimit, Field, ParcelMap, Point, max_edges }
+// Bending a boundary through a stake, and the bends that are refused.
+import parcels { Boundary, Ditch, Field, ParcelMap, Point }
+import ./expectations { words_of }
 import ./plane { points }
-import ./samples { edge_between, grid, outline, plan_of }
-
-// A map, its west and east fields, and the slanted fence that runs north between them.
-fn two_fields(edge_limit: EdgeLimit = max_edges) -> (ParcelMap, Field, Field, Edge) {
-  plan = plan_of([[(0, 0), (10, 0), (13, 10), (0, 10)], [(10, 0), (20, 0), (20, 10), (13, 10)]])
-  (map, fields) = ParcelMap.load(plan, edge_limit)
-  fence = edge_between(map, (10, 0), (13, 10))
-  (map, fields[0], fields[1], fence)
-}
-
-fn twice_areas(map: ParcelMap, fields: [Field]) -> List<i128> {
-  fields.map(field => map.twice_area(field))
-}
+import ./samples { edge_between, grid, outline, plan_of, twice_areas, two_fields }
 
 fn dry_boundary(from: Point, to: Point, left: Field, right: Field) -> Boundary {
   Boundary { from, to, left, right, ditch: none }
@@ -150,23 +139,18 @@ test "half a square unit changes hands in the largest district" {
 }
 
 // Bends the base of a small triangle, which has a field over it and a notched one under it.
-fn refusal_of(x: i32, y: i32) -> Text {
-  var (map, _) = ParcelMap.load(plan_of([
+fn bend_base(x: i32, y: i32) -> Text {
+  (start, _) = ParcelMap.load(plan_of([
     [(2, 0), (8, 0), (5, 2)],
     [(0, 0), (2, 0), (5, 2), (8, 0), (10, 0), (10, 9), (0, 9)],
     [(0, 0), (0, -9), (10, -9), (6, -4), (10, 0)],
   ]))
 
-  before = copy map
-  _ = map.bend(edge_between(map, (2, 0), (8, 0)), Point(x, y)) catch refusal {
-    expect map == before
-    return "{refusal}"
-  }
-
-  "accepted"
+  base = edge_between(start, (2, 0), (8, 0))
+  words_of(start, (edit map) => { _ = map.bend(base, Point(x, y)) })
 }
 
-test refusal_of {
+test bend_base {
   5, 1  => "accepted"
   1, -8 => "accepted"
   5, 2  => "(2, 0) to (5, 2) would cross or touch (8, 0) to (5, 2)"

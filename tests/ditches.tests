@@ -1,6 +1,6 @@
 import parcels { Ditch, Point }
 import ./plane { points }
-import ./samples { edge_between, grid, outline, square }
+import ./samples { edge_between, grid, outline, square_map }
 
 const canal = Ditch(7)
 
@@ -13,7 +13,7 @@ test "a ditch borders the fields on both banks, and not those at its ends" {
 }
 
 test "a ditch's fields follow a split and a merge" {
-  var map = square(4)
+  var map = square_map(4)
   west = map.fields()[0]
   map.dig(edge_between(map, (0, 0), (4, 0)), canal)
   east = map.split(west, points([(2, 0), (2, 4)]))
@@ -25,7 +25,7 @@ test "a ditch's fields follow a split and a merge" {
 }
 
 test "a merge keeps the junction where a ditch ends" {
-  var map = square(4)
+  var map = square_map(4)
   west = map.fields()[0]
   east = map.split(west, points([(2, 0), (2, 4)]))
   map.dig(edge_between(map, (0, 0), (2, 0)), canal)
@@ -35,7 +35,7 @@ test "a merge keeps the junction where a ditch ends" {
 }
 
 test "a ditch has to be filled in before it's replaced or merged over" {
-  var map = square(4)
+  var map = square_map(4)
   west = map.fields()[0]
   east = map.split(west, points([(2, 0), (2, 4)]))
   middle = edge_between(map, (2, 0), (2, 4))

@@ -1,28 +1,8 @@
-// The cases that the owner gave for a field's handle on another map, or after an undo.
+// A field's handle on another map, or after an undo.
 import parcels { Field, ParcelMap, Plan, Point }
+import ./expectations { expect_expired }
 import ./plane { points }
-import ./samples { edge_between, plan_of, square }
-
-// Every call that takes a field refuses this one as expired, and changes nothing.
-pub fn expect_expired(before: ParcelMap, field: Field) {
-  var map = copy before
-  expect not map.has_field(field) and not map.fields().has(field)
-  expect map.twice_area(field) fails :stale_field
-  expect map.first_side(field) fails :stale_field
-  expect map.sides(field) fails :stale_field
-  expect map.corners(field) fails :stale_field
-  expect map.neighbors(field) fails :stale_field
-  expect map.route_to_water(field) fails :stale_field
-  expect map.split(field, points([(5, 0), (5, 10)])) fails :stale_field
-  for other in before.fields() + [field] {
-    expect map.sides_facing(field, other) fails :stale_field
-    expect map.sides_facing(other, field) fails :stale_field
-    expect map.merge(field, other) fails :stale_field
-    expect map.merge(other, field) fails :stale_field
-  }
-
-  expect map == before
-}
+import ./samples { plan_of, square_map, twice_areas, two_fields }
 
 fn expect_expired_or(map: ParcelMap, field: Field, twice_area: i128) {
   if map.has_field(field) {
@@ -46,7 +26,7 @@ test "after a map is written out and loaded, an old handle names its own land or
   var (map, fields) = ParcelMap.load(row())
   map.merge(fields[0], fields[1])
   (again, new_fields) = ParcelMap.load(map.plan())
-  expect new_fields.map(field => again.twice_area(field)) == [600, 800, 1600]
+  expect twice_areas(again, new_fields) == [600, 800, 1600]
 
   expect_expired_or(again, fields[2], 800)
   expect_expired_or(again, fields[3], 1600)
@@ -63,7 +43,7 @@ test "so does a handle on a map of the same parcels in another order" {
 
 test "maps of different outlines refuse each other's field" {
   (large, large_field) = block()
-  small = square(10)
+  small = square_map(10)
   expect_expired(small, large_field)
   expect_expired(large, small.fields()[0])
 }
@@ -83,20 +63,16 @@ test "an undone field's handle is refused after another split, even one of the s
 }
 
 test "it's refused after the same cut, if a bend has changed what that takes off" {
-  var (map, fields) = ParcelMap.load(plan_of([
-    [(0, 0), (10, 0), (13, 10), (0, 10)],
-    [(10, 0), (20, 0), (20, 10), (13, 10)],
-  ]))
-
+  var (map, west, _, fence) = two_fields()
   cut = points([(5, 0), (5, 10)])
   saved = copy map
-  undone = map.split(fields[0], cut)
+  undone = map.split(west, cut)
   expect map.twice_area(undone) == 130
 
   map = saved
-  _ = map.bend(edge_between(map, (10, 0), (13, 10)), Point(12, 5))
-  new_field = map.split(fields[0], cut)
-  expect map.twice_area(new_field) == 135 and map.twice_area(fields[0]) == 100
+  _ = map.bend(fence, Point(12, 5))
+  new_field = map.split(west, cut)
+  expect map.twice_area(new_field) == 135 and map.twice_area(west) == 100
   expect_expired(map, undone)
 }
 

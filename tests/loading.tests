@@ -1,27 +1,21 @@
-// The cases that the owner gave for plans, and what a refused one tells its reader.
+// Loading plans, and what a refused one tells its reader.
 import parcels {
   Ditch, EdgeLimit, Mistake, ParcelMap, Plan, Point, Run, Segment, max_edges, room_of,
 }
 import ./plane { points }
-import ./samples { outline, plan_of }
+import ./samples { outline, plan_of, run, square, twice_areas }
 
 const canal = Ditch(7)
 
-fn run(ditch: u32, path: [(Int, Int)]) -> Run { Run { ditch: Ditch(ditch), path: points(path) } }
-
-fn square(x: Int, y: Int, size: Int) -> List<(Int, Int)> {
-  [(x, y), (x + size, y), (x + size, y + size), (x, y + size)]
-}
-
 // A long parcel in the south, facing a clockwise one and a closed one.
 fn three_parcels(runs: [Run] = []) -> Plan {
-  plan = plan_of([
+  outlines: List<List<(Int, Int)>> = [
     [(0, 0), (60, 0), (60, 20), (0, 20)],
     [(0, 20), (0, 50), (30, 50), (30, 20)],
     [(30, 20), (60, 20), (60, 50), (30, 50), (30, 20)],
-  ])
+  ]
 
-  Plan { ..plan, runs }
+  plan_of(outlines, runs)
 }
 
 // The triangle's long side passes through (5, 2).
@@ -48,7 +42,7 @@ fn mistake_in(plan: Plan, edge_limit: EdgeLimit = max_edges) -> Mistake {
 
 test "one long side faces two short ones" {
   (map, fields) = ParcelMap.load(three_parcels())
-  expect fields.map(field => map.twice_area(field)) == [2400, 1800, 1800]
+  expect twice_areas(map, fields) == [2400, 1800, 1800]
   expect map.boundaries().size == 10
   expect map.corners(fields[0]) == points([(0, 0), (60, 0), (60, 20), (30, 20), (0, 20)])
   for field in fields {
@@ -91,7 +85,7 @@ test "different ditches may meet or cross, but not share a length" {
 
 test "a corner has to be exactly on a slanted side" {
   (map, fields) = ParcelMap.load(slanted(2))
-  expect fields.map(field => map.twice_area(field)) == [40, 80, 60] and map.boundaries().size == 9
+  expect twice_areas(map, fields) == [40, 80, 60] and map.boundaries().size == 9
   expect mistake_in(slanted(1)) is :overlap(0, 1 | 2)
   expect mistake_in(slanted(3)) == :in_pieces(0, 1)
 }
@@ -123,7 +117,7 @@ test "a changed map is written out and loads as the same district" {
   _ = changed.split(fields[0], points([(20, 0), (20, 20)]))
   (again, _) = ParcelMap.load(changed.plan())
   for map in [changed, again] {
-    expect map.fields().map(field => map.twice_area(field)) == [800, 3600, 1600]
+    expect twice_areas(map, map.fields()) == [800, 3600, 1600]
     expect map.fields().map(field => map.corners(field).size) == [5, 7, 5]
     expect map.boundaries().size == 12
     course = map.course(canal).map(edge => map.boundary(edge))

@@ -1,9 +1,9 @@
 import parcels { ParcelMap }
 import ./plane { points }
-import ./samples { grid, outline, square }
+import ./samples { grid, outline, square_map }
 
 test "merging undoes a split, and takes away the junctions that it added" {
-  var map = square(4)
+  var map = square_map(4)
   left = map.fields()[0]
   path = each(points([(1, 0), (3, 4)]), points([(1, 0), (2, 2), (3, 0)]))
   right = map.split(left, path)
@@ -44,7 +44,7 @@ test "a field can't close a ring around another, even by a corner" {
 }
 
 test "nor at a junction that has more boundaries than either field has sides" {
-  var map = square(40)
+  var map = square_map(40)
   west = map.fields()[0]
   south = map.split(west, points([(0, 20), (40, 20)]))
   enclosed = map.split(west, points([(20, 20), (15, 25), (20, 30), (20, 40)]))
@@ -60,7 +60,7 @@ test "nor at a junction that has more boundaries than either field has sides" {
 }
 
 test "the handles of what was merged away don't find what takes their place" {
-  var map = square(4)
+  var map = square_map(4)
   field = map.fields()[0]
   absorbed = map.split(field, points([(0, 0), (4, 4)]))
   diagonal = map.sides_facing(field, absorbed)[0]

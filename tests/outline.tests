@@ -2,7 +2,7 @@ import parcels { Boundary, Edge, Field, Link, ParcelMap, Point }
 import random
 import ./frames { frames }
 import ./plane { points }
-import ./samples { edge_between, square }
+import ./samples { edge_between, square_map }
 
 test "an outline may go either way around, and may be closed" {
   triangle = points([(0, 0), (3, 0), (0, 3)])
@@ -61,7 +61,7 @@ test "the largest district has an exact area" {
 }
 
 test "a handle's four rotations are a boundary and a link, each in both directions" {
-  map = square(2)
+  map = square_map(2)
   field = map.fields()[0]
   south = edge_between(map, (0, 0), (2, 0))
   expect map.boundary(south).left == field and map.boundary(south).right is none
@@ -78,7 +78,7 @@ test "a handle's four rotations are a boundary and a link, each in both directio
 }
 
 test "a made-up handle is refused" (edge: Edge, field: Field) {
-  map = square(2)
+  map = square_map(2)
   expect map.has_edge(edge) == map.boundaries().has(edge.unturned())
   if not map.has_edge(edge) {
     expect map.next_around_origin(edge) fails :stale_edge

@@ -1,9 +1,10 @@
 import parcels { ParcelMap, Point, Refusal, Segment }
+import ./expectations { words_of }
 import ./plane { points }
-import ./samples { edge_between, outline, square }
+import ./samples { edge_between, outline, square_map }
 
 test "a field keeps the land on the left of a cut" {
-  var map = square(3)
+  var map = square_map(3)
   field = map.fields()[0]
   new_field = map.split(field, points([(0, 0), (3, 3)]))
   expect outline(map, field) == [(0, 0), (3, 3), (0, 3)]
@@ -12,7 +13,7 @@ test "a field keeps the land on the left of a cut" {
 }
 
 test "a cut that ends partway along a boundary gives the neighbor a corner too" {
-  var map = square(4)
+  var map = square_map(4)
   west = map.fields()[0]
   east = map.split(west, points([(2, 0), (2, 4)]))
   middle = edge_between(map, (2, 0), (2, 4))
@@ -23,7 +24,7 @@ test "a cut that ends partway along a boundary gives the neighbor a corner too" 
 }
 
 test "a cut may start and end on one side, in either direction" {
-  var map = square(4)
+  var map = square_map(4)
   field = map.fields()[0]
   start = each(0, 1)
   path = points([(start, 0), (2, 2), (3, 0)])
@@ -47,20 +48,14 @@ test "a sliver of half a square unit can be cut from the largest district" {
 }
 
 // Tries a cut of the west field, which the east one bites into.
-fn refusal_of(path: [(Int, Int)]) -> Text {
-  var map = square(8)
-  west = map.fields()[0]
-  _ = map.split(west, points([(6, 0), (3, 4), (6, 8)]))
-  before = copy map
-  _ = map.split(west, points(path)) catch refusal {
-    expect map == before
-    return "{refusal}"
-  }
-
-  "accepted"
+fn cut_west_field(path: [(Int, Int)]) -> Text {
+  var start = square_map(8)
+  west = start.fields()[0]
+  _ = start.split(west, points([(6, 0), (3, 4), (6, 8)]))
+  words_of(start, (edit map) => { _ = map.split(west, points(path)) })
 }
 
-test refusal_of {
+test cut_west_field {
   [(2, 0), (2, 8)]                 => "accepted"
   [(4, 0), (4, 8)]                 => "(4, 0) to (4, 8) would cross or touch (6, 0) to (3, 4)"
   [(3, 0), (3, 8)]                 => "(3, 0) to (3, 8) would cross or touch (6, 0) to (3, 4)"
@@ -74,7 +69,7 @@ test refusal_of {
 }
 
 test "a split that has no room is refused" {
-  var map = ParcelMap(points([(0, 0), (4, 0), (4, 4), (0, 4)]), edge_limit: 5)
+  var map = square_map(4, edge_limit: 5)
   field = map.fields()[0]
   expect map.split(field, points([(2, 0), (4, 4)])) fails :full
   expect map.add_junction(map.first_side(field), Point(2, 0)) fails :full
@@ -82,7 +77,7 @@ test "a split that has no room is refused" {
 }
 
 test "a junction can only be added partway along a boundary" {
-  var map = square(4)
+  var map = square_map(4)
   south = edge_between(map, (4, 0), (0, 0))
   expect map.add_junction(south, each(Point(5, 0), Point(1, 1))) fails :not_on_border(_)
   expect map.add_junction(south, each(Point(0, 0), Point(4, 0))) fails :repeated_point(_)

@@ -2,7 +2,7 @@ import bytes
 import json
 import parcels { Ditch, Plan, Run }
 import ./plane { points }
-import ./samples { edge_between, grid, square }
+import ./samples { edge_between, grid, square_map }
 
 test "a plan has each field's corners, in the order of the map's fields" {
   var (map, cells) = grid(3)
@@ -12,7 +12,7 @@ test "a plan has each field's corners, in the order of the map's fields" {
 }
 
 test "a plan has a run for each boundary that has a ditch" {
-  var map = square(4)
+  var map = square_map(4)
   map.dig(edge_between(map, (4, 0), (0, 0)), Ditch(7))
   map.dig(edge_between(map, (4, 0), (4, 4)), Ditch(8))
   map.dig(edge_between(map, (4, 4), (0, 4)), Ditch(9))
