@@ -75,6 +75,20 @@ test "a bend needs two free edge numbers" {
   expect tight.boundary(kept) == dry_boundary(Point(10, 0), Point(13, 10), west, east)
 }
 
+test "a bend is refused for the outer border, then a ditch, then a crossing, and then as full" {
+  var (map, west, east, fence) = two_fields(edge_limit: 8)
+  south = edge_between(map, (0, 0), (10, 0))
+  map.dig(fence, Ditch(7))
+  map.dig(south, Ditch(7))
+  expect map.bend(south, Point(5, 1)) fails :on_outer_border
+  expect map.bend(fence, Point(20, 5)) fails :ditch_in_the_way(7)
+
+  map.fill_in(fence)
+  expect map.bend(fence, Point(20, 5)) fails :crossing(_, _)
+  expect map.bend(fence, Point(12, 5)) fails :full
+  expect twice_areas(map, [west, east]) == [230, 170]
+}
+
 test "a surveyed field is halved between stakes on two of its sides" {
   var (map, fields) = ParcelMap.load(plan_of([
     [(0, -30000), (40000, -30000), (40127, 638), (312, -455)],

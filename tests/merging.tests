@@ -1,6 +1,6 @@
-import parcels { ParcelMap }
+import parcels { ParcelMap, Point }
 import ./plane { points }
-import ./samples { grid, outline, square_map }
+import ./samples { edge_between, grid, outline, square_map }
 
 test "merging undoes a split, and takes away the junctions that it added" {
   var map = square_map(4)
@@ -11,6 +11,17 @@ test "merging undoes a split, and takes away the junctions that it added" {
   map.merge(kept, absorbed)
   expect map.fields() == [kept] and map.boundaries().size == 4
   expect outline(map, kept) == [(0, 0), (4, 0), (4, 4), (0, 4)]
+}
+
+test "a merge takes away an added junction at the end of its boundary, and leaves one elsewhere" {
+  var map = square_map(10)
+  field = map.fields()[0]
+  _ = map.add_junction(edge_between(map, (0, 0), (10, 0)), Point(5, 0))
+  _ = map.add_junction(edge_between(map, (10, 0), (10, 10)), Point(10, 5))
+  east = map.split(field, points([(5, 0), (5, 10)]))
+  map.merge(field, east)
+  expect map.twice_area(field) == 200
+  expect outline(map, field) == [(0, 0), (10, 0), (10, 5), (10, 10), (0, 10)]
 }
 
 test "fields that touch only at a corner aren't neighbors" {

@@ -1,4 +1,4 @@
-import parcels { Boundary, Edge, Field, Link, ParcelMap, Point }
+import parcels { Boundary, Edge, Field, Link, ParcelMap, Plan, Point, Refusal, Segment }
 import random
 import ./frames { frames }
 import ./plane { points }
@@ -52,6 +52,30 @@ test "an outline has to fit the edge limit" {
   triangle = points([(0, 0), (3, 0), (0, 3)])
   expect ParcelMap(triangle, edge_limit: 3) succeeds
   expect ParcelMap(triangle, edge_limit: 2) fails :full
+}
+
+test "a new map checks its edge limit before its outline, and a plan does the reverse" {
+  bow_tie = points([(0, 0), (3, 3), (3, 0), (0, 3)])
+  crossing = Refusal.crossing(
+    Segment { from: Point(0, 0), to: Point(3, 3) },
+    Segment { from: Point(3, 0), to: Point(0, 3) },
+  )
+
+  expect ParcelMap(bow_tie, edge_limit: 3) fails :full
+  expect ParcelMap(bow_tie, edge_limit: 4) fails reason and reason == crossing
+  plan = Plan { parcels: [bow_tie], runs: [] }
+  expect ParcelMap.load(plan, edge_limit: 3) fails :bad_outline(0, reason) and reason == crossing
+}
+
+test "a closed, clockwise outline keeps its first corner, in a new map and in a loaded one" {
+  triangle = points([(3, 0), (0, 0), (0, 3), (3, 0)])
+  map = each(
+    ParcelMap(triangle, edge_limit: 3),
+    ParcelMap.load(Plan { parcels: [triangle], runs: [] }, edge_limit: 3).0,
+  )
+
+  expect map.corners(map.fields()[0]) == points([(3, 0), (0, 3), (0, 0)])
+  expect map.twice_area(map.fields()[0]) == 9
 }
 
 test "the largest district has an exact area" {

@@ -1,5 +1,5 @@
-import parcels { Ditch, Link, Point, Route }
-import ./samples { edge_between, grid }
+import parcels { Ditch, Field, Link, ParcelMap, Point, Route }
+import ./samples { edge_between, grid, plan_of, run, square }
 
 test "a map with no ditch has no routes" {
   (map, cells) = grid(2)
@@ -44,5 +44,26 @@ test "water doesn't pass through a corner" {
       expect distances[cells[x][y]] == x + y
       expect (try map.route_to_water(cells[x][y])).crossed.size == x + y
     }
+  }
+}
+
+test "each field goes to the nearest ditch that hasn't been filled in" {
+  row = List.filled_by(4, i => square(i * 10, 0, 10))
+  runs = [run(7, [(0, 0), (0, 10)]), run(8, [(40, 0), (40, 10)])]
+  var (map, fields) = ParcelMap.load(plan_of(row, runs))
+  expect_distances(map, fields, [0, 1, 1, 0])
+
+  map.fill_in(edge_between(map, (0, 0), (0, 10)))
+  expect_distances(map, fields, [3, 2, 1, 0])
+
+  map.fill_in(edge_between(map, (40, 0), (40, 10)))
+  expect map.distances_to_water() == [] and fields.all(field => map.route_to_water(field) is none)
+}
+
+fn expect_distances(map: ParcelMap, fields: [Field], expected: [Int]) {
+  distances = Map.of_pairs(map.distances_to_water())
+  for i, field in fields {
+    expect distances[field] == expected[i]
+    expect map.route_to_water(field)?.crossed.size == expected[i]
   }
 }
