@@ -2,8 +2,7 @@
 // is a small grid, so that cuts often hit corners and run along boundaries. Every point here is one
 // of that grid's, except on its way to or from the map.
 import parcels {
-  Ditch, Edge, EdgeLimit, Field, Link, Mistake, ParcelMap, Plan, Point, Refusal, Run, Segment,
-  max_edges, room_of,
+  Ditch, Edge, EdgeLimit, Field, Link, ParcelMap, Plan, Point, Segment, max_edges, room_of,
 }
 import random { Rng }
 import ./expectations { expect_expired }
@@ -117,7 +116,7 @@ test "so does a map that's written out and loaded again between changes" (seed: 
 
     written = trial.map.plan()
     before = copy trial.plain
-    expect trial.load(moved(written, point => trial.frame.find(point)), edge_limit)
+    expect trial.load(trial.frame.find_plan(written), edge_limit)
     expect trial.map.plan().parcels == written.parcels
     expect trial.plain.junctions == before.junctions and trial.plain.ditches == before.ditches
   }
@@ -126,7 +125,7 @@ test "so does a map that's written out and loaded again between changes" (seed: 
 test "a plan loads as the plain version does, or is refused for a mistake that it has" (seed: u64) {
   var trial = Trial(seed, max_edges)
   for _ in 0..trial.rng.below(150) { _ = trial.change(split_chance: 0.85) }
-  var sound = moved(trial.map.plan(), point => trial.frame.find(point))
+  var sound = trial.frame.find_plan(trial.map.plan())
   for _ in 0..60 {
     plan = random_plans.changed(edit trial.rng, sound)
     edge_limit =
@@ -198,7 +197,7 @@ fn Version.note_new_fields(edit self, edit given: List<(Field, Set<plane.Step>)>
 
 // A new map, of one parcel's outline or of them all, perhaps in another order.
 fn Trial.restarted(self) -> Trial {
-  var trial = copy self, plan = moved(@map.plan(), point => @frame.find(point))
+  var trial = copy self, plan = @frame.find_plan(@map.plan())
   if trial.rng.chance(0.5) { trial.rng.shuffle(edit plan.parcels) }
   if trial.rng.chance(0.7) {
     expect trial.load(plan, max_edges)
@@ -206,7 +205,7 @@ fn Trial.restarted(self) -> Trial {
   }
 
   corners = plan.parcels[0]
-  map = ParcelMap(corners.map(corner => @frame.place(corner)))
+  map = ParcelMap(@frame.place_all(corners))
   plain = plain_plan.map_of(Plan { parcels: [corners], runs: [] }, map.fields())
   Trial { rng: trial.rng, frame: @frame, width: @width, map, plain }
 }
@@ -219,7 +218,7 @@ fn Trial.new(seed: u64, edge_limit: EdgeLimit, scale: i32 = 1) -> Trial {
 
   var rng = random.new(seed)
   frame = pick(edit rng, frames)
-  map = ParcelMap(corners.map(corner => frame.place(corner)), edge_limit)
+  map = ParcelMap(frame.place_all(corners), edge_limit)
   fields = Map.of_pairs([(map.fields()[0], plane.ring_steps(corners))])
   plain = PlainMap { fields, junctions: Set.of(corners) }
   expect room_of(map) == edge_limit - corners.size
@@ -243,7 +242,7 @@ fn Trial.wear_out(edit self) {
   ])
   field = @map.fields()[0]
   for _ in 0..250 + @rng.below(6) {
-    half = @map.split(field, cut.map(point => @frame.place(point)))
+    half = @map.split(field, @frame.place_all(cut))
     @map.merge(field, half)
     @absorbed.push(half)
   }
@@ -251,9 +250,8 @@ fn Trial.wear_out(edit self) {
 
 // Starts again from a plan and compares everything, or returns false if the plan is refused.
 fn Trial.load(edit self, plan: Plan, edge_limit: EdgeLimit) -> Bool {
-  placed = moved(plan, point => @frame.place(point))
-  (map, fields) = ParcelMap.load(placed, edge_limit) catch mistake {
-    expect plain_plan.has_mistake(plan, edge_limit, @mistake_on_grid(mistake))
+  (map, fields) = ParcelMap.load(@frame.place_plan(plan), edge_limit) catch mistake {
+    expect plain_plan.has_mistake(plan, edge_limit, @frame.find_mistake(mistake))
     expect not plain_plan.is_sound(plan, edge_limit)
     return false
   }
@@ -274,13 +272,6 @@ fn Trial.load(edit self, plan: Plan, edge_limit: EdgeLimit) -> Bool {
   @check_water()
   @check_old_handles(copy @map)
   true
-}
-
-fn moved(plan: Plan, move: fn(Point) -> Point) -> Plan {
-  Plan {
-    parcels: plan.parcels.map(outline => outline.map(move)),
-    runs: plan.runs.map(run => Run { ditch: run.ditch, path: run.path.map(move) }),
-  }
 }
 
 // Tries a change, and then compares everything.
@@ -325,30 +316,6 @@ fn Trial.any_point(edit self) -> Point {
   Point(i32(@rng.below(@width + 1)), i32(@rng.below(@width + 1)))
 }
 
-fn Trial.on_grid(self, segment: Segment) -> Segment {
-  Segment { from: @frame.find(segment.from), to: @frame.find(segment.to) }
-}
-
-fn Trial.reason_on_grid(self, reason: Refusal) -> Refusal {
-  match reason {
-    :repeated_point(point) => :repeated_point(@frame.find(point))
-    :not_on_border(point) => :not_on_border(@frame.find(point))
-    :crossing(first, second) => :crossing(@on_grid(first), @on_grid(second))
-    else => reason
-  }
-}
-
-fn Trial.mistake_on_grid(self, mistake: Mistake) -> Mistake {
-  match mistake {
-    :bad_outline(parcel, reason) => :bad_outline(parcel, @reason_on_grid(reason))
-    :gap(corner) => :gap(@frame.find(corner))
-    :repeated_point(run, point) => :repeated_point(run, @frame.find(point))
-    :off_boundaries(run, leg) => :off_boundaries(run, @on_grid(leg))
-    :ditches_overlap(a, b, point) => :ditches_overlap(a, b, @frame.find(point))
-    else => mistake
-  }
-}
-
 fn Trial.split(edit self) -> Bool {
   field = pick(edit @rng, @map.fields())
   ring = copy @plain.fields[field]
@@ -362,11 +329,11 @@ fn Trial.cut(edit self, field: Field, path: [Point]) -> Bool {
   ring = copy @plain.fields[field]
   new_junctions = [path[0], path[path.size - 1]].count(end => not @plain.junctions.has(end))
   has_room = room_of(@map) >= path.size - 1 + new_junctions * 2
-  new_field = @map.split(field, path.map(point => @frame.place(point))) catch reason {
+  new_field = @map.split(field, @frame.place_all(path)) catch reason {
     expect if plane.is_cut(ring, path) {
       reason is :full and not has_room
     } else {
-      reasons.is_true_of_cut(@reason_on_grid(reason), ring, path)
+      reasons.is_true_of_cut(@frame.find_refusal(reason), ring, path)
     }
 
     return false
@@ -441,7 +408,7 @@ fn Trial.add_junction(edit self) -> Bool {
   point = pick(edit @rng, along + [@any_point()])
   has_room = room_of(@map) >= 2
   (first, second) = @map.add_junction(edge, @frame.place(point)) catch reason {
-    expect match @reason_on_grid(reason) {
+    expect match @frame.find_refusal(reason) {
       :repeated_point(given) => given == point and (point == boundary.from or point == boundary.to)
       :not_on_border(given) => given == point and not along.has(point)
       :full => not has_room and along.has(point) and not @plain.junctions.has(point)
@@ -468,7 +435,7 @@ fn Trial.bend(edit self, edge: Edge, point: Point) -> Bool {
   expected = if may_move { @plain.bent(line, point) } else { none }
   has_room = room_of(@map) >= 2
   (first, second) = @map.bend(edge, @frame.place(point)) catch refusal {
-    reason = @reason_on_grid(refusal)
+    reason = @frame.find_refusal(refusal)
     expect match reason {
       :on_outer_border => rings.size == 1
       :ditch_in_the_way(given) => rings.size == 2 and ditch == given
@@ -531,7 +498,7 @@ fn expect_same<T: Key + Copy>(actual: [T], expected: [T]) {
 
 fn Trial.ends(self, map: ParcelMap, edge: Edge) -> Segment {
   boundary = map.boundary(edge)
-  @on_grid(Segment { from: boundary.from, to: boundary.to })
+  @frame.find_segment(Segment { from: boundary.from, to: boundary.to })
 }
 
 fn Trial.steps_of(self, edges: [Edge]) -> List<plane.Step> {

@@ -1,6 +1,6 @@
 // The plain version only handles small coordinates. A frame puts its grid elsewhere in the plane,
 // by a linear map that keeps straight lines straight and left on the left.
-import parcels { Point }
+import parcels { Mistake, Plan, Point, Refusal, Run, Segment }
 
 // The grid's coordinates go from 0 to this.
 const grid_size = 12
@@ -32,6 +32,10 @@ pub fn Frame.place(self, point: Point) -> Point {
   )
 }
 
+pub fn Frame.place_all(self, path: [Point]) -> List<Point> { path.map(point => @place(point)) }
+
+pub fn Frame.place_plan(self, plan: Plan) -> Plan { moved(plan, point => @place(point)) }
+
 // The point of the grid that's placed here. There has to be one.
 pub fn Frame.find(self, placed: Point) -> Point {
   (x, y) = (i128(placed.x - @origin.0), i128(placed.y - @origin.1))
@@ -44,4 +48,37 @@ pub fn Frame.find(self, placed: Point) -> Point {
   point
 }
 
+pub fn Frame.find_segment(self, segment: Segment) -> Segment {
+  Segment { from: @find(segment.from), to: @find(segment.to) }
+}
+
+pub fn Frame.find_plan(self, plan: Plan) -> Plan { moved(plan, point => @find(point)) }
+
+pub fn Frame.find_refusal(self, reason: Refusal) -> Refusal {
+  match reason {
+    :repeated_point(point) => :repeated_point(@find(point))
+    :not_on_border(point) => :not_on_border(@find(point))
+    :crossing(first, second) => :crossing(@find_segment(first), @find_segment(second))
+    else => reason
+  }
+}
+
+pub fn Frame.find_mistake(self, mistake: Mistake) -> Mistake {
+  match mistake {
+    :bad_outline(parcel, reason) => :bad_outline(parcel, @find_refusal(reason))
+    :gap(corner) => :gap(@find(corner))
+    :repeated_point(run, point) => :repeated_point(run, @find(point))
+    :off_boundaries(run, leg) => :off_boundaries(run, @find_segment(leg))
+    :ditches_overlap(a, b, point) => :ditches_overlap(a, b, @find(point))
+    else => mistake
+  }
+}
+
 pub fn Frame.cell_area(self) -> i128 { i128(@east.0) * @north.1 - i128(@east.1) * @north.0 }
+
+fn moved(plan: Plan, move: fn(Point) -> Point) -> Plan {
+  Plan {
+    parcels: plan.parcels.map(outline => outline.map(move)),
+    runs: plan.runs.map(run => Run { ditch: run.ditch, path: run.path.map(move) }),
+  }
+}

@@ -20,7 +20,7 @@ test "any simple outline makes one field with just its corners and its area" (se
     grown.insert(rng.below(grown.size), Point(i32(rng.below(11)), i32(rng.below(11))))
     if Set.of(grown).size < grown.size { continue }
 
-    var outline = grown.map(corner => frame.place(corner))
+    var outline = frame.place_all(grown)
     twice_area = plane.twice_area(plane.ring_steps(grown))
     counterclockwise = if twice_area > 0 { copy outline } else { outline.reversed() }
     if rng.chance(0.5) { outline.reverse() }
