@@ -204,12 +204,10 @@ fn Trial.restarted(self) -> Trial {
     return trial
   }
 
-  corners = plan.parcels[0]
-  map = ParcelMap(@frame.place_all(corners))
-  plain = plain_plan.map_of(Plan { parcels: [corners], runs: [] }, map.fields())
-  Trial { rng: trial.rng, frame: @frame, width: @width, map, plain }
+  Trial.of_outline(trial.rng, @frame, @width, plan.parcels[0], max_edges)
 }
 
+// Starts from a square or from a notched field, in any of the frames.
 fn Trial.new(seed: u64, edge_limit: EdgeLimit, scale: i32 = 1) -> Trial {
   corners = each(
     points([(0, 0), (6, 0), (6, 6), (0, 6)]),
@@ -218,11 +216,26 @@ fn Trial.new(seed: u64, edge_limit: EdgeLimit, scale: i32 = 1) -> Trial {
 
   var rng = random.new(seed)
   frame = pick(edit rng, frames)
+  Trial.of_outline(rng, frame, 6 * scale, corners, edge_limit)
+}
+
+fn Trial.of_outline(
+  take rng: Rng,
+  frame: Frame,
+  width: Int,
+  corners: [Point],
+  edge_limit: EdgeLimit,
+) -> Trial {
   map = ParcelMap(frame.place_all(corners), edge_limit)
-  fields = Map.of_pairs([(map.fields()[0], plane.ring_steps(corners))])
-  plain = PlainMap { fields, junctions: Set.of(corners) }
   expect room_of(map) == edge_limit - corners.size
-  Trial { rng, frame, width: 6 * scale, map, plain }
+  Trial.of_map(rng, frame, width, map, Plan { parcels: [corners], runs: [] })
+}
+
+// Pairs a new map with the plain version of the plan that it should match, and compares the two.
+fn Trial.of_map(take rng: Rng, frame: Frame, width: Int, map: ParcelMap, plan: Plan) -> Trial {
+  var trial = Trial { rng, frame, width, map, plain: plain_plan.map_of(plan, map.fields()) }
+  trial.compare(before: map)
+  trial
 }
 
 // Draws and removes one cut until each of its ten edge numbers has only a few uses left.
@@ -259,29 +272,18 @@ fn Trial.load(edit self, plan: Plan, edge_limit: EdgeLimit) -> Bool {
   expect plain_plan.is_sound(plan, edge_limit) and fields == map.fields()
   expect room_of(map) == edge_limit - map.boundaries().size
   expect map.boundaries().all(edge => edge.generation() == 0)
-  self = Trial {
-    rng: @rng,
-    frame: @frame,
-    width: @width,
-    map,
-    plain: plain_plan.map_of(plan, fields),
-  }
-
-  @check_fields()
-  @check_boundaries()
-  @check_water()
-  @check_old_handles(copy @map)
+  self = Trial.of_map(@rng, @frame, @width, map, plan)
   true
 }
 
 // Tries a change, and then compares everything.
 fn Trial.check(edit self, change: fn(edit Trial) -> Bool) {
   before = copy @map
-  if not change(edit self) {
-    expect @map == before
-    return
-  }
+  if change(edit self) { @compare(before) } else { expect @map == before }
+}
 
+// Compares the map with the plain version, and with itself as it was before its last change.
+fn Trial.compare(edit self, before: ParcelMap) {
   expect total_area(@map) == total_area(before)
   @check_fields()
   @check_boundaries()
