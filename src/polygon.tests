@@ -33,7 +33,7 @@ test "a polygon that grows a corner at a time" (seed: u32) {
   }
 }
 
-test "one bent tooth is found in a comb of thousands" {
+test "one crooked tooth is found in a comb of thousands" {
   teeth = 2000
   var corners = plane.points(List.filled_by(teeth * 2 + 1, i => (i % 2 * 9000, i + i % 2 * 9000)))
   corners.push(Point(-1, 0))

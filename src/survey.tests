@@ -11,9 +11,9 @@ test "every path of up to three legs is judged as the plain version judges it, b
   corners = notched_field()
   ring = plane.ring_steps(corners)
   grid = plane.points(List.filled_by(30, i => (i % 5, i / 5 - 1)))
-  bends = each(0..=2)
-  for code in 0..grid.size.pow(bends) {
-    middle = List.filled_by(bends, i => grid[code / grid.size.pow(i) % grid.size])
+  inner_corners = each(0..=2)
+  for code in 0..grid.size.pow(inner_corners) {
+    middle = List.filled_by(inner_corners, i => grid[code / grid.size.pow(i) % grid.size])
     for first in ring {
       for last in ring {
         path = [first.from] + middle + [last.from]
@@ -29,7 +29,7 @@ test "every path of up to three legs is judged as the plain version judges it, b
   }
 }
 
-test "a path that grows a bend at a time, until it needs the sweep" (seed: u32) {
+test "a path that grows a corner at a time, until it needs the sweep" (seed: u32) {
   corners = notched_field().map(corner => Point(corner.x * 4, corner.y * 4))
   ring = plane.ring_steps(corners)
   var rng = random.new(seed), path = plane.points([(0, 5), (16, 5)])

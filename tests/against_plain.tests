@@ -14,7 +14,7 @@ test "a map agrees with the plain version through splits, merges, bends and digg
   }
 }
 
-test "so does a map that's nearly full, while its edge numbers retire" (seed: u64) {
+test "a nearly full map agrees with the plain version while its edge numbers retire" (seed: u64) {
   var trial = Trial(seed, edge_limit: 26)
   trial.wear_out()
 
@@ -27,17 +27,19 @@ test "so does a map that's nearly full, while its edge numbers retire" (seed: u6
   expect numbers_in_service(trial.map) < 26
 }
 
-test "so does a cut of so many legs that it's checked by a sweep" (seed: u64) {
+test "a cut that's long enough for the sweep is judged as the plain version judges it" (seed: u64) {
   try_long_cuts(seed)
 }
 
-test "so does one where the first splits leave only narrow fields" { try_long_cuts(2_147_483_649) }
+test "a long cut is found and judged even if the first splits leave only narrow fields" {
+  try_long_cuts(2_147_483_649)
+}
 
 fn try_long_cuts(seed: u64) {
   var trial = Trial(seed, max_edges, scale: 2), accepted = 0
   for _ in 0..4 { trial.check_any_change(split_chance: 0.7) }
 
-  // Each sound cut grows by one more bend, and is tried on a copy once it's long enough.
+  // Each sound cut grows by one more corner, and is tried on a copy once it's long enough.
   var field = largest_field(trial.map), path = List<Point>(), tries = 0
   while accepted < 2 {
     // Even the largest field may be too narrow for such a cut, so fields merge until one isn't.
@@ -67,7 +69,7 @@ fn try_long_cuts(seed: u64) {
   }
 }
 
-test "so does a boundary that's bent through each point of the grid" (seed: u64) {
+test "a bend through each point of the grid agrees with the plain version" (seed: u64) {
   var trial = Trial(seed, max_edges)
   for _ in 0..8 {
     for _ in 0..10 { _ = changes.at_random(edit trial, split_chance: 0.6) }
@@ -85,7 +87,7 @@ test "so does a boundary that's bent through each point of the grid" (seed: u64)
   }
 }
 
-test "so does a map that's written out and loaded again between changes" (seed: u64) {
+test "a map agrees with the plain version when it's reloaded between changes" (seed: u64) {
   edge_limit = each(26, max_edges)
   var trial = Trial(seed, edge_limit)
   for _ in 0..12 {
@@ -114,7 +116,9 @@ test "a plan loads as the plain version does, or is refused for a mistake that i
   }
 }
 
-test "so does a plan of a few polygons that are put anywhere" (seed: u64) {
+test "a plan of polygons that are put anywhere is judged as the plain version judges it" (
+  seed: u64,
+) {
   var trial = Trial(seed, max_edges), sound = Plan { parcels: [], runs: [] }
   for _ in 0..300 {
     plan = random_plans.grown(edit trial.rng, sound)

@@ -35,7 +35,7 @@ test "after a map is written out and loaded, an old handle names its own land or
   expect map.twice_area(fields[0]) == 600
 }
 
-test "so does a handle on a map of the same parcels in another order" {
+test "on a map of the same parcels in another order, a handle names its own land or none" {
   (map, fields) = ParcelMap.load(row())
   (backward, _) = ParcelMap.load(Plan { parcels: row().parcels.reversed(), runs: [] })
   for field in fields { expect_expired_or(backward, field, map.twice_area(field)) }
@@ -62,7 +62,7 @@ test "an undone field's handle is refused after another split, even one of the s
   expect_expired(map, undone)
 }
 
-test "it's refused after the same cut, if a bend has changed what that takes off" {
+test "an undone field's handle is refused after the same cut, if a bend has changed its land" {
   var (map, west, _, fence) = two_fields()
   cut = points([(5, 0), (5, 10)])
   saved = copy map

@@ -54,7 +54,7 @@ test "a field can't close a ring around another, even by a corner" {
   expect map.merge(horseshoe, cells[1][2]) succeeds
 }
 
-test "nor at a junction that has more boundaries than either field has sides" {
+test "a field can't close a ring at a junction of more boundaries than either field has sides" {
   var map = square_map(40)
   west = map.fields()[0]
   south = map.split(west, points([(0, 20), (40, 20)]))

@@ -37,10 +37,10 @@ pub fn is_true_of_outline(reason: Refusal, corners: [Point]) -> Bool {
       closed = corners + [corners[0]]
       positions(closed, a).any(i => positions(closed, b).any(k => {
         (low, high) = (min(i, k), max(i, k))
-        var bends = List<Point>()
-        if high - low == 1 { bends.push(corners[high]) }
-        if high - low == corners.size - 1 { bends.push(corners[0]) }
-        i != k and meet_apart_from(a, b, bends)
+        var joints = List<Point>()
+        if high - low == 1 { joints.push(corners[high]) }
+        if high - low == corners.size - 1 { joints.push(corners[0]) }
+        i != k and meet_apart_from(a, b, joints)
       }))
     }
     else => false
@@ -60,8 +60,8 @@ fn leg_clashes(ring: [Step], path: [Point], leg: Segment, other: Segment) -> Boo
     if i == last { tips.push(path[last + 1]) }
     if is_border and meet_apart_from(leg, other, tips) { return true }
     for k in positions(path, other) {
-      bend: List<Point> = if (i - k).abs() == 1 { [path[max(i, k)]] } else { [] }
-      if k != i and meet_apart_from(leg, other, bend) { return true }
+      joint: List<Point> = if (i - k).abs() == 1 { [path[max(i, k)]] } else { [] }
+      if k != i and meet_apart_from(leg, other, joint) { return true }
     }
   }
 

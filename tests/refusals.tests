@@ -21,7 +21,7 @@ test "a map of four boundaries isn't said to have reached a limit of a hundred" 
   expect map.boundaries().size == 4
 }
 
-test "nor is a new map that's under its limit, whichever call has no room" {
+test "a new map that's under its limit isn't said to have reached it, whichever call has no room" {
   expect square_map(4, edge_limit: 3) fails refusal and "{refusal}" == no_room
 
   start = square_map(4, edge_limit: 5)

@@ -7,7 +7,7 @@ test "a map with no ditch has no routes" {
   expect map.distances_to_water() == []
 }
 
-test "nor has one whose last ditch is filled in, though that was divided and joined" {
+test "a map has no routes once its last ditch is filled in, though that was divided and joined" {
   var (map, cells) = grid(2)
   map.dig(edge_between(map, (0, 0), (2, 0)), Ditch(1))
   map.dig(edge_between(map, (4, 0), (4, 2)), Ditch(2))
