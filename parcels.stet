@@ -12,7 +12,7 @@ import ./src/field_table { FieldTable, outside }
 import ./src/geometry
 import ./src/layout
 import ./src/mesh { Mesh, Side, is_either_way }
-import ./src/plan as plans
+import ./src/plan { is_path }
 import ./src/polygon
 import ./src/refusal
 import ./src/survey
@@ -26,9 +26,9 @@ pub type EdgeLimit = mesh.EdgeLimit
 pub type Ditch = mesh.Ditch
 pub type Field = field_table.Field
 pub type Refusal = refusal.Refusal
-pub type Plan = plans.Plan
-pub type Run = plans.Run
-pub type Mistake = plans.Mistake
+pub type Plan = plan.Plan
+pub type Run = plan.Run
+pub type Mistake = plan.Mistake
 
 // The most edge numbers that a map can have, since a handle has 22 bits for one.
 pub const max_edges = edges.max_edges
@@ -83,7 +83,7 @@ pub fn ParcelMap.new(outline: [Point], edge_limit: EdgeLimit = max_edges) -> Par
   var district = Mesh(edge_limit), table = FieldTable()
   number = table.next_number()
   _ = table.add(district.add_ring(corners, number, outside), polygon.fingerprint(outline))
-  proof mesh.path_runs_both_ways(district, closed(outline), corners, number, outside)
+  proof mesh.path_goes_both_ways(district, closed(outline), corners, number, outside)
   ParcelMap { mesh: district, field_table: table, courses: Courses() }
 }
 

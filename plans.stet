@@ -33,7 +33,7 @@ pub fn ParcelMap.load(plan: Plan, edge_limit: EdgeLimit = max_edges) -> (ParcelM
   // The mistakes that need no geometry are never missed or made up.
   claim (fails :no_parcels) == plan.parcels.is_empty()
   claim if succeeds {
-    every run in plan.runs { plans.is_path(run.path) }
+    every run in plan.runs { is_path(run.path) }
   }
 
   claim if fails :short_run(run) { plan.has_short_run(run) }

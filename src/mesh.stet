@@ -139,7 +139,7 @@ pub inline fn Mesh.left(self, edge: Edge) -> u32 {
 fn Mesh.set_left_until(edit self, first: Edge, stop: Edge, field: u32) {
   proved require @is_linked() and @is_side(first) and @ring(first).has(stop)
   claim terminates
-  claim @is_linked() and @is_relabeled(old self, (old self).run(first, stop), field)
+  claim @is_linked() and @is_relabeled(old self, (old self).arc(first, stop), field)
 
   spec ring = @ring(first)
   spec end = ring.find(stop) else 0

@@ -43,13 +43,13 @@ pub fn Mesh.divide(edit self, side: Edge, point: Point) -> (Edge, Edge) {
     @add_path([segment.from, point, segment.to], @left(side), @right(side))
   proof unfold @has_legs(old self, _legs, whole.left, whole.right)
   prove _legs == [first, last] and not is_either_way(first, last)
-  prove @has_run(old self, first, last)
+  prove @has_loose_chain(old self, first, last)
   prove @side(first) == Side { ..whole, to: point, ditch: none }
   prove @side(last) == Side { ..whole, from: point, ditch: none }
   @set_ditch(first, @ditch(side))
   @set_ditch(last, @ditch(side))
   spec drawn = self
-  prove @has_run(old self, first, last)
+  prove @has_loose_chain(old self, first, last)
   prove @side(first) == Side { ..whole, to: point } and @side(last) == Side { ..whole, from: point }
   @splice(side, first)
   spec halfway = self
@@ -64,7 +64,7 @@ pub fn Mesh.divide(edit self, side: Edge, point: Point) -> (Edge, Edge) {
 
 // Replaces two boundaries that make one straight line with a single one.
 pub fn Mesh.join(edit self, first: Edge, last: Edge) -> Edge {
-  proved require @is_sound() and @is_side(first) and @is_run(first, last)
+  proved require @is_sound() and @is_side(first) and @leads_only_to(first, last)
   proved require @side(first).from != @side(last).to
   claim @is_sound() and @has_replaced(old self, first, last, result, result)
   claim @side(result) == Side { ..(old self).side(first), to: (old self).side(last).to }
@@ -73,7 +73,7 @@ pub fn Mesh.join(edit self, first: Edge, last: Edge) -> Edge {
   whole = @add(segment, @left(first), @right(first))
   @set_ditch(whole, @ditch(first))
   spec drawn = self
-  prove @has_run(old self, whole, whole)
+  prove @has_loose_chain(old self, whole, whole)
   @splice(first, whole)
   spec halfway = self
   @splice(last.reversed(), whole.reversed())
@@ -105,8 +105,8 @@ pub fn Mesh.cut(edit self, start: Edge, end: Edge, path: [Point], new_field: u32
     and @side(result).right == new_field
 
   field = @left(start)
-  spec run = @run(start, end)
-  proof run_has_two_ends(self, start, end)
+  spec arc = @arc(start, end)
+  proof arc_has_two_ends(self, start, end)
   @set_left_until(start, end, new_field)
   spec parted = self
   chain = @add_path(path, field, new_field)
@@ -121,7 +121,7 @@ pub fn Mesh.cut(edit self, start: Edge, end: Edge, path: [Point], new_field: u32
     bridging_links(parted, drawn, halfway, self, chain.legs, path, field, new_field, start, end)
     legs_follow_path(parted, drawn, self, chain.legs, path, field, new_field)
     legs_are_new(old self, parted, self, chain.legs, field, new_field)
-    cutting_is_sound(old self, self, chain.legs, run, start, end, new_field)
+    cutting_is_sound(old self, self, chain.legs, arc, start, end, new_field)
   }
 
   chain.first
@@ -142,7 +142,7 @@ pub fn Mesh.erase(edit self, stretch: [Edge]) -> (Edge, Edge) {
 
   from_start = @next_side(stretch[0].reversed())
   from_end = @next_side(stretch[stretch.size - 1])
-  spec rest = @run(from_end, stretch[0])
+  spec rest = @arc(from_end, stretch[0])
   proof rest_of_field(self, stretch)
   proof stretch_is_strand(self, stretch)
   @set_left_until(from_end, stretch[0], @right(stretch[0]))
@@ -189,7 +189,7 @@ pub fn Mesh.is_stretch(self, sides: [Edge]) -> Bool {
 
 // Whether `next` comes after `side`, at a junction that has no other boundary.
 pub fn Mesh.is_only_way_on(self, side: Edge, next: Edge) -> Bool {
-  claim result == @is_run(side, next)
+  claim result == @leads_only_to(side, next)
 
   @next_side(side) == next and @next_side(next.reversed()) == side.reversed()
 }

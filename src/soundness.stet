@@ -128,7 +128,7 @@ pub proof fn both_directions(mesh: Mesh, edge: Edge) {
 }
 
 // One side leads to the other, at a junction that has no third boundary.
-pub spec fn Mesh.is_run(self, side: Edge, next: Edge) -> Bool {
+pub spec fn Mesh.leads_only_to(self, side: Edge, next: Edge) -> Bool {
   @after(side) == next and @after(next.reversed()) == side.reversed()
 }
 
@@ -253,7 +253,7 @@ pub spec fn Mesh.is_whole_stretch(self, sides: [Edge]) -> Bool {
   last = sides.last() else return false
   (left, right) = (@side(sides[0]).left, @side(sides[0]).right)
   @lists_facing(sides, left, right)
-    and (every i in 1..sides.size { @is_run(sides[i - 1], sides[i]) })
+    and (every i in 1..sides.size { @leads_only_to(sides[i - 1], sides[i]) })
     and @side(@after(last)).right != right
     and @side(@after(sides[0].reversed())).right != left
 }

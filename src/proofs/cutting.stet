@@ -102,12 +102,12 @@ proof fn bridging_links(
   legs_stay(was, drawn, now, legs, left, right)
 }
 
-// The run is now the new field's, and the legs lie between the two.
+// The arc is now the new field's, and the legs lie between the two.
 spec fn Mesh.is_cut_along(
   self,
   was: Mesh,
   legs: [Edge],
-  run: [Edge],
+  arc: [Edge],
   start: Edge,
   end: Edge,
   new_field: u32,
@@ -116,13 +116,13 @@ spec fn Mesh.is_cut_along(
     and was.is_side(end)
     and was.side(start).left == was.side(end).left
     and not was.has_field(new_field)
-    and was.runs_between(run, start, end)
+    and was.is_arc(arc, start, end)
     and legs.size > 0
     and @is_bridged(was, legs[0], legs[legs.size - 1], start, end)
     and @has_legs(was, legs, was.side(start).left, new_field)
     and every edge: Edge {
       if was.is_side(edge) {
-        @is_side(edge) and @side(edge) == relabeled(was, edge, run, new_field)
+        @is_side(edge) and @side(edge) == relabeled(was, edge, arc, new_field)
       }
     }
 }
@@ -145,7 +145,7 @@ proof fn legs_follow_path(
   claim now.has_path(path, left, right)
 }
 
-pub proof fn path_runs_both_ways(mesh: Mesh, path: [Point], back: [Point], left: u32, right: u32) {
+pub proof fn path_goes_both_ways(mesh: Mesh, path: [Point], back: [Point], left: u32, right: u32) {
   require mesh.has_path(back, left, right)
   claim if back == path.reversed() { mesh.has_path(path, right, left) }
 
@@ -154,12 +154,12 @@ pub proof fn path_runs_both_ways(mesh: Mesh, path: [Point], back: [Point], left:
       mesh.has_side(Side { from: path[i - 1], to: path[i], left: right, right: left, ditch: none })
     } by {
       prove back[path.size - i - 1] == path[i] and back[path.size - i] == path[i - 1]
-      side_runs_both_ways(mesh, Side { from: path[i], to: path[i - 1], left, right, ditch: none })
+      side_goes_both_ways(mesh, Side { from: path[i], to: path[i - 1], left, right, ditch: none })
     }
   }
 }
 
-proof fn side_runs_both_ways(mesh: Mesh, side: Side) {
+proof fn side_goes_both_ways(mesh: Mesh, side: Side) {
   require mesh.has_side(side)
   claim mesh.has_side(side.reversed())
 }
@@ -168,14 +168,14 @@ proof fn cutting_is_sound(
   was: Mesh,
   now: Mesh,
   legs: [Edge],
-  run: [Edge],
+  arc: [Edge],
   start: Edge,
   end: Edge,
   new_field: u32,
 ) {
   spec field = was.side(start).left
 
-  require was.is_sound(), now.is_linked(), now.is_cut_along(was, legs, run, start, end, new_field)
+  require was.is_sound(), now.is_linked(), now.is_cut_along(was, legs, arc, start, end, new_field)
 
   claim now.is_sound() and now.is_split(was, field, new_field)
 
@@ -194,7 +194,7 @@ proof fn cutting_is_sound(
     }
   } by {
     if was.is_side(edge) {
-      old_side_stays_labeled(was, now, legs, run, start, end, new_field, edge)
+      old_side_stays_labeled(was, now, legs, arc, start, end, new_field, edge)
     } else {
       // The path leads on to the sides that leave its two ends.
       prove now.side(end).left == field and now.side(start).left == new_field
@@ -210,7 +210,7 @@ proof fn cutting_is_sound(
     }
   } by {
     ring_is_closed(now, a)
-    cutting_connects(was, now, legs, run, start, end, new_field, now.ring(a), a, b)
+    cutting_connects(was, now, legs, arc, start, end, new_field, now.ring(a), a, b)
   }
 }
 
@@ -218,7 +218,7 @@ proof fn old_side_stays_labeled(
   was: Mesh,
   now: Mesh,
   legs: [Edge],
-  run: [Edge],
+  arc: [Edge],
   start: Edge,
   end: Edge,
   new_field: u32,
@@ -226,12 +226,12 @@ proof fn old_side_stays_labeled(
 ) {
   require was.is_linked(),
     was.is_labeled(),
-    now.is_cut_along(was, legs, run, start, end, new_field),
+    now.is_cut_along(was, legs, arc, start, end, new_field),
     was.is_side(edge)
   claim now.side(now.after(edge)).left == now.side(edge).left
     and now.side(edge).left != now.side(edge).right
 
-  // The sides that led into the run and out of it now lead along the path.
+  // The sides that led into the arc and out of it now lead along the path.
   (next, last) = (was.after(edge), legs[legs.size - 1])
   legs_lead_on(was, now, legs, was.side(start).left, new_field)
   prove now.side(last).right == new_field and now.side(last.reversed()).left == new_field
@@ -243,7 +243,7 @@ proof fn cutting_connects(
   was: Mesh,
   now: Mesh,
   legs: [Edge],
-  run: [Edge],
+  arc: [Edge],
   start: Edge,
   end: Edge,
   new_field: u32,
@@ -252,7 +252,7 @@ proof fn cutting_connects(
   b: Edge,
 ) {
   require was.is_sound(),
-    now.is_cut_along(was, legs, run, start, end, new_field),
+    now.is_cut_along(was, legs, arc, start, end, new_field),
     now.is_closed(group)
   require now.is_side(a), now.is_side(b), now.side(a).left == now.side(b).left
   claim group.has(a) == group.has(b)

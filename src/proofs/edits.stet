@@ -157,7 +157,7 @@ spec fn Mesh.has_legs(self, was: Mesh, legs: [Edge], left: u32, right: u32) -> B
         and @side(leg).right == right
         and @side(leg).ditch is none
     })
-    and (every i in 1..legs.size { @is_run(legs[i - 1], legs[i]) })
+    and (every i in 1..legs.size { @leads_only_to(legs[i - 1], legs[i]) })
     and every edge: Edge {
       if @is_side(edge) and not was.is_side(edge) { legs.has(edge) or legs.has(edge.reversed()) }
     }
@@ -208,7 +208,7 @@ proof fn legs_lead_on(was: Mesh, now: Mesh, legs: [Edge], left: u32, right: u32)
     i == 0 or now.side(now.after(legs[i].reversed())).left == right
   } by {
     if i > 0 {
-      prove now.is_run(legs[i - 1], legs[i]) and now.is_side(legs[i - 1])
+      prove now.leads_only_to(legs[i - 1], legs[i]) and now.is_side(legs[i - 1])
     }
   }
 }
@@ -227,7 +227,7 @@ proof fn legs_stay(was: Mesh, drawn: Mesh, now: Mesh, legs: [Edge], left: u32, r
 
   claim now.has_legs(was, legs, left, right)
 
-  prove every i in 1..legs.size { now.is_run(legs[i - 1], legs[i]) } by {
+  prove every i in 1..legs.size { now.leads_only_to(legs[i - 1], legs[i]) } by {
     prove drawn.is_side(legs[i])
       and drawn.is_side(legs[i - 1])
       and drawn.is_side(legs[0])
@@ -298,7 +298,7 @@ proof fn legs_grow(
 ) {
   require legs.size > 0,
     shorter.has_legs(was, legs, left, right),
-    now.is_run(legs[legs.size - 1], leg)
+    now.leads_only_to(legs[legs.size - 1], leg)
   require not was.is_side(leg), not shorter.is_side(leg), now.is_side(leg)
   require now.side(leg).left == left, now.side(leg).right == right, now.side(leg).ditch is none
   require every edge: Edge {
@@ -319,15 +319,15 @@ proof fn legs_grow(
 
   // No earlier leg is the last one, in either direction, so each still leads where it did.
   unfold shorter.has_legs(was, legs, left, right)
-  prove every i in 1..legs.size { now.is_run(legs[i - 1], legs[i]) } by {
+  prove every i in 1..legs.size { now.leads_only_to(legs[i - 1], legs[i]) } by {
     prove shorter.is_side(legs[i])
       and shorter.is_side(legs[i - 1])
       and shorter.is_side(legs[legs.size - 1])
   }
 }
 
-// The sides from `first` up to `stop`, which isn't included.
-spec fn Mesh.run(self, first: Edge, stop: Edge) -> [Edge] {
+// The part of a ring from `first` up to `stop`, which isn't included.
+spec fn Mesh.arc(self, first: Edge, stop: Edge) -> [Edge] {
   ring = @ring(first)
   ring[..(ring.find(stop) else 0)]
 }

@@ -12,7 +12,7 @@ spec fn Mesh.is_strand(self, sides: [Edge]) -> Bool {
         and not is_either_way(from_start, edge)
         and not is_either_way(from_end, edge)
     })
-    and every i in 1..sides.size { @is_run(sides[i - 1], sides[i]) }
+    and every i in 1..sides.size { @leads_only_to(sides[i - 1], sides[i]) }
 }
 
 // These sides are gone, and what led into them at either end leads on at the same junction.
@@ -56,7 +56,7 @@ proof fn strand_shrinks_by(was: Mesh, longer: Mesh, now: Mesh, gone: [Edge], sid
     longer.after(side) == was.after(side)
   require if gone.last() is some(last) {
     was.is_side(last)
-      and was.is_run(last, side)
+      and was.leads_only_to(last, side)
       and not is_either_way(was.after(gone[0].reversed()), side)
   }
 
@@ -92,7 +92,7 @@ proof fn strand_stays(was: Mesh, now: Mesh, sides: [Edge]) {
 // The walk from the stretch's end around to its start has all of the field's other sides.
 proof fn rest_of_field(mesh: Mesh, stretch: [Edge]) {
   spec from_end = mesh.after(stretch[stretch.size - 1])
-  spec rest = mesh.run(from_end, stretch[0])
+  spec rest = mesh.arc(from_end, stretch[0])
 
   require mesh.is_sound(), mesh.is_whole_stretch(stretch)
 
@@ -105,7 +105,7 @@ proof fn rest_of_field(mesh: Mesh, stretch: [Edge]) {
   }
 
   walk_has_two_ends(mesh, stretch)
-  run_has_two_ends(mesh, from_end, stretch[0])
+  arc_has_two_ends(mesh, from_end, stretch[0])
   prove every edge: Edge {
     if mesh.is_side(edge) and mesh.side(edge).left == mesh.side(stretch[0]).left {
       rest.has(edge) != stretch.has(edge)
@@ -309,13 +309,14 @@ proof fn stretch_has_two_exits(was: Mesh, now: Mesh, stretch: [Edge]) {
     if stretch.find(previous) is some(at) {
       // It isn't the last, which leads on to another neighbor.
       prove at + 1 < stretch.size
-      prove was.is_run(stretch[at], stretch[at + 1])
+      prove was.leads_only_to(stretch[at], stretch[at + 1])
     }
   }
 }
 
 proof fn stretch_leads_on(mesh: Mesh, stretch: [Edge], edge: Edge) {
-  require stretch.size > 0, every i in 1..stretch.size { mesh.is_run(stretch[i - 1], stretch[i]) }
+  require stretch.size > 0,
+    every i in 1..stretch.size { mesh.leads_only_to(stretch[i - 1], stretch[i]) }
   require stretch.has(edge) or stretch.has(edge.reversed())
   require edge != stretch[stretch.size - 1], edge != stretch[0].reversed(), mesh.is_side(edge)
   claim stretch.has(mesh.after(edge)) or stretch.has(mesh.after(edge).reversed())

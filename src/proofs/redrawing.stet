@@ -2,7 +2,7 @@
 // ring, this takes a ring of the new mesh, and shows that it has all of the field's sides or none.
 part of mesh
 
-// A straight run from `first` to `last` has been replaced by one from `new_first` to `new_last`.
+// A chain from `first` to `last` has been replaced by one from `new_first` to `new_last`.
 // Each has one boundary or two.
 spec fn Mesh.is_redrawn(
   self,
@@ -13,8 +13,8 @@ spec fn Mesh.is_redrawn(
   new_last: Edge,
 ) -> Bool {
   @has_replaced(was, first, last, new_first, new_last)
-    and (first == last or was.is_run(first, last))
-    and (new_first == new_last or @is_run(new_first, new_last))
+    and (first == last or was.leads_only_to(first, last))
+    and (new_first == new_last or @leads_only_to(new_first, new_last))
     and @after(new_last) == was.after(last)
     and @after(new_first.reversed()) == was.after(first.reversed())
     and every edge: Edge {
@@ -32,21 +32,21 @@ spec fn Mesh.is_redrawn(
     }
 }
 
-// The mesh has gained a run of one boundary or two, and the others are as they were.
+// The mesh has gained a chain of one boundary or two, and the others are as they were.
 spec fn Mesh.has_gained(self, was: Mesh, first: Edge, last: Edge) -> Bool {
   not was.is_side(first)
     and not was.is_side(last)
     and @is_side(first)
     and @is_side(last)
-    and (first == last or @is_run(first, last))
+    and (first == last or @leads_only_to(first, last))
     and first != last.reversed()
     and every edge: Edge {
       is_either_way(edge, first) or is_either_way(edge, last) or @agrees_with(was, edge)
     }
 }
 
-// That run isn't joined to anything yet.
-spec fn Mesh.has_run(self, was: Mesh, first: Edge, last: Edge) -> Bool {
+// That chain isn't joined to anything yet.
+spec fn Mesh.has_loose_chain(self, was: Mesh, first: Edge, last: Edge) -> Bool {
   @has_gained(was, first, last)
     and @after(last) == last.reversed()
     and @after(first.reversed()) == first
@@ -55,7 +55,7 @@ spec fn Mesh.has_run(self, was: Mesh, first: Edge, last: Edge) -> Bool {
     }
 }
 
-// It has been joined at both ends, beside the run that it will replace.
+// It has been joined at both ends, beside the chain that it will replace.
 spec fn Mesh.is_beside(
   self,
   was: Mesh,
@@ -96,7 +96,7 @@ proof fn attaching_links(
     was.is_side(first),
     was.is_side(last),
     first != last.reversed(),
-    drawn.has_run(was, new_first, new_last)
+    drawn.has_loose_chain(was, new_first, new_last)
   require halfway.has_boundaries_of(drawn), halfway.is_spliced(drawn, first, new_first)
   require now.has_boundaries_of(halfway),
     now.is_spliced(halfway, last.reversed(), new_last.reversed())
@@ -138,7 +138,7 @@ proof fn joining_redraws(
   require was.is_linked(),
     was.is_labeled(),
     was.is_side(first),
-    was.is_run(first, last),
+    was.leads_only_to(first, last),
     was.side(first).from != was.side(last).to
   require attached.is_beside(was, first, last, whole, whole),
     shorter.is_without(attached, first),

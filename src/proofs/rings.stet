@@ -78,52 +78,52 @@ proof fn spreads_from_first(marks: [Bool]) {
   claim every i in 0..marks.size { marks[i] }
 }
 
-// A run is only entered at its first side, and only left for `stop`.
-spec fn Mesh.runs_between(self, run: [Edge], first: Edge, stop: Edge) -> Bool {
-  run.has(first)
-    and not run.has(stop)
-    and (every edge in run { @is_side(edge) and @side(edge).left == @side(first).left })
+// An arc is only entered at its first side, and only left for `stop`.
+spec fn Mesh.is_arc(self, arc: [Edge], first: Edge, stop: Edge) -> Bool {
+  arc.has(first)
+    and not arc.has(stop)
+    and (every edge in arc { @is_side(edge) and @side(edge).left == @side(first).left })
     and every edge: Edge {
       next = @after(edge)
       if @is_side(edge) {
-        run.has(edge) == (next == stop or (next != first and run.has(next)))
+        arc.has(edge) == (next == stop or (next != first and arc.has(next)))
       }
     }
 }
 
-proof fn run_has_two_ends(mesh: Mesh, first: Edge, stop: Edge) {
+proof fn arc_has_two_ends(mesh: Mesh, first: Edge, stop: Edge) {
   require mesh.is_sound(), mesh.is_side(first), mesh.is_side(stop), first != stop
   require mesh.side(first).left == mesh.side(stop).left
-  claim mesh.ring(first).has(stop) and mesh.runs_between(mesh.run(first, stop), first, stop)
+  claim mesh.ring(first).has(stop) and mesh.is_arc(mesh.arc(first, stop), first, stop)
 
   ring_is_field(mesh, first)
-  run = mesh.run(first, stop)
-  prove mesh.is_walk(run)
-    and run[0] == first
-    and mesh.after(run[run.size - 1]) == stop
-    and not run.has(stop)
-  walk_has_two_ends(mesh, run)
+  arc = mesh.arc(first, stop)
+  prove mesh.is_walk(arc)
+    and arc[0] == first
+    and mesh.after(arc[arc.size - 1]) == stop
+    and not arc.has(stop)
+  walk_has_two_ends(mesh, arc)
 }
 
-proof fn walk_has_two_ends(mesh: Mesh, run: [Edge]) {
-  spec stop = mesh.after(run[run.size - 1])
+proof fn walk_has_two_ends(mesh: Mesh, arc: [Edge]) {
+  spec stop = mesh.after(arc[arc.size - 1])
 
-  require mesh.is_linked(), mesh.is_labeled(), mesh.is_walk(run), not run.has(stop)
+  require mesh.is_linked(), mesh.is_labeled(), mesh.is_walk(arc), not arc.has(stop)
 
-  claim mesh.runs_between(run, run[0], stop)
+  claim mesh.is_arc(arc, arc[0], stop)
 
-  prove every i in 0..run.size { mesh.side(run[i]).left == mesh.side(run[0]).left }
-  prove every i in 0..run.size {
-    i == run.size - 1 or (mesh.after(run[i]) == run[i + 1] and run[i + 1] != run[0])
+  prove every i in 0..arc.size { mesh.side(arc[i]).left == mesh.side(arc[0]).left }
+  prove every i in 0..arc.size {
+    i == arc.size - 1 or (mesh.after(arc[i]) == arc[i + 1] and arc[i + 1] != arc[0])
   }
 
-  prove every edge in run {
-    mesh.after(edge) == stop or (mesh.after(edge) != run[0] and run.has(mesh.after(edge)))
+  prove every edge in arc {
+    mesh.after(edge) == stop or (mesh.after(edge) != arc[0] and arc.has(mesh.after(edge)))
   }
 
-  prove every i in 1..run.size { mesh.before(run[i]) == run[i - 1] }
-  prove every edge in run { edge == run[0] or run.has(mesh.before(edge)) }
-  prove run.has(mesh.before(stop))
+  prove every i in 1..arc.size { mesh.before(arc[i]) == arc[i - 1] }
+  prove every edge in arc { edge == arc[0] or arc.has(mesh.before(edge)) }
+  prove arc.has(mesh.before(stop))
 }
 
 // A walk from any side of a field visits all of that field's sides, and no others.
