@@ -84,9 +84,7 @@ fn first_sides(district: Mesh, outlines: [List<Point>]) -> List<Edge> {
 // goes around a gap. Edge numbers are in the sweep's order, so the first side of the outside is on
 // that border, and the first of a gap starts at its westernmost corner.
 fn check_no_gap(district: Mesh, firsts: [Edge]) fails Mistake {
-  proved require district.is_linked()
-    and district.is_labeled()
-    and are_first_sides(district, firsts)
+  proved require district.is_wired() and district.is_labeled() and are_first_sides(district, firsts)
   claim if succeeds { district.is_sound() }
   claim if succeeds {
     every edge: Edge {

@@ -7,11 +7,11 @@ part of mesh
 pub fn Mesh.assemble(boundaries: [Side], spokes: [Edge], limit: EdgeLimit) -> Mesh {
   require boundaries.size <= limit
   claim terminates
-  claim result.is_linked() and result.is_labeled() and result.is_unworn(limit)
+  claim result.is_wired() and result.is_labeled() and result.is_unworn(limit)
 
   var mesh = Mesh(limit)
   for i, side in boundaries {
-    invariant mesh.is_linked() and mesh.is_unworn(limit) and mesh.quads.size == i
+    invariant mesh.is_wired() and mesh.is_unworn(limit) and mesh.quads.size == i
 
     if side.from == side.to { panic("a boundary has a length") }
     edge = mesh.add(Segment { from: side.from, to: side.to }, side.left, side.right)
@@ -19,7 +19,7 @@ pub fn Mesh.assemble(boundaries: [Side], spokes: [Edge], limit: EdgeLimit) -> Me
   }
 
   for i in 1..spokes.size {
-    invariant mesh.is_linked() and mesh.is_unworn(limit)
+    invariant mesh.is_wired() and mesh.is_unworn(limit)
 
     (spoke, next) = (spokes[i - 1], spokes[i])
     if not mesh.is_boundary(spoke) or not mesh.is_boundary(next) { panic("a spoke is a boundary") }
@@ -52,7 +52,7 @@ fn Mesh.is_mislabeled(self, side: Edge) -> Bool {
 
 // Finds the side with the lowest edge number that no walk from one of these sides visits.
 pub fn Mesh.find_stray(self, firsts: [Edge]) -> Edge? {
-  proved require @is_linked() and every first in firsts { @is_side(first) }
+  proved require @is_wired() and every first in firsts { @is_side(first) }
   claim terminates
   claim if result is none { @is_covered_by(firsts) }
 

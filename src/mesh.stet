@@ -137,9 +137,9 @@ pub inline fn Mesh.left(self, edge: Edge) -> u32 {
 
 // Gives a field the left of each side from `first` up to `stop`, which isn't included.
 fn Mesh.set_left_until(edit self, first: Edge, stop: Edge, field: u32) {
-  proved require @is_linked() and @is_side(first) and @ring(first).has(stop)
+  proved require @is_wired() and @is_side(first) and @ring(first).has(stop)
   claim terminates
-  claim @is_linked() and @is_relabeled(old self, (old self).arc(first, stop), field)
+  claim @is_wired() and @is_relabeled(old self, (old self).arc(first, stop), field)
 
   spec ring = @ring(first)
   spec end = ring.find(stop) else 0
@@ -157,7 +157,7 @@ fn Mesh.set_left_until(edit self, first: Edge, stop: Edge, field: u32) {
     spec at += 1
   }
 
-  proof relabeling_keeps_links(old self, self, ring[..at], field)
+  proof relabeling_keeps_wiring(old self, self, ring[..at], field)
 }
 
 inline fn Mesh.set_left(edit self, side: Edge, field: u32) {
@@ -175,9 +175,9 @@ pub fn Mesh.ditch(self, edge: Edge) -> Ditch? {
 
 fn Mesh.set_ditch(edit self, edge: Edge, ditch: Ditch?) {
   proved require @is_side(edge)
-  claim @has_links_of(old self) and @side(edge) == Side { ..(old self).side(edge), ditch }
+  claim @has_wiring_of(old self) and @side(edge) == Side { ..(old self).side(edge), ditch }
   claim every other: Edge { is_either_way(other, edge) or @agrees_with(old self, other) }
-  claim if (old self).is_linked() { @is_linked() }
+  claim if (old self).is_wired() { @is_wired() }
 
   @quads[edge.number()].ditch = ditch
 }
@@ -187,7 +187,7 @@ fn Mesh.add(edit self, segment: Segment, left: u32, right: u32) -> Edge {
   claim not (old self).has(result) and not (old self).has_expired(result)
   claim @has_added(old self, result)
   claim @side(result) == Side { from: segment.from, to: segment.to, left, right, ditch: none }
-  claim if (old self).is_linked() and segment.from != segment.to { @is_linked() }
+  claim if (old self).is_wired() and segment.from != segment.to { @is_wired() }
 
   edge = if @vacant.pop() is some(number) {
     pack(number, @quads[number].generation + 1)
@@ -213,16 +213,16 @@ data Chain { first: Edge, last: Edge, legs: ProofOnly<List<Edge>> }
 // Adds a chain of boundaries through the points.
 fn Mesh.add_path(edit self, path: [Point], left: u32, right: u32) -> Chain {
   require path.size >= 2
-  proved require @is_linked() and left != right
+  proved require @is_wired() and left != right
   proved require every i in 1..path.size { path[i - 1] != path[i] }
-  claim @is_linked() and @has_chain(old self, result.legs, path, left, right)
+  claim @is_wired() and @has_chain(old self, result.legs, path, left, right)
   claim result.first == result.legs[0] and result.last == result.legs[path.size - 2]
 
   first = @add(Segment { from: path[0], to: path[1] }, left, right)
   var last = first
   spec var legs: List<Edge> = [first]
   for i in 2..path.size {
-    invariant @is_linked() and @has_chain(old self, legs, path[..i], left, right)
+    invariant @is_wired() and @has_chain(old self, legs, path[..i], left, right)
     invariant first == legs[0] and last == legs[i - 2]
 
     spec shorter = self
@@ -240,8 +240,8 @@ fn Mesh.add_path(edit self, path: [Point], left: u32, right: u32) -> Chain {
 // Joins the rings of edges around two origins, or parts them if they're one ring. If b was alone,
 // it comes next after a, in the field on a's left.
 fn Mesh.splice(edit self, a: Edge, b: Edge) {
-  proved require @is_linked() and @is_side(a) and @is_side(b) and @side(a).from == @side(b).from
-  claim @is_linked() and @has_boundaries_of(old self) and @is_spliced(old self, a, b)
+  proved require @is_wired() and @is_side(a) and @is_side(b) and @side(a).from == @side(b).from
+  claim @is_wired() and @has_boundaries_of(old self) and @is_spliced(old self, a, b)
 
   spec was = self
   prove @is_side(@before(a)) and @is_side(@before(b))
@@ -249,12 +249,12 @@ fn Mesh.splice(edit self, a: Edge, b: Edge) {
   spec halfway = self
   @swap_next(a, b)
   proof two_swaps_splice(was, halfway, self, a, b)
-  proof splice_keeps_links(was, self, a, b)
+  proof splice_keeps_wiring(was, self, a, b)
 }
 
 inline fn Mesh.swap_next(edit self, a: Edge, b: Edge) {
   proved require @has(a) and @has(b)
-  claim @has_boundaries_of(old self) and @has_links_swapped(old self, a, b)
+  claim @has_boundaries_of(old self) and @has_wiring_swapped(old self, a, b)
 
   (after_a, after_b) = (@next(a), @next(b))
   @quads[a.number()].next[a.rotation()] = after_b
@@ -262,8 +262,8 @@ inline fn Mesh.swap_next(edit self, a: Edge, b: Edge) {
 }
 
 fn Mesh.remove(edit self, edge: Edge) {
-  proved require @is_linked() and @is_side(edge)
-  claim @has_expired(edge) and @is_linked() and @is_without(old self, edge)
+  proved require @is_wired() and @is_side(edge)
+  claim @has_expired(edge) and @is_wired() and @is_without(old self, edge)
 
   spec was = self
   @splice(edge, @previous(edge))
@@ -271,7 +271,7 @@ fn Mesh.remove(edit self, edge: Edge) {
   @splice(edge.reversed(), @previous(edge.reversed()))
   spec detached = self
   @release(edge)
-  proof removal_keeps_links(was, halfway, detached, self, edge)
+  proof removal_keeps_wiring(was, halfway, detached, self, edge)
 }
 
 fn Mesh.release(edit self, edge: Edge) {
@@ -286,14 +286,14 @@ fn Mesh.release(edit self, edge: Edge) {
 
 // Walks once around the field on a boundary's left, starting with that boundary.
 pub fn Mesh.sides_from(self, first: Edge) -> Sides {
-  proved require @is_linked() and @is_side(first)
+  proved require @is_wired() and @is_side(first)
   claim result.remaining() == @ring(first)
 
   Sides { mesh: self, first, upcoming: first }
 }
 
 pub type Sides { mesh: read Mesh, first: Edge, upcoming: Edge? }
-  claim @mesh.is_linked() and @mesh.is_side(@first)
+  claim @mesh.is_wired() and @mesh.is_side(@first)
   claim if @upcoming is some(side) { @mesh.ring(@first).has(side) }
 
 pub spec fn Sides.remaining(self) -> [Edge] {

@@ -26,7 +26,7 @@ pub fn Mesh.change_ditch(edit self, side: Edge, ditch: Ditch?) {
 
   @set_ditch(side, ditch)
 
-  proof same_links_are_sound(old self, self)
+  proof same_wiring_is_sound(old self, self)
   proof digging_keeps_land(old self, self, side)
 }
 
@@ -56,7 +56,7 @@ pub fn Mesh.divide(edit self, side: Edge, point: Point) -> (Edge, Edge) {
   @splice(side.reversed(), last.reversed())
   spec attached = self
   @remove(side)
-  proof attaching_links(old self, drawn, halfway, attached, side, side, first, last)
+  proof attaching_wires(old self, drawn, halfway, attached, side, side, first, last)
   proof dividing_redraws(old self, attached, self, side, first, last)
   proof redrawing_is_sound(old self, self, side, side, first, last)
   (first, last)
@@ -78,7 +78,7 @@ pub fn Mesh.join(edit self, first: Edge, last: Edge) -> Edge {
   spec halfway = self
   @splice(last.reversed(), whole.reversed())
   spec attached = self
-  proof attaching_links(old self, drawn, halfway, attached, first, last, whole, whole)
+  proof attaching_wires(old self, drawn, halfway, attached, first, last, whole, whole)
   @remove(first)
   spec shorter = self
   @remove(last)
@@ -118,7 +118,7 @@ pub fn Mesh.cut(edit self, start: Edge, end: Edge, path: [Point], new_field: u32
   spec halfway = self
   @splice(end, chain.last.reversed())
   proof {
-    bridging_links(parted, drawn, halfway, self, chain.legs, path, field, new_field, start, end)
+    bridging_wires(parted, drawn, halfway, self, chain.legs, path, field, new_field, start, end)
     legs_follow_path(parted, drawn, self, chain.legs, path, field, new_field)
     legs_are_new(old self, parted, self, chain.legs, field, new_field)
     cutting_is_sound(old self, self, chain.legs, arc, start, end, new_field)
@@ -157,8 +157,8 @@ pub fn Mesh.erase(edit self, stretch: [Edge]) -> (Edge, Edge) {
 }
 
 fn Mesh.remove_strand(edit self, sides: [Edge]) {
-  proved require @is_linked() and @is_strand(sides)
-  claim @is_linked() and @is_without_all(old self, sides)
+  proved require @is_wired() and @is_strand(sides)
+  claim @is_wired() and @is_without_all(old self, sides)
 
   for i, side in sides {
     // The rest of the strand hangs loose from its far end.
@@ -224,7 +224,7 @@ pub fn Mesh.touches_elsewhere(self, first: Edge, last: Edge) -> Bool {
 // leaves. A walk around the junction would tell, and so would one around that field. Either may be
 // very long, so this takes both in step, and stops with the shorter.
 fn Mesh.junction_has(self, side: Edge, border: Edge) -> Bool {
-  proved require @is_linked() and @is_side(side)
+  proved require @is_wired() and @is_side(side)
   claim terminates
 
   var spoke = @next(side), along = border

@@ -1,7 +1,7 @@
 // What makes a mesh sound, in words that only claims use.
 part of mesh
 
-// What one direction of a boundary holds, apart from its links.
+// What one direction of a boundary holds, apart from its wiring.
 pub data Side { from: Point, to: Point, left: u32, right: u32, ditch: Ditch? }
 
 pub spec fn Side.reversed(self) -> Side {
@@ -33,8 +33,9 @@ pub spec fn Mesh.side(self, edge: Edge) -> Side {
   if edge.rotation() < 2 { forward } else { forward.reversed() }
 }
 
-// These are `next`, `next_side` and `previous_side`, with a value for any handle.
-spec fn Mesh.link(self, edge: Edge) -> Edge {
+// The mesh's wiring, which says what edge comes after each. These are `next`, `next_side` and
+// `previous_side`, with a value for any handle.
+spec fn Mesh.around(self, edge: Edge) -> Edge {
   opaque
   quad = @quads.get(edge.number()) else return edge
   quad.next[edge.rotation()]
@@ -42,16 +43,16 @@ spec fn Mesh.link(self, edge: Edge) -> Edge {
 
 pub spec fn Mesh.after(self, edge: Edge) -> Edge {
   opaque
-  @link(edge.turned_right()).turned_left()
+  @around(edge.turned_right()).turned_left()
 }
 
 pub spec fn Mesh.before(self, edge: Edge) -> Edge {
   opaque
-  @link(edge).reversed()
+  @around(edge).reversed()
 }
 
-// Each side has a length, and is linked both ways to one that starts where it ends.
-pub spec fn Mesh.is_linked(self) -> Bool {
+// Each side has a length, and is wired both ways to one that starts where it ends.
+pub spec fn Mesh.is_wired(self) -> Bool {
   every edge: Edge {
     if @is_side(edge) {
       @is_side(@after(edge))
@@ -80,7 +81,7 @@ pub spec fn Mesh.is_ring(self, sides: [Edge]) -> Bool {
 pub spec fn Mesh.ring(self, first: Edge) -> [Edge] {
   opaque
 
-  claim if @is_linked() and @is_side(first) { @is_ring(result) and result[0] == first }
+  claim if @is_wired() and @is_side(first) { @is_ring(result) and result[0] == first }
 
   @finish_walk([first])
 }
@@ -103,7 +104,7 @@ pub spec fn Mesh.has_one_ring_each(self) -> Bool {
   }
 }
 
-pub spec fn Mesh.is_sound(self) -> Bool { @is_linked() and @is_labeled() and @has_one_ring_each() }
+pub spec fn Mesh.is_sound(self) -> Bool { @is_wired() and @is_labeled() and @has_one_ring_each() }
 
 // The two meshes have the same boundary under this handle, or neither has one.
 pub spec fn Mesh.agrees_with(self, other: Mesh, edge: Edge) -> Bool {

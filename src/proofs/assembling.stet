@@ -17,7 +17,7 @@ proof fn directions_differ(mesh: Mesh, side: Edge) {
 
 // Walks from one side of each field visit every side, so no field has a second ring.
 pub proof fn covered_is_sound(mesh: Mesh, firsts: [Edge]) {
-  require mesh.is_linked(), mesh.is_labeled(), mesh.is_covered_by(firsts)
+  require mesh.is_wired(), mesh.is_labeled(), mesh.is_covered_by(firsts)
   require every first in firsts { mesh.is_side(first) }
   require firsts.all_distinct(first => mesh.side(first).left)
   claim mesh.is_sound()
@@ -49,12 +49,12 @@ pub proof fn covered_is_sound(mesh: Mesh, firsts: [Edge]) {
 }
 
 proof fn ring_has_one_field(mesh: Mesh, first: Edge) {
-  require mesh.is_linked(), mesh.is_labeled(), mesh.is_side(first)
+  require mesh.is_wired(), mesh.is_labeled(), mesh.is_side(first)
   claim every edge in mesh.ring(first) { mesh.side(edge).left == mesh.side(first).left }
 }
 
 proof fn rings_meet(mesh: Mesh, first: Edge, a: Edge, b: Edge) {
-  require mesh.is_linked(), mesh.is_side(first), mesh.ring(first).has(a), mesh.ring(first).has(b)
+  require mesh.is_wired(), mesh.is_side(first), mesh.ring(first).has(a), mesh.ring(first).has(b)
   claim mesh.ring(a).has(b)
 
   ring = mesh.ring(first)

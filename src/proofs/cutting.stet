@@ -33,8 +33,8 @@ proof fn first_ring_is_sound(
   inside: u32,
   outside: u32,
 ) {
-  require was.is_empty(), drawn.is_linked(), drawn.has_chain(was, legs, path, inside, outside)
-  require now.is_linked(),
+  require was.is_empty(), drawn.is_wired(), drawn.has_chain(was, legs, path, inside, outside)
+  require now.is_wired(),
     now.has_boundaries_of(drawn),
     now.is_spliced(drawn, legs[legs.size - 1].reversed(), legs[0])
   claim now.is_sound() and now.only_divides(inside, outside)
@@ -68,7 +68,7 @@ spec fn Mesh.is_bridged(self, was: Mesh, first: Edge, last: Edge, start: Edge, e
   }
 }
 
-proof fn bridging_links(
+proof fn bridging_wires(
   was: Mesh,
   drawn: Mesh,
   halfway: Mesh,
@@ -80,8 +80,8 @@ proof fn bridging_links(
   start: Edge,
   end: Edge,
 ) {
-  require was.is_linked(), was.is_side(start), was.is_side(end), start != end
-  require drawn.is_linked(), drawn.has_chain(was, legs, path, left, right)
+  require was.is_wired(), was.is_side(start), was.is_side(end), start != end
+  require drawn.is_wired(), drawn.has_chain(was, legs, path, left, right)
   require halfway.has_boundaries_of(drawn), halfway.is_spliced(drawn, start, legs[0])
   require now.has_boundaries_of(halfway),
     now.is_spliced(halfway, end, legs[legs.size - 1].reversed())
@@ -128,7 +128,7 @@ spec fn Mesh.is_cut_along(
 }
 
 proof fn legs_are_new(was: Mesh, parted: Mesh, now: Mesh, legs: [Edge], left: u32, right: u32) {
-  require parted.has_links_of(was), now.has_legs(parted, legs, left, right)
+  require parted.has_wiring_of(was), now.has_legs(parted, legs, left, right)
   claim now.has_legs(was, legs, left, right)
 }
 
@@ -175,7 +175,7 @@ proof fn cutting_is_sound(
 ) {
   spec field = was.side(start).left
 
-  require was.is_sound(), now.is_linked(), now.is_cut_along(was, legs, arc, start, end, new_field)
+  require was.is_sound(), now.is_wired(), now.is_cut_along(was, legs, arc, start, end, new_field)
 
   claim now.is_sound() and now.is_split(was, field, new_field)
 
@@ -224,7 +224,7 @@ proof fn old_side_stays_labeled(
   new_field: u32,
   edge: Edge,
 ) {
-  require was.is_linked(),
+  require was.is_wired(),
     was.is_labeled(),
     now.is_cut_along(was, legs, arc, start, end, new_field),
     was.is_side(edge)

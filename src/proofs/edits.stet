@@ -11,9 +11,10 @@ spec fn Mesh.has_boundaries_of(self, was: Mesh) -> Bool {
   }
 }
 
-spec fn Mesh.has_links_swapped(self, was: Mesh, a: Edge, b: Edge) -> Bool {
+spec fn Mesh.has_wiring_swapped(self, was: Mesh, a: Edge, b: Edge) -> Bool {
   every edge: Edge {
-    @has(edge) == was.has(edge) and (not @has(edge) or @link(edge) == was.link(swapped(edge, a, b)))
+    @has(edge) == was.has(edge)
+      and (not @has(edge) or @around(edge) == was.around(swapped(edge, a, b)))
   }
 }
 
@@ -28,9 +29,13 @@ spec fn Mesh.is_spliced(self, was: Mesh, a: Edge, b: Edge) -> Bool {
 }
 
 proof fn two_swaps_splice(was: Mesh, halfway: Mesh, now: Mesh, a: Edge, b: Edge) {
-  require was.is_linked(), was.is_side(a), was.is_side(b)
-  require halfway.has_links_swapped(was, was.before(a).turned_right(), was.before(b).turned_right())
-  require now.has_links_swapped(halfway, a, b)
+  require was.is_wired(), was.is_side(a), was.is_side(b)
+  require halfway.has_wiring_swapped(
+    was,
+    was.before(a).turned_right(),
+    was.before(b).turned_right(),
+  )
+  require now.has_wiring_swapped(halfway, a, b)
   claim now.is_spliced(was, a, b)
 
   prove every edge: Edge {
@@ -54,8 +59,8 @@ proof fn follows_two_swaps(
   edge: Edge,
 ) {
   require was.is_side(a), was.is_side(b), was.is_side(to_a), was.is_side(to_b), was.is_side(edge)
-  require halfway.has_links_swapped(was, to_a.turned_right(), to_b.turned_right())
-  require now.has_links_swapped(halfway, a, b)
+  require halfway.has_wiring_swapped(was, to_a.turned_right(), to_b.turned_right())
+  require now.has_wiring_swapped(halfway, a, b)
   claim now.after(edge) == was.after(swapped(edge, to_a, to_b))
   claim now.before(edge) == was.before(swapped(edge, a, b))
 
@@ -64,17 +69,17 @@ proof fn follows_two_swaps(
   prove was.has(edge.turned_right())
   prove (edge.turned_right() == to_a.turned_right()) == (edge == to_a)
   prove (edge.turned_right() == to_b.turned_right()) == (edge == to_b)
-  prove now.link(edge.turned_right()) == halfway.link(edge.turned_right())
-  prove now.link(edge) == halfway.link(swapped(edge, a, b))
+  prove now.around(edge.turned_right()) == halfway.around(edge.turned_right())
+  prove now.around(edge) == halfway.around(swapped(edge, a, b))
 }
 
-proof fn splice_keeps_links(was: Mesh, now: Mesh, a: Edge, b: Edge) {
-  require was.is_linked(), was.is_side(a), was.is_side(b), was.side(a).from == was.side(b).from
+proof fn splice_keeps_wiring(was: Mesh, now: Mesh, a: Edge, b: Edge) {
+  require was.is_wired(), was.is_side(a), was.is_side(b), was.side(a).from == was.side(b).from
   require now.has_boundaries_of(was), now.is_spliced(was, a, b)
-  claim now.is_linked()
+  claim now.is_wired()
 }
 
-spec fn Mesh.has_links_of(self, was: Mesh) -> Bool {
+spec fn Mesh.has_wiring_of(self, was: Mesh) -> Bool {
   every edge: Edge {
     @is_side(edge) == was.is_side(edge)
       and @after(edge) == was.after(edge)
@@ -82,7 +87,7 @@ spec fn Mesh.has_links_of(self, was: Mesh) -> Bool {
   }
 }
 
-// A side that's still there, just as it was and with the same links.
+// A side that's still there, just as it was and with the same wiring.
 spec fn Mesh.keeps(self, was: Mesh, edge: Edge) -> Bool {
   @is_side(edge)
     and @side(edge) == was.side(edge)
@@ -127,16 +132,16 @@ spec fn Mesh.is_without(self, was: Mesh, gone: Edge) -> Bool {
   }
 }
 
-proof fn removal_keeps_links(was: Mesh, halfway: Mesh, detached: Mesh, now: Mesh, gone: Edge) {
+proof fn removal_keeps_wiring(was: Mesh, halfway: Mesh, detached: Mesh, now: Mesh, gone: Edge) {
   spec back = gone.reversed()
 
-  require was.is_linked(), halfway.is_linked(), detached.is_linked(), was.is_side(gone)
+  require was.is_wired(), halfway.is_wired(), detached.is_wired(), was.is_side(gone)
   require halfway.has_boundaries_of(was), halfway.is_spliced(was, gone, was.after(back))
   require detached.has_boundaries_of(halfway),
     detached.is_spliced(halfway, back, halfway.after(gone))
   require now.only_lacks(detached, gone)
 
-  claim now.is_linked() and now.is_without(was, gone)
+  claim now.is_wired() and now.is_without(was, gone)
 
   prove was.after(gone) != gone and was.after(back) != back and was.after(gone) != was.after(back)
   prove halfway.after(gone) == was.after(gone)
@@ -248,8 +253,8 @@ proof fn chain_grows(
   left: u32,
   right: u32,
 ) {
-  require was.is_linked(),
-    shorter.is_linked(),
+  require was.is_wired(),
+    shorter.is_wired(),
     left != right,
     shorter.has_chain(was, legs, path, left, right)
   require apart.has_added(shorter, leg)
@@ -343,7 +348,7 @@ spec fn relabeled(mesh: Mesh, edge: Edge, sides: [Edge], field: u32) -> Side {
 }
 
 spec fn Mesh.is_relabeled(self, was: Mesh, sides: [Edge], field: u32) -> Bool {
-  @has_links_of(was) and every edge: Edge {
+  @has_wiring_of(was) and every edge: Edge {
     if was.is_side(edge) { @side(edge) == relabeled(was, edge, sides, field) }
   }
 }
@@ -360,7 +365,7 @@ proof fn relabeling_grows(
   claim now.is_relabeled(was, sides + [side], field)
 }
 
-proof fn relabeling_keeps_links(was: Mesh, now: Mesh, sides: [Edge], field: u32) {
-  require was.is_linked(), now.is_relabeled(was, sides, field)
-  claim now.is_linked()
+proof fn relabeling_keeps_wiring(was: Mesh, now: Mesh, sides: [Edge], field: u32) {
+  require was.is_wired(), now.is_relabeled(was, sides, field)
+  claim now.is_wired()
 }

@@ -38,7 +38,7 @@ proof fn next_of_strand_is_there(was: Mesh, now: Mesh, sides: [Edge], i: Int) {
 }
 
 proof fn strand_shrinks(was: Mesh, longer: Mesh, now: Mesh, sides: [Edge], i: Int) {
-  require 0 <= i < sides.size, was.is_linked(), was.is_strand(sides)
+  require 0 <= i < sides.size, was.is_wired(), was.is_strand(sides)
   require longer.is_without_all(was, sides[..i]), now.is_without(longer, sides[i])
   claim now.is_without_all(was, sides[..i + 1])
 
@@ -50,7 +50,7 @@ proof fn strand_shrinks(was: Mesh, longer: Mesh, now: Mesh, sides: [Edge], i: In
 }
 
 proof fn strand_shrinks_by(was: Mesh, longer: Mesh, now: Mesh, gone: [Edge], side: Edge) {
-  require was.is_linked(), was.is_side(side), not gone.has(side), not gone.has(side.reversed())
+  require was.is_wired(), was.is_side(side), not gone.has(side), not gone.has(side.reversed())
   require longer.is_without_all(was, gone),
     now.is_without(longer, side),
     longer.after(side) == was.after(side)
@@ -64,7 +64,7 @@ proof fn strand_shrinks_by(was: Mesh, longer: Mesh, now: Mesh, gone: [Edge], sid
 }
 
 proof fn stretch_is_strand(mesh: Mesh, stretch: [Edge]) {
-  require mesh.is_linked(), mesh.is_labeled(), mesh.is_whole_stretch(stretch)
+  require mesh.is_wired(), mesh.is_labeled(), mesh.is_whole_stretch(stretch)
   claim mesh.is_strand(stretch)
 
   // Each of these has other fields on its two sides than the stretch has.
@@ -85,7 +85,7 @@ proof fn stretch_is_strand(mesh: Mesh, stretch: [Edge]) {
 }
 
 proof fn strand_stays(was: Mesh, now: Mesh, sides: [Edge]) {
-  require was.is_strand(sides), now.has_links_of(was)
+  require was.is_strand(sides), now.has_wiring_of(was)
   claim now.is_strand(sides)
 }
 
@@ -142,7 +142,7 @@ proof fn erasing_closes_up(was: Mesh, given: Mesh, now: Mesh, stretch: [Edge], r
   spec absorbed = was.side(stretch[0]).left
   spec kept = was.side(stretch[0]).right
 
-  require was.is_linked(), was.is_labeled(), was.is_whole_stretch(stretch)
+  require was.is_wired(), was.is_labeled(), was.is_whole_stretch(stretch)
   require every edge: Edge {
     rest.has(edge)
       == (was.is_side(edge) and was.side(edge).left == absorbed and not stretch.has(edge))
@@ -156,7 +156,7 @@ proof fn erasing_closes_up(was: Mesh, given: Mesh, now: Mesh, stretch: [Edge], r
 }
 
 proof fn erasing_is_sound(was: Mesh, now: Mesh, first: Edge, last: Edge) {
-  require was.is_sound(), now.is_linked(), now.is_closed_up(was, first, last)
+  require was.is_sound(), now.is_wired(), now.is_closed_up(was, first, last)
   require now.has_two_exits(was, first, last)
   claim now.is_sound()
 
@@ -275,7 +275,7 @@ proof fn rest_is_connected(
 proof fn stretch_has_two_exits(was: Mesh, now: Mesh, stretch: [Edge]) {
   spec last = stretch[stretch.size - 1]
 
-  require was.is_linked(),
+  require was.is_wired(),
     was.is_labeled(),
     was.is_whole_stretch(stretch),
     now.is_merged(was, was.side(stretch[0]).right, was.side(stretch[0]).left)
@@ -335,7 +335,7 @@ proof fn stretch_ends_stay(was: Mesh, now: Mesh, first: Edge, last: Edge) {
   spec from_start = was.after(first.reversed())
   spec from_end = was.after(last)
 
-  require was.is_linked(), was.is_labeled(), now.is_closed_up(was, first, last)
+  require was.is_wired(), was.is_labeled(), now.is_closed_up(was, first, last)
 
   claim from_start != from_end
   claim now.side(from_start).left == was.side(first).right

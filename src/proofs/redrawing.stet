@@ -82,7 +82,7 @@ spec fn Mesh.is_beside(
     }
 }
 
-proof fn attaching_links(
+proof fn attaching_wires(
   was: Mesh,
   drawn: Mesh,
   halfway: Mesh,
@@ -92,7 +92,7 @@ proof fn attaching_links(
   new_first: Edge,
   new_last: Edge,
 ) {
-  require was.is_linked(),
+  require was.is_wired(),
     was.is_side(first),
     was.is_side(last),
     first != last.reversed(),
@@ -111,7 +111,7 @@ proof fn dividing_redraws(
   first: Edge,
   last: Edge,
 ) {
-  require was.is_linked(),
+  require was.is_wired(),
     was.is_labeled(),
     was.is_side(side),
     attached.is_beside(was, side, side, first, last),
@@ -135,7 +135,7 @@ proof fn joining_redraws(
   last: Edge,
   whole: Edge,
 ) {
-  require was.is_linked(),
+  require was.is_wired(),
     was.is_labeled(),
     was.is_side(first),
     was.leads_only_to(first, last),
@@ -170,7 +170,7 @@ proof fn redrawing_is_sound(
   new_first: Edge,
   new_last: Edge,
 ) {
-  require was.is_sound(), now.is_linked(), now.is_redrawn(was, first, last, new_first, new_last)
+  require was.is_sound(), now.is_wired(), now.is_redrawn(was, first, last, new_first, new_last)
   claim now.is_sound()
 
   prove was.side(was.after(last)).left == was.side(first).left and now.is_side(was.after(last))

@@ -8,10 +8,10 @@ const handle_count = 1 << 32
 spec fn Mesh.finish_walk(self, walked: [Edge]) -> [Edge] {
   require walked.size > 0
   decreases max(handle_count + 1 - walked.size, 0)
-  claim if @is_linked() and @is_walk(walked) { @is_ring(result) and result[0] == walked[0] }
+  claim if @is_wired() and @is_walk(walked) { @is_ring(result) and result[0] == walked[0] }
 
   next = @after(walked[walked.size - 1])
-  proof if @is_linked() and @is_walk(walked) { walk_goes_on(self, walked) }
+  proof if @is_wired() and @is_walk(walked) { walk_goes_on(self, walked) }
   if next == walked[0] or walked.size > handle_count { return walked }
   @finish_walk(walked + [next])
 }
@@ -19,7 +19,7 @@ spec fn Mesh.finish_walk(self, walked: [Edge]) -> [Edge] {
 proof fn walk_goes_on(mesh: Mesh, walked: [Edge]) {
   spec next = mesh.after(walked[walked.size - 1])
 
-  require mesh.is_linked(), mesh.is_walk(walked)
+  require mesh.is_wired(), mesh.is_walk(walked)
 
   claim walked.size <= handle_count
   claim next == walked[0] or mesh.is_walk(walked + [next])
@@ -43,7 +43,7 @@ spec fn Mesh.is_closed(self, group: [Edge]) -> Bool {
 }
 
 proof fn ring_is_closed(mesh: Mesh, first: Edge) {
-  require mesh.is_linked(), mesh.is_side(first)
+  require mesh.is_wired(), mesh.is_side(first)
   claim mesh.is_closed(mesh.ring(first)) and mesh.ring(first).has(first)
 
   ring = mesh.ring(first)
@@ -108,7 +108,7 @@ proof fn arc_has_two_ends(mesh: Mesh, first: Edge, stop: Edge) {
 proof fn walk_has_two_ends(mesh: Mesh, arc: [Edge]) {
   spec stop = mesh.after(arc[arc.size - 1])
 
-  require mesh.is_linked(), mesh.is_labeled(), mesh.is_walk(arc), not arc.has(stop)
+  require mesh.is_wired(), mesh.is_labeled(), mesh.is_walk(arc), not arc.has(stop)
 
   claim mesh.is_arc(arc, arc[0], stop)
 
@@ -138,8 +138,8 @@ pub proof fn ring_is_field(mesh: Mesh, first: Edge) {
   prove every i in 0..ring.size { mesh.side(ring[i]).left == mesh.side(first).left }
 }
 
-proof fn same_links_are_sound(was: Mesh, now: Mesh) {
-  require was.is_sound(), now.is_linked(), now.has_links_of(was)
+proof fn same_wiring_is_sound(was: Mesh, now: Mesh) {
+  require was.is_sound(), now.is_wired(), now.has_wiring_of(was)
   require every edge: Edge {
     if now.is_side(edge) {
       now.side(edge).left == was.side(edge).left and now.side(edge).right == was.side(edge).right
@@ -170,7 +170,7 @@ spec fn Mesh.is_fan(self, sides: [Edge]) -> Bool {
 proof fn fan_goes_on(mesh: Mesh, passed: [Edge]) {
   spec next = mesh.before(passed[passed.size - 1]).reversed()
 
-  require mesh.is_linked(), mesh.is_fan(passed), next != passed[0]
+  require mesh.is_wired(), mesh.is_fan(passed), next != passed[0]
 
   claim mesh.is_fan(passed + [next]) and passed.size < handle_count
 
