@@ -51,7 +51,7 @@ pub fn ParcelMap.bend(edit self, edge: Edge, point: Point) -> (Edge, Edge) fails
   @check_bend(giving, point)
   if @mesh.room() < room_per_junction { fail :full }
 
-  @divide(edge, point)
+  @lead_through(edge, point)
 }
 
 // Refuses to bend a side into the field on its left, unless the new lines stay inside that field.

@@ -199,8 +199,8 @@ fn ParcelMap.drop_needless_junction(edit self, side: Edge) -> Edge {
     @courses.remove(ditch, side)
   }
 
-  proof mesh.dividing_keeps_water(@mesh, old @mesh, joined, junction, previous, side)
-  proof mesh.dividing_moves_triangle(@mesh, old @mesh, joined, junction, previous, side)
+  proof mesh.leading_keeps_water(@mesh, old @mesh, joined, junction, previous, side)
+  proof mesh.leading_moves_triangle(@mesh, old @mesh, joined, junction, previous, side)
   proof redrawing_keeps_ditches(
     old @mesh,
     @mesh,

@@ -3,7 +3,7 @@
 
 pub module
 
-part splitting, bending, merging, ditches, routes, plans, rules
+part splitting, bending, merging, redrawing, ditches, routes, plans, rules
 part proofs/distances, proofs/routes, proofs/tables
 
 import ./src/courses { Courses }

@@ -114,7 +114,7 @@ spec fn ParcelMap.keeps(self, earlier: ParcelMap, edge: Edge) -> Bool {
   @mesh.is_side(edge) and now.from == was.from and now.to == was.to and now.ditch == was.ditch
 }
 
-// A boundary has given way to its two halves, and nothing else has changed.
+// A boundary has given way to its two halves, no land has moved, and nothing else has changed.
 spec fn ParcelMap.has_divided(
   self,
   earlier: ParcelMap,
@@ -125,7 +125,7 @@ spec fn ParcelMap.has_divided(
 ) -> Bool {
   @field_table.has_fields_of(earlier.field_table)
     and @mesh.has_land_of(earlier.mesh)
-    and @mesh.is_divided(earlier.mesh, edge, point, first, last)
+    and @mesh.is_led_through(earlier.mesh, edge, point, first, last)
 }
 
 // A boundary has given way to the two that meet at a point, the triangle between them has changed
@@ -140,7 +140,7 @@ spec fn ParcelMap.has_bent(
 ) -> Bool {
   @field_table.has_fields_of(earlier.field_table)
     and @mesh.has_moved_triangle(earlier.mesh, earlier.mesh.side(edge), point)
-    and @mesh.is_divided(earlier.mesh, edge, point, first, last)
+    and @mesh.is_led_through(earlier.mesh, edge, point, first, last)
 }
 
 // The way through a point from one end of a side to the other keeps clear of its field's border.

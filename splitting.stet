@@ -1,9 +1,6 @@
 // Dividing fields and boundaries. Each call makes all of its checks before its first change.
 part of parcels
 
-// Both halves of a boundary are added before it's removed.
-const room_per_junction = 2
-
 // Divides a field along a path, which has to run through its inside from one point of its border to
 // another. The field keeps the land on the path's left, and the land on its right is returned as a
 // new field. Where the path ends partway along a boundary, a junction is added as by add_junction.
@@ -131,7 +128,7 @@ pub fn ParcelMap.add_junction(edit self, edge: Edge, point: Point) -> (Edge, Edg
   if point == segment.from or point == segment.to { fail :repeated_point(point) }
   if @mesh.room() < room_per_junction { fail :full }
 
-  @divide(edge, point)
+  @lead_through(edge, point)
 }
 
 // Returns the side that leaves a point on this side, after adding a junction there if need be.
@@ -147,7 +144,7 @@ fn ParcelMap.junction_at(edit self, side: Edge, point: Point) -> Edge {
     }
   }
 
-  if point == @mesh.origin(side) { side } else { @divide(side, point).1 }
+  if point == @mesh.origin(side) { side } else { @lead_through(side, point).1 }
 }
 
 // Does that for two points. If they're on one side, its handle is only good for the first.
@@ -188,53 +185,6 @@ fn ParcelMap.junctions_at(
   (near, far) = if is_a_nearer { (a, b) } else { (b, a) }
   proof geometry.comes_in_order(@mesh.side(a_side).segment(), a, b)
   rest = @junction_at(a_side, near)
-  (from_near, from_far) = @divide(rest, far)
+  (from_near, from_far) = @lead_through(rest, far)
   if is_a_nearer { (from_near, from_far) } else { (from_far, from_near) }
-}
-
-// Replaces a boundary with the two that meet at a point. One that's off the line moves land.
-fn ParcelMap.divide(edit self, side: Edge, point: Point) -> (Edge, Edge) {
-  spec whole = (old @mesh).side(side)
-  proved require @mesh.is_side(side) and not whole.ends_at(point)
-  proved require whole.segment().has(point) or (whole.ditch is none and not is_outer(whole))
-  claim @has_bent(old self, side, point, result.0, result.1)
-  claim if whole.segment().has(point) { @has_divided(old self, side, point, result.0, result.1) }
-
-  (first, last) = @mesh.divide(side, point)
-  proof mesh.is_no_link(@mesh, first)
-  proof mesh.is_no_link(@mesh, last)
-  if @mesh.ditch(first) is some(ditch) {
-    @courses.add(ditch, first)
-    @courses.add(ditch, last)
-    @courses.remove(ditch, side)
-  }
-
-  proof mesh.dividing_keeps_water(old @mesh, @mesh, side, point, first, last)
-  proof mesh.dividing_moves_triangle(old @mesh, @mesh, side, point, first, last)
-  proof redrawing_keeps_ditches(old @mesh, @mesh, old @courses, @courses, side, side, first, last)
-  anchor_fields(edit @field_table, @mesh, first)
-  (first, last)
-}
-
-// Has the fields on both sides of a boundary start their walks from it.
-fn anchor_fields(edit table: FieldTable, district: Mesh, edge: Edge) {
-  spec side = district.side(edge)
-  proved require side.left == outside or table.anchor(side.left) is not none
-  proved require side.right == outside or table.anchor(side.right) is not none
-  claim table.has_fields_of(old table) and table.honors_handles_of(old table)
-  claim every number: u32 {
-    table.anchor(number)
-      == if number == outside {
-        none
-      } else if number == side.right {
-        edge.reversed()
-      } else if number == side.left {
-        edge
-      } else {
-        (old table).anchor(number)
-      }
-  }
-
-  table.set_side(district.left(edge), edge)
-  table.set_side(district.right(edge), edge.reversed())
 }

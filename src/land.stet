@@ -70,7 +70,7 @@ pub proof fn digging_keeps_land(was: Mesh, now: Mesh, dug: Edge) {
   prove every field: u32 { now.land(field) == was.land(field) } by { same_shares(was, now, field) }
 }
 
-pub proof fn dividing_moves_triangle(
+pub proof fn leading_moves_triangle(
   was: Mesh,
   now: Mesh,
   whole: Edge,
@@ -78,7 +78,8 @@ pub proof fn dividing_moves_triangle(
   first: Edge,
   last: Edge,
 ) {
-  require now.is_divided(was, whole, point, first, last), was.side(whole).from != was.side(whole).to
+  require now.is_led_through(was, whole, point, first, last),
+    was.side(whole).from != was.side(whole).to
   claim now.has_moved_triangle(was, was.side(whole), point)
   claim if was.side(whole).segment().has(point) { now.has_land_of(was) }
 
@@ -135,7 +136,7 @@ pub proof fn joining_undoes_dividing(was: Mesh, now: Mesh, first: Edge, last: Ed
     was.side(first).to == was.side(last).from
   require was.side(first).ditch == was.side(last).ditch
   require now.side(whole) == Side { ..was.side(first), to: was.side(last).to }
-  claim was.is_divided(now, whole, was.side(last).from, first, last)
+  claim was.is_led_through(now, whole, was.side(last).from, first, last)
 }
 
 // The land of any fields that include every one, and the outside, adds up to nothing.

@@ -6,7 +6,7 @@ pub fn Mesh.add_ring(edit self, path: [Point], inside: u32, outside: u32) -> Edg
   require path.size >= 2
   proved require @is_empty() and inside != outside and path[0] == path[path.size - 1]
   proved require every i in 1..path.size { path[i - 1] != path[i] }
-  claim @is_sound() and @only_divides(inside, outside) and @has_path(path, inside, outside)
+  claim @is_sound() and @only_separates(inside, outside) and @has_path(path, inside, outside)
   claim @is_side(result) and @side(result).left == inside
 
   chain = @add_path(path, inside, outside)
@@ -31,7 +31,7 @@ pub fn Mesh.change_ditch(edit self, side: Edge, ditch: Ditch?) {
 }
 
 // Replaces a boundary with the two that meet at a point, which needn't be on it.
-pub fn Mesh.divide(edit self, side: Edge, point: Point) -> (Edge, Edge) {
+pub fn Mesh.lead_through(edit self, side: Edge, point: Point) -> (Edge, Edge) {
   spec whole = (old self).side(side)
   proved require @is_sound() and @is_side(side) and point != whole.from and point != whole.to
   claim @is_sound() and @has_replaced(old self, side, side, result.0, result.1)
@@ -57,7 +57,7 @@ pub fn Mesh.divide(edit self, side: Edge, point: Point) -> (Edge, Edge) {
   spec attached = self
   @remove(side)
   proof attaching_wires(old self, drawn, halfway, attached, side, side, first, last)
-  proof dividing_redraws(old self, attached, self, side, first, last)
+  proof leading_redraws(old self, attached, self, side, first, last)
   proof redrawing_is_sound(old self, self, side, side, first, last)
   (first, last)
 }

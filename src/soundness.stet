@@ -166,7 +166,7 @@ pub spec fn Mesh.has_replaced(
 }
 
 // A boundary has given way to the two that meet at a point, and nothing else has changed.
-pub spec fn Mesh.is_divided(
+pub spec fn Mesh.is_led_through(
   self,
   was: Mesh,
   whole: Edge,
@@ -201,7 +201,7 @@ pub spec fn Side.given(self, giver: u32, taker: u32) -> Side {
   }
 }
 
-pub spec fn Mesh.only_divides(self, a: u32, b: u32) -> Bool {
+pub spec fn Mesh.only_separates(self, a: u32, b: u32) -> Bool {
   every edge: Edge {
     if @is_side(edge) { @side(edge).is_between(a, b) and @side(edge).ditch is none }
   }

@@ -35,7 +35,7 @@ pub proof fn splitting_keeps_water(whole: Mesh, parts: Mesh, field: u32, new_fie
   merging_keeps_water(parts, whole, field, new_field)
 }
 
-pub proof fn dividing_keeps_water(
+pub proof fn leading_keeps_water(
   was: Mesh,
   now: Mesh,
   whole: Edge,
@@ -43,7 +43,7 @@ pub proof fn dividing_keeps_water(
   first: Edge,
   last: Edge,
 ) {
-  require now.is_divided(was, whole, point, first, last)
+  require now.is_led_through(was, whole, point, first, last)
   require was.side(whole).segment().has(point) or was.side(whole).ditch is none
   claim now.has_water_of(was)
 

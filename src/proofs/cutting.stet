@@ -37,7 +37,7 @@ proof fn first_ring_is_sound(
   require now.is_wired(),
     now.has_boundaries_of(drawn),
     now.is_spliced(drawn, legs[legs.size - 1].reversed(), legs[0])
-  claim now.is_sound() and now.only_divides(inside, outside)
+  claim now.is_sound() and now.only_separates(inside, outside)
 
   legs_lead_on(was, drawn, legs, inside, outside)
   legs_stay(was, drawn, now, legs, inside, outside)

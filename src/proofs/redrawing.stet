@@ -1,5 +1,6 @@
-// Why dividing a boundary or joining two leaves a sound mesh. To show that a field still has one
-// ring, this takes a ring of the new mesh, and shows that it has all of the field's sides or none.
+// Why leading a boundary through a point, or joining two, leaves a sound mesh. To show that a field
+// still has one ring, this takes a ring of the new mesh, and shows that it has all of the field's
+// sides or none.
 part of mesh
 
 // A chain from `first` to `last` has been replaced by one from `new_first` to `new_last`.
@@ -103,7 +104,7 @@ proof fn attaching_wires(
   claim now.is_beside(was, first, last, new_first, new_last)
 }
 
-proof fn dividing_redraws(
+proof fn leading_redraws(
   was: Mesh,
   attached: Mesh,
   now: Mesh,
