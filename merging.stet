@@ -192,25 +192,17 @@ fn ParcelMap.drop_needless_junction(edit self, side: Edge) -> Edge {
   if not is_needless or @mesh.room() == 0 { return side }
 
   joined = @mesh.join(previous, side)
-  proof mesh.is_no_link(@mesh, joined)
-  if @mesh.ditch(joined) is some(ditch) {
-    @courses.add(ditch, joined)
-    @courses.remove(ditch, previous)
-    @courses.remove(ditch, side)
-  }
-
   proof mesh.leading_keeps_water(@mesh, old @mesh, joined, junction, previous, side)
   proof mesh.leading_moves_triangle(@mesh, old @mesh, joined, junction, previous, side)
-  proof redrawing_keeps_ditches(
-    old @mesh,
+  update_tables(
+    edit @field_table,
+    edit @courses,
+    proof_only(old @mesh),
     @mesh,
-    old @courses,
-    @courses,
     previous,
     side,
     joined,
     joined,
   )
-  anchor_fields(edit @field_table, @mesh, joined)
   joined
 }

@@ -14,19 +14,54 @@ fn ParcelMap.lead_through(edit self, side: Edge, point: Point) -> (Edge, Edge) {
   claim if whole.segment().has(point) { @has_divided(old self, side, point, result.0, result.1) }
 
   (first, last) = @mesh.lead_through(side, point)
-  proof mesh.is_no_link(@mesh, first)
-  proof mesh.is_no_link(@mesh, last)
-  if @mesh.ditch(first) is some(ditch) {
-    @courses.add(ditch, first)
-    @courses.add(ditch, last)
-    @courses.remove(ditch, side)
-  }
-
   proof mesh.leading_keeps_water(old @mesh, @mesh, side, point, first, last)
   proof mesh.leading_moves_triangle(old @mesh, @mesh, side, point, first, last)
-  proof redrawing_keeps_ditches(old @mesh, @mesh, old @courses, @courses, side, side, first, last)
-  anchor_fields(edit @field_table, @mesh, first)
+  update_tables(
+    edit @field_table,
+    edit @courses,
+    proof_only(old @mesh),
+    @mesh,
+    side,
+    side,
+    first,
+    last,
+  )
   (first, last)
+}
+
+// Brings the table of fields and the index of ditches up to date, after `first` and `last` have
+// given way to `new_first` and `new_last`. Either pair may be one boundary, given twice.
+inline fn update_tables(
+  edit table: FieldTable,
+  edit index: Courses,
+  was: ProofOnly<Mesh>,
+  district: Mesh,
+  first: Edge,
+  last: Edge,
+  new_first: Edge,
+  new_last: Edge,
+) {
+  spec dug = was.side(first).ditch
+  proved require lists_fields(table, was) and lists_ditches(index, was)
+  proved require district.has_replaced(was, first, last, new_first, new_last)
+    and last != first.reversed()
+  proved require was.side(last).ditch == dug
+    and district.side(new_first).ditch == dug
+    and district.side(new_last).ditch == dug
+  claim lists_fields(table, district) and lists_ditches(index, district)
+  claim table.has_fields_of(old table) and table.honors_handles_of(old table)
+
+  proof mesh.is_no_link(district, new_first)
+  proof mesh.is_no_link(district, new_last)
+  if district.ditch(new_first) is some(ditch) {
+    index.add(ditch, new_first)
+    if new_last != new_first { index.add(ditch, new_last) }
+    index.remove(ditch, first)
+    if last != first { index.remove(ditch, last) }
+  }
+
+  proof redrawing_keeps_ditches(was, district, old index, index, first, last, new_first, new_last)
+  anchor_fields(edit table, district, new_first)
 }
 
 // Has the fields on both sides of a boundary start their walks from it.
