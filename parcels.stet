@@ -9,6 +9,7 @@ part proofs/distances, proofs/routes, proofs/tables
 import ./src/courses { Courses }
 import ./src/edge as edges
 import ./src/field_table { FieldTable, outside }
+import ./src/fingerprint
 import ./src/geometry
 import ./src/layout
 import ./src/mesh { Mesh, Side, is_either_way }
@@ -70,7 +71,7 @@ pub fn ParcelMap.new(outline: [Point], edge_limit: EdgeLimit = max_edges) -> Par
   // It accepts no handle that was given for another outline.
   claim if succeeds {
     every field: Field {
-      if result.has_field(field) { field.fingerprint == polygon.fingerprint(outline) }
+      if result.has_field(field) { field.fingerprint == fingerprint.of(outline) }
     }
   }
 
@@ -82,7 +83,7 @@ pub fn ParcelMap.new(outline: [Point], edge_limit: EdgeLimit = max_edges) -> Par
 
   var district = Mesh(edge_limit), table = FieldTable()
   number = table.next_number()
-  _ = table.add(district.add_ring(corners, number, outside), polygon.fingerprint(outline))
+  _ = table.add(district.add_ring(corners, number, outside), fingerprint.of(outline))
   proof mesh.path_goes_both_ways(district, closed(outline), corners, number, outside)
   ParcelMap { mesh: district, field_table: table, courses: Courses() }
 }
@@ -170,7 +171,8 @@ pub fn ParcelMap.twice_area(self, field: Field) -> i128 fails Refusal {
     invariant 0 <= done <= ring.size and _rest.remaining() == ring[done..]
     invariant reached == @mesh.side(if done == ring.size { first } else { ring[done] }).from
     invariant total
-      == ring[..done].sum(edge => @mesh.share(edge, field.number)) + mesh.shoelace(reached, apex)
+      == ring[..done].sum(edge => @mesh.share(edge, field.number))
+        + geometry.shoelace(reached, apex)
 
     prove ring[..done + 1] == ring[..done] + [side] and @is_side_of(side, field)
     segment = @mesh.segment(side)

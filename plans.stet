@@ -23,7 +23,7 @@ pub fn ParcelMap.load(plan: Plan, edge_limit: EdgeLimit = max_edges) -> (ParcelM
     every field: Field {
       if result.0.has_field(field) {
         plan.parcels.get(field.number) is some(outline)
-          and field.fingerprint == polygon.fingerprint(outline)
+          and field.fingerprint == fingerprint.of(outline)
       }
     }
   }
@@ -45,7 +45,7 @@ pub fn ParcelMap.load(plan: Plan, edge_limit: EdgeLimit = max_edges) -> (ParcelM
   check_no_gap(district, firsts)
 
   map = ParcelMap {
-    field_table: FieldTable.of(firsts, plan.parcels.map(outline => polygon.fingerprint(outline))),
+    field_table: FieldTable.of(firsts, plan.parcels.map(outline => fingerprint.of(outline))),
     courses: courses_of(district),
     mesh: district,
   }

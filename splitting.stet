@@ -35,8 +35,7 @@ pub fn ParcelMap.split(edit self, field: Field, path: [Point]) -> Field fails Re
 
   // The new handle is told apart from one for another cut, or for the same cut of other land.
   claim if succeeds {
-    result.fingerprint
-      == polygon.fingerprint(path, seed: polygon.fingerprint((old self).corners_of(field)))
+    result.fingerprint == fingerprint.of(path, seed: fingerprint.of((old self).corners_of(field)))
   }
 
   // The path becomes the boundary between the two.
@@ -67,7 +66,7 @@ pub fn ParcelMap.split(edit self, field: Field, path: [Point]) -> Field fails Re
   (from_start, from_end) = @junctions_at(sides[start_at], start, sides[end_at], end)
 
   // The corners and the path settle what land the new field has, with no need to walk around it.
-  @cut(from_start, from_end, path, polygon.fingerprint(path, seed: polygon.fingerprint(corners)))
+  @cut(from_start, from_end, path, fingerprint.of(path, seed: fingerprint.of(corners)))
 }
 
 fn ParcelMap.cut(edit self, start: Edge, end: Edge, path: [Point], fingerprint: u64) -> Field {

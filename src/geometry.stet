@@ -33,6 +33,9 @@ pub inline fn cross(a: Point, b: Point, c: Point) -> i128 {
   i128(Int(b.x) - a.x) * (Int(c.y) - a.y) - i128(Int(b.y) - a.y) * (Int(c.x) - a.x)
 }
 
+// Twice the signed area of the triangle between a line and the origin.
+pub spec fn shoelace(from: Point, to: Point) -> Int { from.x * to.y - to.x * from.y }
+
 // Whether the segments from corner to a and from corner to b share more than that corner.
 pub fn is_same_direction(corner: Point, a: Point, b: Point) -> Bool {
   dot = i128(Int(a.x) - corner.x) * (Int(b.x) - corner.x)

@@ -2,9 +2,6 @@
 // it.
 part of mesh
 
-// Twice the signed area of the triangle between a line and the origin.
-pub spec fn shoelace(from: Point, to: Point) -> Int { from.x * to.y - to.x * from.y }
-
 // What a handle adds to a field's area.
 pub spec fn Mesh.share(self, edge: Edge, field: u32) -> Int {
   side = @side(edge)

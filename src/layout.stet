@@ -9,9 +9,8 @@ import ./field_table { outside }
 import ./geometry { Point, Segment, cross }
 import ./mesh { EdgeLimit, Side }
 import ./plan { Mistake, Plan, Run, is_path }
-import ./polygon { sweep_order }
 import ./strokes { Stroke }
-import ./sweep_line { SweepLine }
+import ./sweep_line { SweepLine, sweep_order }
 
 // A boundary's position is its edge number, and its left and right are parcels' positions. The
 // boundaries are in the sweep's order of their starts. The spokes are the edges that leave each

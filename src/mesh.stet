@@ -8,12 +8,15 @@ part proofs/assembling, proofs/cutting, proofs/edits, proofs/erasing, proofs/red
 part proofs/rings, proofs/sums
 
 import ./edge { Edge, max_edges, pack }
-import ./geometry { Point, Segment, Spot, halves_make_whole, passes }
+import ./geometry { Point, Segment, Spot, halves_make_whole, passes, shoelace }
 
 pub type EdgeLimit = Int where 0 <= it <= max_edges
 
 // A ditch's number, which the caller chooses.
 pub type Ditch = distinct u32
+
+// What one direction of a boundary holds, apart from its wiring.
+pub data Side { from: Point, to: Point, left: u32, right: u32, ditch: Ditch? }
 
 // One boundary. A handle's two rotation bits index `next`, and the higher of them picks where it
 // starts: one of `junctions` for a boundary, or one of `fields` for a link.

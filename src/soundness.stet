@@ -1,9 +1,6 @@
 // What makes a mesh sound, in words that only claims use.
 part of mesh
 
-// What one direction of a boundary holds, apart from its wiring.
-pub data Side { from: Point, to: Point, left: u32, right: u32, ditch: Ditch? }
-
 pub spec fn Side.reversed(self) -> Side {
   Side { from: @to, to: @from, left: @right, right: @left, ditch: @ditch }
 }

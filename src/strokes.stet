@@ -1,8 +1,9 @@
 // Checks each of a plan's outlines and runs by itself, and takes them apart into straight lines.
 import ./geometry { Point, Segment }
 import ./plan { Mistake, Plan, is_path }
-import ./polygon { sweep_order }
+import ./polygon
 import ./survey
+import ./sweep_line { sweep_order }
 
 // A parcel's side, going counterclockwise, or a run's leg. It's reversed if need be, so that a
 // sweep meets `from` first. The owner is the position of the parcel or the run.

@@ -1,5 +1,6 @@
 // Decides whether new boundaries may be drawn. It only sees lists of points, so a refusal can't
 // leave a map half changed.
+import ./clashes { find_clash }
 import ./geometry { Point, Segment, cross, is_clear_if_checked, is_clear_of }
 import ./polygon
 import ./refusal { Refusal }
@@ -47,7 +48,7 @@ pub fn check_outline(corners: [Point]) fails Refusal {
 
   if corners.size < 3 { fail :too_few_points }
   check_no_repeats(corners)
-  if polygon.find_clash(corners) is some((i, j)) {
+  if find_clash(corners) is some((i, j)) {
     fail :crossing(polygon.side(corners, min(i, j)), polygon.side(corners, max(i, j)))
   }
 }

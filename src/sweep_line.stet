@@ -1,9 +1,19 @@
-// The sides that a vertical line crosses as it sweeps over a polygon, from bottom to top.
+// A vertical line that sweeps from west to east over one polygon or a whole plan: the order in
+// which it meets points, and the sides that it crosses, from bottom to top.
 //
-// Their order depends on where the line is, so they have no key for a sorted map. They're kept in
-// short blocks, so that an insertion stays cheap when the line crosses millions of them.
+// The sides' order depends on where the line is, so they have no key for a sorted map. They're kept
+// in short blocks, so that an insertion stays cheap when the line crosses millions of them.
+import ./geometry { Point }
 
 const block_size = 512
+
+// By x and then by y, as if the line leaned a little, so a vertical side is no special case.
+pub fn sweep_order(point: Point) -> Int { Int(point.x) * (1 << 32) + (Int(point.y) + (1 << 31)) }
+
+// The line never meets two points at once, however far apart they are.
+pub proof fn sweep_has_no_ties(a: Point, b: Point) {
+  claim (sweep_order(a) < sweep_order(b)) == (a.x < b.x or (a.x == b.x and a.y < b.y))
+}
 
 // Only the first block may be empty.
 pub type SweepLine { blocks: List<List<Int>> }

@@ -10,7 +10,7 @@ fn check_against_plain(corners: [Point]) -> Bool {
   ring = plane.ring_steps(corners)
   found = find_clash(corners)
   expect (found is none) == plane.is_simple(ring)
-  expect twice_area(corners) == plane.twice_area(ring)
+  expect polygon.twice_area(corners) == plane.twice_area(ring)
   if found is some((i, j)) { expect i != j and clash(corners, i, j) is not none }
   found is none
 }
@@ -41,19 +41,4 @@ test "one crooked tooth is found in a comb of thousands" {
 
   corners[each(1, 511, 513, 2049, teeth * 2 - 3)].y += 3
   expect find_clash(corners) is not none
-}
-
-test "no two lists of up to four points share a fingerprint, near the origin or far from it" {
-  values: [i32] = each([i32(-1), 0, 1, 2], [i32.min_value(), -1, 0, i32.max_value()])
-  var seen = Set<u64>()
-  for size in 0..=4 {
-    for choice in 0..16.pow(size) {
-      corners = List.filled_by(size, i => {
-        Point(values[choice / 16.pow(i) % 4], values[choice / 16.pow(i) / 4 % 4])
-      })
-
-      expect not seen.has(fingerprint(corners))
-      seen.add(fingerprint(corners))
-    }
-  }
 }
