@@ -75,16 +75,13 @@ pub fn ParcelMap.new(outline: [Point], edge_limit: EdgeLimit = max_edges) -> Par
     }
   }
 
-  var corners = polygon.corners_of(outline)
-  if corners.size > edge_limit { fail :full }
-  survey.check_outline(corners)
-  corners.push(corners[0])
-  if polygon.twice_area(corners) < 0 { corners.reverse() }
+  if polygon.corners_of(outline).size > edge_limit { fail :full }
+  border = survey.border_of(outline)
 
   var district = Mesh(edge_limit), table = FieldTable()
   number = table.next_number()
-  _ = table.add(district.add_ring(corners, number, outside), fingerprint.of(outline))
-  proof mesh.path_goes_both_ways(district, closed(outline), corners, number, outside)
+  _ = table.add(district.add_ring(border, number, outside), fingerprint.of(outline))
+  proof mesh.path_goes_both_ways(district, polygon.closed(outline), border, number, outside)
   ParcelMap { mesh: district, field_table: table, courses: Courses() }
 }
 

@@ -37,14 +37,9 @@ spec fn ParcelMap.twice_whole_area(self) -> Int { -@mesh.land(outside) }
 // Each side of an outline is a boundary between one field and the outside.
 spec fn ParcelMap.is_bordered_by(self, outline: [Point]) -> Bool {
   any number: u32 {
-    @mesh.has_path(closed(outline), number, outside)
-      or @mesh.has_path(closed(outline), outside, number)
+    @mesh.has_path(polygon.closed(outline), number, outside)
+      or @mesh.has_path(polygon.closed(outline), outside, number)
   }
-}
-
-spec fn closed(outline: [Point]) -> [Point] {
-  first = outline.first() else return []
-  if outline.last() == first { outline } else { outline + [first] }
 }
 
 // Two fields are on opposite sides of a boundary that has some length.

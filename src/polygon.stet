@@ -3,10 +3,18 @@
 import ./geometry { Point, Segment, cross, shoelace }
 
 // An outline's corners, without the first if that's repeated at the end.
-pub fn corners_of(outline: [Point]) -> List<Point> {
-  var corners = copy outline
-  if corners.first() == corners.last() { corners.pop() }
-  corners
+pub inline fn corners_of(outline: [Point]) -> [Point] {
+  if outline.size > 0 and outline[0] == outline[outline.size - 1] {
+    outline[..outline.size - 1]
+  } else {
+    outline
+  }
+}
+
+// An outline that ends where it starts.
+pub spec fn closed(outline: [Point]) -> [Point] {
+  first = outline.first() else return []
+  if outline.last() == first { outline } else { outline + [first] }
 }
 
 // Positive if the corners go counterclockwise.

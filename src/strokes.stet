@@ -1,7 +1,6 @@
 // Checks each of a plan's outlines and runs by itself, and takes them apart into straight lines.
 import ./geometry { Point, Segment }
 import ./plan { Mistake, Plan, is_path }
-import ./polygon
 import ./survey
 import ./sweep_line { sweep_order }
 
@@ -35,11 +34,9 @@ pub fn of(plan: Plan) -> List<Stroke> fails Mistake {
 
   var strokes = List<Stroke>()
   for parcel, outline in plan.parcels {
-    var corners = polygon.corners_of(outline)
-    survey.check_outline(corners) catch reason { fail :bad_outline(parcel, reason) }
-    if polygon.twice_area(corners) < 0 { corners.reverse() }
-    for i in 0..corners.size {
-      strokes.push(Stroke(polygon.side(corners, i), parcel, false))
+    border = survey.border_of(outline) catch reason { fail :bad_outline(parcel, reason) }
+    for i in 1..border.size {
+      strokes.push(Stroke(Segment { from: border[i - 1], to: border[i] }, parcel, false))
     }
   }
 

@@ -1,6 +1,7 @@
 import ../tests/plane { points }
 import ./mesh { Ditch }
 import ./plan { Run }
+import ./polygon
 
 const triangle = points([(0, 0), (3, 0), (0, 3)])
 

@@ -40,8 +40,33 @@ spec fn leg_keeps_clear(corners: [Point], path: [Point], i: Int) -> Bool {
   }) and every k in 0..i { is_clear_of(leg, side_at(path, k), k == i - 1, false) }
 }
 
+// The way around an outline, counterclockwise from its first point and back to that. It's refused
+// unless the outline is a simple polygon's.
+pub inline fn border_of(outline: [Point]) -> List<Point> fails Refusal {
+  claim terminates
+  claim if succeeds {
+    result == polygon.closed(outline) or result == polygon.closed(outline).reversed()
+  }
+
+  claim if succeeds { result.size > 3 and result[0] == result[result.size - 1] }
+  claim if succeeds {
+    every i in 1..result.size { result[i - 1] != result[i] }
+  }
+
+  corners = polygon.corners_of(outline)
+  check_outline(corners)
+
+  // A plan may have millions of these, so each is allocated just once.
+  var border = List<Point>()
+  border.reserve_exact(corners.size + 1)
+  border.extend(corners)
+  border.push(corners[0])
+  if polygon.twice_area(corners) < 0 { border.reverse() }
+  border
+}
+
 // Refuses corners that aren't a simple polygon's.
-pub fn check_outline(corners: [Point]) fails Refusal {
+fn check_outline(corners: [Point]) fails Refusal {
   claim terminates
   claim not (fails :stale_field or fails :full)
   claim if succeeds { corners.size >= 3 and has_no_repeats(corners) }
