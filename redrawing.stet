@@ -65,7 +65,7 @@ inline fn update_tables(
 }
 
 // Has the fields on both sides of a boundary start their walks from it.
-fn anchor_fields(edit table: FieldTable, district: Mesh, edge: Edge) {
+inline fn anchor_fields(edit table: FieldTable, district: Mesh, edge: Edge) {
   spec side = district.side(edge)
   proved require side.left == outside or table.anchor(side.left) is not none
   proved require side.right == outside or table.anchor(side.right) is not none
