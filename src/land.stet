@@ -128,14 +128,6 @@ pub proof fn merging_keeps_land(parts: Mesh, whole: Mesh, field: u32, other: u32
   gains_add_up(whole, parts, field, other, all_handles())
 }
 
-pub proof fn joining_undoes_dividing(was: Mesh, now: Mesh, first: Edge, last: Edge, whole: Edge) {
-  require now.has_replaced(was, first, last, whole, whole),
-    was.side(first).to == was.side(last).from
-  require was.side(first).ditch == was.side(last).ditch
-  require now.side(whole) == Side { ..was.side(first), to: was.side(last).to }
-  claim was.is_led_through(now, whole, was.side(last).from, first, last)
-}
-
 // The land of any fields that include every one, and the outside, adds up to nothing.
 pub proof fn all_land_cancels(mesh: Mesh, fields: [u32]) {
   require fields.all_distinct(field => field)
