@@ -8,9 +8,12 @@ pub fn ParcelMap.split(edit self, field: Field, path: [Point]) -> Field fails Re
   claim terminates
   claim if fails { identical(self, old self) }
 
-  // A refusal that isn't the path's fault gives a true reason.
+  // A refusal that isn't the path's fault gives a true reason. Each leg needs an edge number, and
+  // each of the path's two ends may need two more, for a new junction.
+  spec legs = path.size - 1
+  spec room_for_ends = 2 * 2
   claim (fails :stale_field) == not (old self).has_field(field)
-  claim if fails :full { (old @mesh).room() < path.size - 1 + 4 }
+  claim if fails :full { (old @mesh).room() < legs + room_for_ends }
 
   // The two parts have exactly the field's area, and no other field's changes.
   claim if succeeds {
@@ -51,7 +54,8 @@ pub fn ParcelMap.split(edit self, field: Field, path: [Point]) -> Field fails Re
     }
   }
 
-  claim if succeeds and path.size - 1 <= 16 {
+  // The path crosses nothing. A longer one is checked by a sweep, which is only tested.
+  claim if succeeds and legs <= survey.max_proved_legs {
     survey.keeps_clear((old self).corners_of(field), path)
   }
 

@@ -8,6 +8,10 @@ import ./refusal { Refusal }
 // Up to this many legs, testing each one against every side is faster than a sweep.
 const max_direct_legs = 16
 
+// The sweep isn't proved, so the claims on a cut only cover this many legs. It's a constant of its
+// own, so that lowering the one above fails a proof, and can't quietly shrink what's claimed.
+pub const max_proved_legs = 16
+
 // Each point differs from the one before it, and the last from the first.
 pub spec fn has_no_repeats(ring: [Point]) -> Bool {
   (every i in 1..ring.size { ring[i - 1] != ring[i] })
@@ -88,7 +92,7 @@ pub fn check_cut(corners: [Point], path: [Point]) -> (Int, Int) fails Refusal {
     is_on_side(corners, result.0, path[0]) and is_on_side(corners, result.1, path[path.size - 1])
   }
 
-  claim if succeeds and path.size - 1 <= 16 { keeps_clear(corners, path) }
+  claim if succeeds and path.size - 1 <= max_proved_legs { keeps_clear(corners, path) }
 
   if path.size < 2 { fail :too_few_points }
   check_no_repeats(path)
