@@ -70,8 +70,6 @@ pub proof fn leading_keeps_water(
         was.carries(edge, ditch, spot) or was.carries(whole, ditch, spot)
       }
     }
-
-    unfold now.has_water_at(ditch, spot)
   }
 }
 
