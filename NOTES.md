@@ -18,9 +18,16 @@ None.
 - A cut that only touches a boundary or itself on the way, or runs along one, is refused as a crossing.
 - A split needs one free edge number for each leg of its path, and two for each new junction. Otherwise it's refused as `full`.
 - A merge removes the junction at each end of the old boundary if that now only breaks a straight line, and no ditch starts or changes there. The junction stays if no edge number is free.
+- A bend returns its two new boundaries in order. Both fields keep their handles, and the junctions at both ends stay.
+- A bend through a point that's exactly on the boundary is the same as adding a junction, refusals included, even on the outer border or a ditch.
 - A bend through a point that's off the boundary is refused for the first of these that's true: the boundary is on the outer border, it has a ditch, the new lines don't stay inside the field on the point's side, or fewer than two edge numbers are free.
 - A bend's lines are refused as a crossing if they only touch that field's border on the way, or if the point is in line with the boundary but past its end, since they would overlap. Lines that go around the whole field are refused as `would_swallow`.
 - A boundary has at most one ditch, and digging another there is refused. A ditch's boundaries needn't be connected, and every ditch counts as water.
 - The land outside the district is nobody's neighbor, and no route goes through it.
 - A field doesn't count itself among the fields crossed, so one beside a ditch crosses 0.
-- A plan is refused if it has no parcels, a bad outline, two parcels that share any area, a gap (even one that's closed only at a corner), parcels that no chain of neighbors joins, a bad run, different ditches on one length of boundary, or more boundaries than the edge limit. If it has several mistakes, any one is given.
+- A field begins as the land that it has when it's made from an outline, loaded, or split off as the new field. Another map whose field began as the same land may accept or refuse its handle.
+- A field's or an edge's number can index a caller's own table, and is used again once its handle has expired. A retired edge number keeps its memory.
+- A loaded map's junctions are exactly the points that its plan's outlines and runs list. One that lies partway along a side divides it for the fields on both sides.
+- Each leg of a run has to be on boundaries all the way, and its ditch is dug along the whole of it. Runs of one ditch may repeat a stretch, and different ditches may meet or cross at a junction.
+- Loading and writing take time roughly in step with the number of points, whatever the parcels' shapes and order.
+- A plan is refused if it has no parcels, a bad outline, two parcels that share any area, a gap (even one that's closed only at a corner), parcels that no chain of neighbors joins, a bad run, different ditches on one length of boundary, or more boundaries than the edge limit. If it has several mistakes, any one is given, with positions that count from 0.

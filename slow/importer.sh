@@ -1,8 +1,7 @@
 #!/bin/sh
 # Proves and runs the README's examples in a new project. A project that adds this package proves
 # the claims that it relies on again, without proofs/found/, so a proof that only just passes here
-# can fail there. Run it from the package's top after changing a proof. It takes about a minute and
-# a half.
+# can fail there. Run it from the package's top after changing a proof. It takes a few minutes.
 set -e
 package=$PWD
 work=$(mktemp -d)
